@@ -1,0 +1,92 @@
+// The recent notes, and what each one weighs.
+import ./notes { Note, Pitch }
+import ./performance { Event }
+
+pub const capacity = 24
+
+// A note gains weight for a second and a half, so leaning on one key can't outweigh everything.
+pub const longest_ticks = 60
+
+// Three quarters of a second of silence ends a phrase.
+pub const rest_ticks = 30
+
+// Even the shortest tap counts as if it had lasted this long.
+const attack_ticks = 4
+
+// Each new note leaves the earlier ones nine tenths of their weight.
+const freshness_by_age: [Int; capacity] = [
+  100, 90, 81, 73, 66, 59, 53, 48, 43, 39, 35, 31, 28, 25, 23, 21, 19, 17, 15, 14, 12, 11, 10, 9,
+]
+
+pub type Length = Int where 0 <= it <= longest_ticks
+pub type Rest = Int where 0 <= it <= rest_ticks
+
+pub data Heard {
+  pitch: Pitch,
+  ticks: Length = 0,
+  is_held: Bool = true,
+  opens_phrase: Bool = false,
+  closes_phrase: Bool = false,
+}
+
+// A phrase's first note counts one and a half times, and its last note double.
+pub fn Heard.weight(self, age: Int) -> Int {
+  claim result > 0
+
+  halves = 2 + (if @opens_phrase { 1 } else { 0 }) + (if @closes_phrase { 2 } else { 0 })
+  (attack_ticks + @ticks) * halves * freshness_by_age[age]
+}
+
+fn Heard.lengthened(self) -> Heard {
+  Heard { ..self, ticks: if @is_held { min(@ticks + 1, longest_ticks) } else { @ticks } }
+}
+
+fn Heard.released(self, pitch: Pitch) -> Heard {
+  Heard { ..self, is_held: @is_held and @pitch != pitch }
+}
+
+// The newest note comes first, so a note's position is its age.
+pub type Memory { pub readonly recent: List<Heard>, quiet_ticks: Rest = 0 }
+  claim @recent.size <= capacity
+
+pub fn Memory.new() -> Memory { Memory { recent: [] } }
+
+pub fn Memory.is_in_phrase(self) -> Bool { @recent.size > 0 and not @recent[0].closes_phrase }
+
+pub fn Memory.is_sounding(self) -> Bool { @recent.any(heard => heard.is_held) }
+
+pub fn Memory.after(self, event: Event) -> Memory {
+  match event {
+    :press(pitch) => @after_press(pitch)
+    :release(pitch) => Memory { ..self, recent: @recent.map(heard => heard.released(pitch)) }
+    :tick => @after_tick()
+  }
+}
+
+fn Memory.after_press(self, pitch: Pitch) -> Memory {
+  var recent: List<Heard> = [Heard { pitch, opens_phrase: not @is_in_phrase() }]
+  recent.extend(@recent[..min(@recent.size, capacity - 1)])
+  Memory { recent }
+}
+
+fn Memory.after_tick(self) -> Memory {
+  if @is_sounding() {
+    return Memory { recent: @recent.map(heard => heard.lengthened()) }
+  }
+
+  var recent = copy @recent
+  quiet_ticks = min(@quiet_ticks + 1, rest_ticks)
+  if quiet_ticks == rest_ticks and recent.size > 0 { recent[0].closes_phrase = true }
+  Memory { recent, quiet_ticks }
+}
+
+// How much of all the weight each of the twelve notes has, in whole percents, rounded down.
+pub fn Memory.shares(self) -> List<Int> {
+  var weights = List.filled(12, 0), total = 0
+  for age, heard in @recent {
+    weights[notes.note_of(heard.pitch)] += heard.weight(age)
+    total += heard.weight(age)
+  }
+
+  weights.map(weight => weight * 100 / max(total, 1))
+}

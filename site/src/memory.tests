@@ -1,0 +1,52 @@
+import ./notation { perform }
+
+const c = 0
+const e = 4
+const g = 7
+
+fn remember(events: [Event]) -> Memory {
+  var memory = Memory()
+  for event in events { memory = memory.after(event) }
+
+  memory
+}
+
+fn weights(score: Str) -> List<Int> {
+  recent = remember(perform(score)).recent
+  List.filled_by(recent.size, age => recent[age].weight(age))
+}
+
+test "nothing has a share before anything is played" {
+  expect Memory().shares() == List.filled(12, 0)
+}
+
+test "a note weighs more for being long, new, or at the edge of a phrase" {
+  expect weights("C4 E4:2 G4") == [14 * 2 * 100, 24 * 2 * 90, 14 * 3 * 81]
+  expect weights("C4 E4:2 G4 |") == [14 * 4 * 100, 24 * 2 * 90, 14 * 3 * 81]
+  expect weights("C4 | E4") == [14 * 3 * 100, 14 * 5 * 90]
+}
+
+test "shares are percents of the whole weight, whatever the octave" {
+  // The weights are 3402 for C, 4320 for E and 2800 for the C above, of 10522.
+  shares = remember(perform("C4 E4:2 C5")).shares()
+  expect (shares[c], shares[e], shares[g]) == (58, 41, 0)
+}
+
+test "a note stops gaining weight after a second and a half" {
+  expect weights("C4:6") == weights("C4:60") and weights("C4:5") != weights("C4:6")
+}
+
+test "a phrase ends after exactly three quarters of a second of silence" {
+  almost = remember(perform("C4") + List.filled(29, Event.tick))
+  expect almost.is_in_phrase() and not almost.after(:tick).is_in_phrase()
+}
+
+test "the notes of a chord grow together, and each stops when it's let go" {
+  memory = remember([:press(60), :press(72), :tick, :release(60), :tick])
+  expect memory.recent.map(heard => (heard.pitch, heard.ticks)) == [(72, 2), (60, 1)]
+}
+
+test "the twenty-fifth note pushes out the first" {
+  expect remember(perform("G4:6 " + "C4 ".repeat(23))).shares()[g] > 0
+  expect remember(perform("G4:6 " + "C4 ".repeat(24))).shares()[g] == 0
+}
