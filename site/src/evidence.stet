@@ -1,0 +1,46 @@
+// The case for each note being home. Every note votes for or against it, by its share of the
+// weight.
+import ./modes { Mode }
+import ./notes { Interval, Note }
+
+// `shares` goes up by semitones from the candidate, and not from C. A case is worked out from that
+// alone, so no note can be favored for its name.
+pub data Case { shares: List<Int>, mode: Mode, points: Int }
+
+fn points_in(mode: Mode, shares: [Int]) -> Int {
+  var points = 0
+  for step in 0..12 { points += shares[step] * mode.vote(step) }
+
+  points
+}
+
+// A candidate is judged in whichever mode suits it best.
+pub fn Case.new(shares: [Int]) -> Case {
+  var mode = Mode.major, points = points_in(:major, shares)
+  for other in Mode.all {
+    other_points = points_in(other, shares)
+    if other_points > points {
+      mode = other
+      points = other_points
+    }
+  }
+
+  Case { shares, mode, points }
+}
+
+// Until a third has been heard, it would only be a guess to call the music major or minor.
+pub fn Case.heard_mode(self) -> Mode? {
+  if @shares[3] > 0 or @shares[4] > 0 { @mode } else { none }
+}
+
+// The points that come from the note at this interval above the candidate.
+pub fn Case.points_from(self, step: Interval) -> Int { @shares[step] * @mode.vote(step) }
+
+pub fn seen_from(home: Note, shares: [Int]) -> List<Int> {
+  List.filled_by(12, step => shares[notes.moved(home, step)])
+}
+
+// A case for each of the twelve notes, starting from C.
+pub fn cases(shares: [Int]) -> List<Case> {
+  List.filled_by(12, home => Case(seen_from(home, shares)))
+}
