@@ -1,0 +1,88 @@
+// The whole judgment: what's remembered, the case for each note, and who has ruled.
+import ./evidence { Case }
+import ./memory { Memory }
+import ./modes { Mode }
+import ./notes { Note }
+import ./performance { Event }
+import ./throne { Throne }
+
+// How things stood at a coronation. `lead` is over the last ruler, or else over the runner-up.
+pub data Reign { note: Note, mode: Mode?, lead: Int, notes_played: Int }
+
+pub type Court {
+  pub readonly memory: Memory,
+  pub readonly cases: List<Case>,
+  pub readonly throne: Throne,
+  pub readonly reigns: List<Reign>,
+  pub readonly notes_played: Int,
+}
+  claim @cases.size == 12
+  // The last in the line of rulers is the one on the throne.
+  claim if @reigns.is_empty() {
+    @throne.ruler is none
+  } else {
+    @throne.ruler == @reigns[@reigns.size - 1].note
+  }
+
+pub fn Court.new() -> Court {
+  memory = Memory()
+  Court {
+    memory,
+    cases: evidence.cases(memory.shares()),
+    throne: Throne(),
+    reigns: [],
+    notes_played: 0,
+  }
+}
+
+pub fn Court.ruler(self) -> Note? { @throne.ruler }
+
+pub fn Court.points(self) -> List<Int> { @cases.map(case => case.points) }
+
+pub fn Court.after(self, event: Event) -> Court {
+  memory = @memory.after(event)
+  cases = evidence.cases(memory.shares())
+  points = cases.map(case => case.points)
+  throne = @throne.after(points, event is :tick)
+  notes_played = @notes_played + (if event is :press(_) { 1 } else { 0 })
+
+  var reigns = copy @reigns
+  if throne.ruler != @ruler() and throne.ruler is some(note) {
+    lead = points[note] - points[opponent(points, @ruler(), note)]
+    reigns.push(Reign { note, mode: cases[note].heard_mode(), lead, notes_played })
+  }
+
+  Court { memory, cases, throne, reigns, notes_played }
+}
+
+// Whether nothing more will happen until another note is played.
+pub fn Court.is_settled(self) -> Bool {
+  not @memory.is_sounding() and not @memory.is_in_phrase() and @throne.bid is none
+}
+
+// The note that `note` has to lead by the margin.
+pub fn opponent(points: [Int], ruler: Note?, note: Note) -> Note {
+  ruler else best_except(points, note)
+}
+
+// The note with the most points, leaving one out.
+pub fn best_except(points: [Int], left_out: Note) -> Note {
+  require points.size == 12
+  claim result != left_out
+    and every other: Note { other == left_out or points[other] <= points[result] }
+
+  var best: Note = if left_out == 0 { 1 } else { 0 }
+  for note in 0..12 {
+    if note != left_out and points[note] > points[best] { best = note }
+  }
+
+  best
+}
+
+// The court at the end of a performance.
+pub fn judge(events: [Event]) -> Court {
+  var court = Court()
+  for event in events { court = court.after(event) }
+
+  court
+}
