@@ -40,6 +40,10 @@ pub fn Court.ruler(self) -> Note? { @throne.ruler }
 pub fn Court.points(self) -> List<Int> { @cases.map(case => case.points) }
 
 pub fn Court.after(self, event: Event) -> Court {
+  claim result.memory == @memory.after(event)
+  claim result.cases == evidence.cases(result.memory.shares())
+  claim result.throne == @throne.after(result.points(), event is :tick)
+
   memory = @memory.after(event)
   cases = evidence.cases(memory.shares())
   points = cases.map(case => case.points)
@@ -77,6 +81,16 @@ pub fn best_except(points: [Int], left_out: Note) -> Note {
   }
 
   best
+}
+
+// Whether `courts` has the court before a performance, and then after each of its events.
+pub spec fn is_history(events: [Event], courts: [Court]) -> Bool {
+  courts.size == events.size + 1
+    and Court() returns _
+    and identical(Court(), courts[0])
+    and every i in 0..events.size {
+      courts[i].after(events[i]) returns _ and identical(courts[i].after(events[i]), courts[i + 1])
+    }
 }
 
 // The court at the end of a performance.
