@@ -37,6 +37,9 @@ pub fn Case.heard_mode(self) -> Mode? {
 pub fn Case.points_from(self, step: Interval) -> Int { @shares[step] * @mode.vote(step) }
 
 pub fn seen_from(home: Note, shares: [Int]) -> List<Int> {
+  require shares.size == 12
+  claim never panics
+
   List.filled_by(12, step => shares[notes.moved(home, step)])
 }
 

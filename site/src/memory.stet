@@ -46,7 +46,7 @@ fn Heard.released(self, pitch: Pitch) -> Heard {
 }
 
 // The newest note comes first, so a note's position is its age.
-pub type Memory { pub readonly recent: List<Heard>, quiet_ticks: Rest = 0 }
+pub type Memory { pub readonly recent: List<Heard>, pub readonly quiet_ticks: Rest = 0 }
   claim @recent.size <= capacity
 
 pub fn Memory.new() -> Memory { Memory { recent: [] } }
@@ -80,10 +80,27 @@ fn Memory.after_tick(self) -> Memory {
   Memory { recent, quiet_ticks }
 }
 
+// The weight of the `count` newest notes, or of just those among them that are `only`.
+pub spec fn weight_of(recent: [Heard], count: Int, only: Note?) -> Int {
+  if count <= 0 or count > min(recent.size, capacity) { return 0 }
+  heard = recent[count - 1]
+  is_counted = only is none or only == notes.note_of(heard.pitch)
+  weight_of(recent, count - 1, only) + (if is_counted { heard.weight(count - 1) } else { 0 })
+}
+
 // How much of all the weight each of the twelve notes has, in whole percents, rounded down.
 pub fn Memory.shares(self) -> List<Int> {
+  spec whole = max(weight_of(@recent, @recent.size, none), 1)
+  claim result.size == 12
+  claim every note: Note {
+    result[note] == weight_of(@recent, @recent.size, note) * 100 / whole
+  }
+
   var weights = List.filled(12, 0), total = 0
   for age, heard in @recent {
+    invariant weights.size == 12 and total == weight_of(@recent, age, none)
+    invariant every note: Note { weights[note] == weight_of(@recent, age, note) }
+
     weights[notes.note_of(heard.pitch)] += heard.weight(age)
     total += heard.weight(age)
   }

@@ -10,7 +10,7 @@ pub const hold_ticks = 60
 // If there's no ruler, it has to be that far ahead of every note. A tie for first has no leader,
 // since any way of breaking it would favor some notes over others.
 pub spec fn is_leading(points: [Int], ruler: Note?, note: Note) -> Bool {
-  ruler != note and every other: Note {
+  ruler != note and every other in 0..12 {
     needed = if ruler is none or ruler == other { margin } else { 1 }
     other == note or points[note] >= points[other] + needed
   }
