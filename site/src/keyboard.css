@@ -1,0 +1,57 @@
+.keyboard {
+  position: relative;
+  height: clamp(7.5rem, 17vh, 11rem);
+  touch-action: none;
+  user-select: none;
+  -webkit-user-select: none;
+  cursor: pointer;
+}
+
+.key {
+  position: absolute;
+  top: 0;
+  display: flex;
+  flex-direction: column;
+  align-items: center;
+  justify-content: flex-end;
+  gap: 0;
+  min-width: 0;
+  padding: 0 0 0.55rem;
+  border: 1px solid var(--night);
+  border-top: 0;
+  border-radius: 0 0 8px 8px;
+  background: linear-gradient(#d9cfc0, #fbf5e8 22%);
+  box-shadow: inset 0 -6px 0 var(--tint);
+  color: #2a1f3d;
+  line-height: 1.2;
+  transition: none;
+}
+
+.key.black {
+  z-index: 1;
+  background: linear-gradient(#120c20, #2f2547);
+  box-shadow: inset 0 -5px 0 var(--tint), 0 3px 5px #0007;
+  color: #f3ecdd;
+}
+
+.key.down { background: var(--tint); color: #1b1230; }
+.key:focus-visible { z-index: 2; outline: 3px solid var(--gold); outline-offset: -3px; }
+.key b { font: 700 1rem/1.2 var(--font-heading); }
+.key small { color: inherit; font-size: 0.68rem; opacity: 0.65; }
+
+.key.home::before {
+  content: "";
+  width: 1.1rem;
+  height: 0.85rem;
+  margin-bottom: 0.15rem;
+  background: #c98f12;
+  clip-path: var(--crown);
+}
+
+@media (hover: none) {
+  .key small { display: none; }
+}
+
+@media (max-width: 40rem) {
+  .key.black b { font-size: 0.72rem; }
+}

@@ -1,0 +1,78 @@
+// The keyboard, played with a mouse, with fingers or from the computer's keys.
+import ./keys { Key }
+import ./notes { Pitch }
+import ./session
+
+pub fn key_down(event: KeyEvent) {
+  // A Mac doesn't report keys that are let go while Command is down.
+  if event.meta { session.lift_all() }
+  if event.ctrl or event.alt or event.meta or event.in_text_field { return }
+  pitch = keys.with_code(event.code) else return
+  event.prevent_default()
+  if not event.repeat { session.put_down(:typing(event.code), pitch) }
+}
+
+pub fn key_up(event: KeyEvent) { session.lift(:typing(event.code)) }
+
+// Enter or a screen reader's click has no length of its own, so it plays a note of a middling one.
+action strike(pitch: Pitch) {
+  restart if running
+
+  session.lift(:button)
+  session.put_down(:button, pitch)
+  await sleep(500ms)
+  session.lift(:button)
+}
+
+pub view Keyboard() {
+  var pressed_pointers = Set<Int>()
+
+  fn slide(event: PointerEvent) {
+    if not @pressed_pointers.has(event.id) { return }
+    match keys.at(event.x * 100.0 / event.width, event.y * 100.0 / event.height) {
+      some(pitch) => session.put_down(:pointer(event.id), pitch)
+      none => session.lift(:pointer(event.id))
+    }
+  }
+
+  fn let_go(event: PointerEvent) {
+    _ = @pressed_pointers.swap_remove(event.id)
+    session.lift(:pointer(event.id))
+  }
+
+  <div
+    class="keyboard"
+    role="group"
+    aria-label="Keyboard"
+    on.pointerdown={
+      if event.button != 0 { return }
+      _ = @pressed_pointers.add(event.id)
+      slide(event)
+    }
+    on.pointermove={slide(event)}
+    on.pointerup={let_go(event)}
+    on.pointercancel={let_go(event)}
+    on.contextmenu={event.prevent_default()}
+  >
+    for key in keys.all { <PianoKey piano_key={key}/> }
+  </div>
+}
+
+view PianoKey(piano_key: Key) {
+  live note = notes.note_of(piano_key.pitch)
+
+  <button
+    class="key plain note-{@note}"
+    class.black={piano_key.is_black}
+    class.down={session.sounding.any(pitch => keys.nearest(pitch) == piano_key.pitch)}
+    class.home={session.court.ruler() == @note}
+    style.left="{piano_key.left}%"
+    style.width="{piano_key.width}%"
+    style.height="{if piano_key.is_black { keys.black_height } else { 100.0 }}%"
+    aria-label="{notes.name(@note)}{piano_key.pitch / 12 - 1}"
+    on.click={if event.click_count == 0 { strike(piano_key.pitch) }}
+  >
+    <b>{notes.name(@note)}</b>
+    <small>{piano_key.letter}</small>
+  </button>
+}

@@ -1,0 +1,65 @@
+import test_tabs { BrowserTab, css, wait }
+import ./playing { keys_down, open_page }
+
+with test_tabs
+
+const board = ".keyboard"
+
+// How far across the keyboard the middle of a white key is.
+fn white_key_x(tab: BrowserTab, position: Int) -> F64 {
+  tab.bounding_box(css(board)).width * (F64(position) + 0.5) / 10.0
+}
+
+test "computer keys play chords, and shortcuts play nothing" {
+  tab = open_page()
+  tab.key_down("a")
+  tab.key_down("t")
+  expect keys_down(tab) == ["C", "F♯"]
+  tab.key_up("a")
+  tab.key_down("ctrl")
+  tab.key_down("d")
+  expect keys_down(tab) == ["F♯"]
+}
+
+test "a drag slides from key to key, and falls silent off the edge" {
+  tab = open_page()
+  tab.point_at(css(board), white_key_x(tab, 0), 110.0)
+  expect keys_down(tab).is_empty()
+  tab.pointer_down()
+  expect keys_down(tab) == ["C"]
+  tab.point_at(css(board), white_key_x(tab, 4), 110.0)
+  expect keys_down(tab) == ["G"]
+  tab.point_at(css(board), white_key_x(tab, 4), -20.0)
+  expect keys_down(tab).is_empty()
+  tab.point_at(css(board), white_key_x(tab, 2), 110.0)
+  expect keys_down(tab) == ["E"]
+  tab.pointer_up()
+  expect keys_down(tab).is_empty()
+}
+
+test "a key that's held twice sounds until both let go, and an interrupted touch lets go" {
+  tab = open_page()
+  tab.finger_down(css(board), white_key_x(tab, 0), 110.0)
+  tab.finger_down(css(board), white_key_x(tab, 2), 110.0, finger: 2)
+  tab.key_down("a")
+  tab.key_up("a")
+  expect keys_down(tab) == ["C", "E"]
+  tab.cancel_touch()
+  expect keys_down(tab).is_empty()
+}
+
+test "Enter plays a focused key for half a second" {
+  tab = open_page()
+  tab.press_in("B♭4", "enter")
+  expect keys_down(tab) == ["B♭"]
+  wait(501ms)
+  expect keys_down(tab).is_empty()
+}
+
+test "leaving the tab lets go of every key" {
+  tab = open_page()
+  tab.key_down("a")
+  tab.hide()
+  tab.show()
+  expect keys_down(tab).is_empty()
+}

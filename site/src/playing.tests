@@ -1,0 +1,25 @@
+// Helpers that play the page's keyboard.
+import test_tabs { BrowserTab, css, open_tab, wait }
+
+// One frame for each of the court's ticks makes the figures exact.
+pub fn open_page() -> BrowserTab {
+  tab = open_tab("/")
+  tab.set_frame_rate(40)
+  tab
+}
+
+// Plays computer keys, as in "a d g:4". Each lasts a quarter of a second, or so many of those.
+pub fn play(tab: BrowserTab, typed: Str) {
+  for word in typed.words() {
+    (key, beats) = word.cut(':')
+    tab.key_down(key)
+    wait(250ms * ((beats else "1").to_int() else panic("a length is a number")))
+    tab.key_up(key)
+  }
+}
+
+pub fn settle() { wait(3s) }
+
+pub fn headline(tab: BrowserTab) -> Text { tab.texts(css(".proclamation h2")).join("") }
+
+pub fn keys_down(tab: BrowserTab) -> List<Text> { tab.texts(css(".key.down b")) }
