@@ -1,12 +1,18 @@
+import ./accompaniment { SoundControls }
 import ./keyboard { Keyboard }
 import ./session
+import ./speaker { Speaker }
+import ./synth { Synth }
 import ./wording
+
+with Speaker = Synth {}
 
 view Page() {
   <div class="page dark" on.keydown={keyboard.key_down(event)} on.keyup={keyboard.key_up(event)}>
     <header class="masthead">
       <h1>"Who Is the Home Note"</h1>
       <div class="row">
+        <SoundControls/>
         <button class="ghost small" on.click={session.start_over()}>"Start over"</button>
       </div>
     </header>

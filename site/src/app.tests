@@ -1,7 +1,8 @@
 import test_tabs { css, wait }
-import ./playing { headline, open_page, play, settle }
+import ./speaker { Speaker }
+import ./playing { Ear, headline, open_page, play, settle }
 
-with test_tabs
+with test_tabs, Speaker = Ear {}
 
 test "a melody crowns its home note, and another deposes it" {
   tab = open_page()

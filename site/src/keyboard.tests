@@ -1,7 +1,8 @@
 import test_tabs { BrowserTab, css, wait }
-import ./playing { keys_down, open_page }
+import ./speaker { Speaker }
+import ./playing { Ear, keys_down, open_page }
 
-with test_tabs
+with test_tabs, Speaker = Ear {}
 
 const board = ".keyboard"
 

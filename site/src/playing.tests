@@ -1,5 +1,18 @@
 // Helpers that play the page's keyboard.
 import test_tabs { BrowserTab, css, open_tab, wait }
+import ./notes { Pitch }
+import ./speaker { Speaker }
+
+// Makes no sound. A test reads what was asked of it from the Speaker's calls.
+pub data Ear {}
+
+pub Ear is Speaker {
+  fn press(self, _pitch: Pitch) {}
+  fn release(self, _pitch: Pitch) {}
+  fn drone(self, _pitches: [Pitch]) {}
+  fn ring(self, _pitch: Pitch) {}
+  fn set_volume(self, _percent: Int) {}
+}
 
 // One frame for each of the court's ticks makes the figures exact.
 pub fn open_page() -> BrowserTab {

@@ -2,6 +2,10 @@
 import ./court { Court }
 import ./notes { Pitch }
 import ./performance { Event }
+import ./speaker { Speaker }
+
+// A coronation rings the new ruler's note, in the octave that starts here.
+const bell_c = 72
 
 // Whatever is holding a key down. Several may hold the same one.
 pub type Finger = typing(code: Text) | pointer(id: Int) | button
@@ -12,12 +16,20 @@ var fingers = Map<Finger, Pitch>()
 
 fn happen(event: Event) {
   match event {
-    :press(pitch) => @sounding.push(pitch)
-    :release(pitch) => @sounding.retain(other => other != pitch)
+    :press(pitch) => {
+      @sounding.push(pitch)
+      Speaker.press(pitch)
+    }
+    :release(pitch) => {
+      @sounding.retain(other => other != pitch)
+      Speaker.release(pitch)
+    }
     :tick => {}
   }
 
+  last_ruler = @court.ruler()
   @court = @court.after(event)
+  if @court.ruler() != last_ruler and @court.ruler() is some(ruler) { Speaker.ring(bell_c + ruler) }
 }
 
 // A finger that was on another key lets go of that first.

@@ -1,0 +1,3 @@
+.drone-switch { font-size: 0.9rem; }
+.volume { display: flex; align-items: center; gap: 0.4rem; color: var(--faint); }
+.volume input { width: 6rem; }

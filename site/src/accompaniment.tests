@@ -1,0 +1,51 @@
+import test_tabs
+import ./playing { Ear, open_page, play, settle }
+
+with test_tabs, Speaker = Ear {}
+
+fn drone() -> List<Pitch> { Speaker.drone.calls.last()?.args.pitches else [] }
+
+test "the drone changes allegiance at a coronation, and not before" {
+  tab = open_page()
+  play(tab, "a:2 d g a:2")
+  settle()
+  expect drone() == [48, 55, 60, 64]
+  play(tab, "h:3 d:2 y h:2")
+  expect drone()[0] == 48
+  settle()
+  expect drone() == [45, 52, 57, 60]
+  expect Speaker.ring.calls.map(call => call.args.pitch) == [72, 81]
+}
+
+test "each key sounds and stops once" {
+  tab = open_page()
+  play(tab, "a ;")
+  tab.key_down("w")
+  tab.key_repeat("w")
+  tab.click("Start over")
+  tab.key_up("w")
+  expect Speaker.press.calls.map(call => call.args.pitch) == [60, 76, 61]
+  expect Speaker.release.calls.map(call => call.args.pitch) == [60, 76, 61]
+}
+
+test "the drone stops for its switch, a hidden tab or an empty throne" {
+  tab = open_page()
+  play(tab, "g")
+  settle()
+  tab.click("Drone")
+  expect drone().is_empty()
+  tab.click("Drone")
+  expect drone() == [43, 50, 55]
+  tab.hide()
+  expect drone().is_empty()
+  tab.show()
+  expect drone() == [43, 50, 55]
+  tab.click("Start over")
+  expect drone().is_empty()
+}
+
+test "the slider sets the volume" {
+  tab = open_page()
+  tab.type("Volume", "35")
+  expect Speaker.set_volume.calls.map(call => call.args.percent) == [80, 35]
+}

@@ -1,0 +1,14 @@
+import test_tabs
+import ./playing { headline, open_page, play, settle }
+
+expect frequency(69) == 440.0 and frequency(57) == 220.0 and frequency(60).to_fixed(2) == "261.63"
+
+test "the browser accepts every call that the real synthesizer makes" with test_tabs {
+  set_time_limit(120s)
+  tab = open_page()
+  play(tab, "a d g a")
+  settle()
+  tab.type("Volume", "0")
+  tab.click("Drone")
+  expect headline(tab) == "C major rules"
+}
