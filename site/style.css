@@ -55,8 +55,16 @@ body { background: var(--night); }
   padding: 0.7rem 0;
 }
 
+h1, h2, h3 { margin: 0; font-family: var(--font-heading); }
 .masthead h1 { color: var(--gold); font-size: 1.5rem; }
 
 .proclamation { padding-top: 0.8rem; text-align: center; }
 .proclamation h2 { font-size: 1.9rem; line-height: 1.15; }
 .proclamation p { margin: 0; color: var(--faint); }
+
+.room {
+  overflow: hidden;
+  border: 1px solid var(--line);
+  border-radius: 14px 14px 0 0;
+  background: linear-gradient(#1a1231, #261b46);
+}

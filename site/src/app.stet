@@ -3,6 +3,7 @@ import ./keyboard { Keyboard }
 import ./session
 import ./speaker { Speaker }
 import ./synth { Synth }
+import ./throne_room { ThroneRoom }
 import ./wording
 
 with Speaker = Synth {}
@@ -18,7 +19,10 @@ view Page() {
     </header>
     <main>
       <div class="hall">
-        <Proclamation/>
+        <div class="room">
+          <Proclamation/>
+          <ThroneRoom/>
+        </div>
         <Keyboard/>
       </div>
     </main>

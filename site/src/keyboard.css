@@ -14,7 +14,7 @@
   flex-direction: column;
   align-items: center;
   justify-content: flex-end;
-  gap: 0;
+  gap: 0.1rem;
   min-width: 0;
   padding: 0 0 0.55rem;
   border: 1px solid var(--night);
@@ -37,7 +37,18 @@
 .key.down { background: var(--tint); color: #1b1230; }
 .key:focus-visible { z-index: 2; outline: 3px solid var(--gold); outline-offset: -3px; }
 .key b { font: 700 1rem/1.2 var(--font-heading); }
-.key small { color: inherit; font-size: 0.68rem; opacity: 0.65; }
+
+/* The computer's key looks like one, so that it isn't taken for a note's name. */
+.key small {
+  width: 1.1rem;
+  border: 1px solid;
+  border-radius: 3px;
+  color: inherit;
+  font: 0.68rem/1.25 ui-monospace, monospace;
+  text-align: center;
+  text-transform: lowercase;
+  opacity: 0.65;
+}
 
 .key.home::before {
   content: "";

@@ -52,5 +52,5 @@ pub table role(interval: Interval) -> Str {
   8    => "flat 6th"
   9    => "6th"
   10   => "flat 7th"
-  else => "leading note"
+  else => "leading"
 }

@@ -1,6 +1,7 @@
 // How the page puts things into words.
 import ./modes { Mode }
 import ./notes { Note }
+import ./tableau { Part, Tableau }
 
 // Such as "D Dorian", or just "D" while the mode isn't known.
 pub fn title(note: Note, mode: Mode?) -> Text {
@@ -8,4 +9,33 @@ pub fn title(note: Note, mode: Mode?) -> Text {
   "{notes.name(note)} {known.label}"
 }
 
+pub fn signed(points: Int) -> Text {
+  if points > 0 { "+{points}" } else { number(points) }
+}
+
+// With a true minus sign.
+pub fn number(points: Int) -> Text { "{points}".replace("-", "−") }
+
+// The throne room, for someone who can't see it.
+pub fn describe(scene: Tableau) -> Text {
+  var sentences = List<Text>()
+  for (part, label) in [
+    (Part.ruler, "On the throne"),
+    (Part.supporter, "Holding it up"),
+    (Part.dissenter, "Against"),
+    (Part.challenger, "Challenging"),
+  ] {
+    names =
+      scene.figures.filter(figure => figure.part == part).map(figure => notes.name(figure.note))
+    if not names.is_empty() { sentences.push("{label}: {names.join(", ")}.") }
+  }
+
+  if sentences.is_empty() {
+    "Twelve notes wait around an empty throne."
+  } else {
+    sentences.join(" ")
+  }
+}
+
+expect signed(5) == "+5" and signed(0) == "0" and signed(-12) == "−12"
 expect title(2, :dorian) == "D Dorian" and title(3, none) == "E♭"
