@@ -68,3 +68,21 @@ h1, h2, h3 { margin: 0; font-family: var(--font-heading); }
   border-radius: 14px 14px 0 0;
   background: linear-gradient(#1a1231, #261b46);
 }
+
+main { display: grid; grid-template-columns: minmax(0, 1fr) 24.5rem; gap: 1rem; align-items: start; }
+.sidebar { display: grid; grid-template-columns: minmax(0, 1fr); gap: 1rem; }
+
+.panel {
+  display: grid;
+  grid-template-columns: minmax(0, 1fr);
+  gap: 0.6rem;
+  align-content: start;
+  margin: 0;
+  padding: 0.9rem 1rem 1rem;
+  border: 1px solid var(--line);
+  border-radius: 14px;
+  background: var(--wall);
+}
+
+.panel h2 { font-size: 1.15rem; }
+.panel p { margin: 0; }

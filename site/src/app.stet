@@ -1,5 +1,6 @@
 import ./accompaniment { SoundControls }
 import ./keyboard { Keyboard }
+import ./race { Race }
 import ./session
 import ./speaker { Speaker }
 import ./synth { Synth }
@@ -24,6 +25,9 @@ view Page() {
           <ThroneRoom/>
         </div>
         <Keyboard/>
+      </div>
+      <div class="sidebar">
+        <Race/>
       </div>
     </main>
   </div>

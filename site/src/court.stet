@@ -69,15 +69,15 @@ pub fn opponent(points: [Int], ruler: Note?, note: Note) -> Note {
   ruler else best_except(points, note)
 }
 
-// The note with the most points, leaving one out.
-pub fn best_except(points: [Int], left_out: Note) -> Note {
+// The note with the most points, apart from any that's left out.
+pub fn best_except(points: [Int], left_out: Note?) -> Note {
   require points.size == 12
-  claim result != left_out
-    and every other: Note { other == left_out or points[other] <= points[result] }
+  claim left_out != result
+    and every other: Note { left_out == other or points[other] <= points[result] }
 
   var best: Note = if left_out == 0 { 1 } else { 0 }
   for note in 0..12 {
-    if note != left_out and points[note] > points[best] { best = note }
+    if left_out != note and points[note] > points[best] { best = note }
   }
 
   best

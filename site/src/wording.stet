@@ -1,6 +1,7 @@
 // How the page puts things into words.
 import ./modes { Mode }
 import ./notes { Note }
+import ./performance
 import ./tableau { Part, Tableau }
 
 // Such as "D Dorian", or just "D" while the mode isn't known.
@@ -15,6 +16,12 @@ pub fn signed(points: Int) -> Text {
 
 // With a true minus sign.
 pub fn number(points: Int) -> Text { "{points}".replace("-", "−") }
+
+// Rounded down to a tenth, so that a clock never shows its full time early.
+pub fn seconds(ticks: Int) -> Text {
+  tenths = ticks * 10 / performance.ticks_per_second
+  "{tenths / 10}.{tenths % 10}"
+}
 
 // The throne room, for someone who can't see it.
 pub fn describe(scene: Tableau) -> Text {
@@ -37,5 +44,6 @@ pub fn describe(scene: Tableau) -> Text {
   }
 }
 
+expect seconds(0) == "0.0" and seconds(59) == "1.4" and seconds(60) == "1.5"
 expect signed(5) == "+5" and signed(0) == "0" and signed(-12) == "−12"
 expect title(2, :dorian) == "D Dorian" and title(3, none) == "E♭"
