@@ -1,6 +1,7 @@
 import ./accompaniment { SoundControls }
 import ./keyboard { Keyboard }
 import ./race { Race }
+import ./recent_notes { RecentNotes }
 import ./session
 import ./speaker { Speaker }
 import ./synth { Synth }
@@ -24,6 +25,7 @@ view Page() {
           <Proclamation/>
           <ThroneRoom/>
         </div>
+        <RecentNotes/>
         <Keyboard/>
       </div>
       <div class="sidebar">

@@ -1,0 +1,22 @@
+.recent {
+  display: grid;
+  height: 4.9rem;
+  padding: 0.45rem 0.75rem 0.15rem;
+  border: 1px solid var(--line);
+  border-top: 0;
+  border-bottom: 4px solid #6e1734;
+  background: var(--wall);
+}
+
+p { place-self: center; margin: 0; color: var(--faint); font-size: 0.85rem; text-align: center; }
+
+/* When there isn't room for them all, it's the oldest that go off the edge. */
+ol { display: flex; justify-content: flex-end; gap: 3px; margin: 0; padding: 0; overflow: hidden; list-style: none; }
+li { display: flex; flex-direction: column; align-items: center; min-width: 1.35rem; margin: 0; line-height: 1.1; }
+li.closes { margin-right: 0.8rem; }
+li:last-child { margin-right: auto; }
+
+.scale { display: flex; flex: 1; align-items: flex-end; width: 100%; }
+.weight { width: 100%; min-height: 2px; border-radius: 3px; background: var(--tint); transition: height 0.15s linear; }
+b { margin-top: 0.15rem; font: 700 0.85rem/1.1 var(--font-heading); }
+small { height: 0.8rem; color: var(--gold); font-size: 0.64rem; }

@@ -1,0 +1,27 @@
+import test_tabs { css }
+import ./playing { Ear, open_page, play, settle }
+import ./speaker { Speaker }
+
+with test_tabs, Speaker = Ear {}
+
+test "notes are listed oldest first, with their place in the phrase" {
+  tab = open_page()
+  play(tab, "a d g")
+  settle()
+  play(tab, "u")
+  settle()
+  play(tab, "h")
+  expect tab.texts(css(".recent b")) == ["C", "E", "G", "B♭", "A"]
+  expect tab.texts(css(".recent li")) == ["C first", "E", "G last", "B♭ alone", "A first"]
+}
+
+test "a note is as tall as it weighs" {
+  tab = open_page()
+  play(tab, "a d g:2")
+  settle()
+
+  // The weights are about 14·3·81, 14·2·90 and 24·4·100.
+  heights = tab.bounding_boxes(css(".weight")).map(box => box.height)
+  expect (heights[0] / heights[2] - 0.35).abs() < 0.03
+    and (heights[1] / heights[2] - 0.26).abs() < 0.03
+}
