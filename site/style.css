@@ -32,12 +32,20 @@ body { background: var(--night); }
 .note-5 { --hue: 355; }
 [class*="note-"] { --tint: oklch(78% 0.13 var(--hue)); }
 
-.page {
-  --background: var(--night);
+/* The room is always dark, and Stet's own parts take its colors. */
+:root, .page {
+  --background: var(--wall);
   --card: var(--wall);
   --border: var(--line);
   --foreground: var(--parchment);
   --muted-foreground: var(--faint);
+  --muted: #2a2049;
+  --accent: #332858;
+  --secondary: #2a2049;
+  --input: #7a6ca6;
+}
+
+.page {
   max-width: 84rem;
   margin: 0 auto;
   padding: 0 1.25rem 3rem;
@@ -84,5 +92,8 @@ main { display: grid; grid-template-columns: minmax(0, 1fr) 24.5rem; gap: 1rem; 
   background: var(--wall);
 }
 
+.panel > header { display: flex; align-items: center; justify-content: space-between; gap: 0.5rem; }
 .panel h2 { font-size: 1.15rem; }
 .panel p { margin: 0; }
+
+.records { display: grid; grid-template-columns: minmax(0, 1fr); gap: 1rem; }

@@ -1,5 +1,6 @@
 import ./accompaniment { SoundControls }
 import ./keyboard { Keyboard }
+import ./ledger { Ledger }
 import ./race { Race }
 import ./recent_notes { RecentNotes }
 import ./session
@@ -30,6 +31,9 @@ view Page() {
       </div>
       <div class="sidebar">
         <Race/>
+      </div>
+      <div class="records">
+        <Ledger/>
       </div>
     </main>
   </div>

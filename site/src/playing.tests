@@ -14,10 +14,12 @@ pub Ear is Speaker {
   fn set_volume(self, _percent: Int) {}
 }
 
-// One frame for each of the court's ticks makes the figures exact.
+// One frame for each of the court's ticks makes the figures exact. The table of votes is hidden,
+// since it needs a real browser, which is much slower.
 pub fn open_page() -> BrowserTab {
   tab = open_tab("/")
   tab.set_frame_rate(40)
+  tab.click("Hide the votes")
   tab
 }
 

@@ -1,0 +1,108 @@
+// The arithmetic behind the two cases that matter, note by note.
+import fields
+import extra/data_table
+import ./contest { Contest }
+import ./court { Court }
+import ./modes
+import ./notes { Note }
+import ./session
+import ./wording
+
+// `first` and `second` are the points that the note gives to each of the two candidates.
+data Testimony { name: Text, note: Note, share: Int, first: Int, second: Int }
+Testimony is fields.Fields
+
+// A table that changed at every tick would be slow to draw, and too fast to read.
+var counted = Court()
+
+task recount {
+  run while @counted != session.court
+
+  loop {
+    await sleep(400ms)
+    @counted = session.court
+  }
+}
+
+// The ruler comes first, and on an empty throne the front runner does.
+fn candidates(now: Court, standing: Contest) -> (Note, Note) {
+  if now.ruler() is some(ruler) {
+    (ruler, standing.contender)
+  } else {
+    (standing.contender, standing.opponent)
+  }
+}
+
+fn testimonies(now: Court, first: Note, second: Note) -> List<Testimony> {
+  shares = now.memory.shares()
+  all = List.filled_by(12, note => Testimony {
+    name: notes.name(note),
+    note,
+    share: shares[note],
+    first: now.cases[first].points_from(notes.interval(first, note)),
+    second: now.cases[second].points_from(notes.interval(second, note)),
+  })
+
+  all.filter(testimony => testimony.share > 0)
+}
+
+fn heading(now: Court, candidate: Note) -> Text {
+  case = now.cases[candidate]
+  "{wording.title(candidate, case.heard_mode())}: {wording.number(case.points)}"
+}
+
+pub view Ledger() {
+  var is_open = true
+
+  <section class="panel ledger" aria-labelledby="ledger-title">
+    <header>
+      <h2 id="ledger-title">"The evidence"</h2>
+      <button class="ghost small" on.click={@is_open = not @is_open}>
+        if @is_open { "Hide the votes" } else { "Show the votes" }
+      </button>
+    </header>
+    <p class="muted">
+      "Each note votes on every candidate, by its weight and its place in that candidate's scale."
+    </p>
+    if not @is_open { return }
+    if contest.of(@counted) is some(standing) {
+      (first, second) = candidates(@counted, standing)
+      <Votes first={first} second={second}/>
+    } else {
+      <p class="muted">"Play a few notes, and their votes will be counted here."</p>
+    }
+  </section>
+}
+
+view Votes(first: Note, second: Note) {
+  live rows = testimonies(@counted, first, second)
+  live first_heading = heading(@counted, first)
+  live second_heading = heading(@counted, second)
+  live columns = [
+    data_table.column("name", "Note"),
+    data_table.column("share", "Weight", numeric: true),
+    data_table.column("first", @first_heading, numeric: true),
+    data_table.column("second", @second_heading, numeric: true),
+  ]
+  live table =
+    data_table.table(@rows, row => row.name, @columns, default_sort: "-share", is_paged: false)
+
+  <data_table.Table table={@table} label="Votes" cards={false}>
+    view cell(row, field) {
+      match field {
+        "name" => <b class="voter note-{row.note}">{row.name}</b>
+        "share" => "{row.share}%"
+        "first" => <Vote candidate={first} voter={row.note} points={row.first}/>
+        else => <Vote candidate={second} voter={row.note} points={row.second}/>
+      }
+    }
+  </data_table.Table>
+}
+
+view Vote(candidate: Note, voter: Note, points: Int) {
+  live step = notes.interval(candidate, voter)
+  live vote = @counted.cases[candidate].mode.vote(@step)
+
+  <span class="reason">"{modes.role(@step)} ×{wording.number(@vote)} "</span>
+  <span class="points" class.against={points < 0}>{wording.signed(points)}</span>
+}
