@@ -97,3 +97,22 @@ main { display: grid; grid-template-columns: minmax(0, 1fr) 24.5rem; gap: 1rem; 
 .panel p { margin: 0; }
 
 .records { display: grid; grid-template-columns: minmax(0, 1fr); gap: 1rem; }
+
+.panel h3 { font-size: 1rem; }
+
+.tile {
+  display: flex;
+  align-items: center;
+  gap: 0.5rem;
+  padding: 0.4rem 0.55rem;
+  border: 1px solid var(--line);
+  border-radius: 9px;
+  background: var(--muted);
+  font-size: 0.88rem;
+  line-height: 1.25;
+  text-align: left;
+}
+
+.tile:hover, .tile[aria-pressed="true"] { border-color: var(--gold); }
+.tile svg { flex: none; color: var(--gold); }
+.tile small { display: block; font-size: 0.74rem; }

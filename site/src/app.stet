@@ -1,4 +1,5 @@
 import ./accompaniment { SoundControls }
+import ./free_play { Tunes }
 import ./keyboard { Keyboard }
 import ./ledger { Ledger }
 import ./race { Race }
@@ -31,6 +32,7 @@ view Page() {
       </div>
       <div class="sidebar">
         <Race/>
+        <section class="panel"><Tunes/></section>
       </div>
       <div class="records">
         <Ledger/>

@@ -3,6 +3,7 @@ import ./court { Court }
 import ./notes { Pitch }
 import ./performance { Event }
 import ./speaker { Speaker }
+import ./tunes { Tune }
 
 // A coronation rings the new ruler's note, in the octave that starts here.
 const bell_c = 72
@@ -13,6 +14,13 @@ pub type Finger = typing(code: Text) | pointer(id: Int) | button
 pub var court = Court()
 pub var sounding: List<Pitch> = []
 var fingers = Map<Finger, Pitch>()
+
+// What the page has yet to play by itself. The next event comes last.
+var script: List<Event> = []
+var chosen_tune: Tune? = none
+
+pub live is_playing_back = not @script.is_empty()
+pub live tune: Tune? = if @is_playing_back { @chosen_tune } else { none }
 
 fn happen(event: Event) {
   match event {
@@ -32,9 +40,10 @@ fn happen(event: Event) {
   if @court.ruler() != last_ruler and @court.ruler() is some(ruler) { Speaker.ring(bell_c + ruler) }
 }
 
-// A finger that was on another key lets go of that first.
+// A finger that was on another key lets go of that first. The page gives way if it was playing.
 pub fn put_down(finger: Finger, pitch: Pitch) {
   if @fingers.get(finger) == pitch { return }
+  if @is_playing_back { stop_playback() }
   lift(finger)
   @fingers[finger] = pitch
   if not @sounding.has(pitch) { happen(:press(pitch)) }
@@ -49,14 +58,36 @@ pub fn lift_all() {
   for finger in @fingers.keys() { lift(finger) }
 }
 
-fn silence() {
+pub fn stop_playback() {
+  @script = []
   @fingers = Map()
   for pitch in copy @sounding { happen(:release(pitch)) }
 }
 
 pub fn start_over() {
-  silence()
+  stop_playback()
   @court = Court()
+}
+
+pub fn play_tune(tune: Tune) {
+  start_over()
+  @chosen_tune = tune
+  @script = tune.events().reversed()
+  play_due_events()
+}
+
+// Plays the script as far as its next tick.
+fn play_due_events() {
+  while @script.last() is some(event) and event is not :tick {
+    _ = @script.pop()
+    happen(event)
+  }
+}
+
+fn tick() {
+  _ = @script.pop()
+  happen(:tick)
+  play_due_events()
 }
 
 // A key that's let go in another window is never reported.
@@ -72,7 +103,7 @@ const longest_frame_ms = 250.0
 
 // The clock stops once the court has settled, since ticks would change nothing.
 task keep_time {
-  run while not @court.is_settled()
+  run while @is_playing_back or not @court.is_settled()
 
   var last_frame = await Window.next_frame(), owed_ms = 0.0
   loop {
@@ -81,7 +112,7 @@ task keep_time {
     last_frame = now
     while owed_ms >= F64(performance.tick_ms) {
       owed_ms -= F64(performance.tick_ms)
-      happen(:tick)
+      tick()
     }
   }
 }

@@ -1,0 +1,22 @@
+// The panel for playing freely.
+import icons { Icon }
+import ./session
+import ./tunes { Tune }
+
+pub view Tunes() {
+  <h3>"Play anything you like, or listen to a tune"</h3>
+  <div class="tunes">
+    for tune in Tune.all {
+      is_playing = session.tune == tune
+      <button
+        class="plain tile"
+        aria-pressed={is_playing}
+        aria-label={tune.title}
+        on.click={if is_playing { session.stop_playback() } else { session.play_tune(tune) }}
+      >
+        <Icon name={if is_playing { icons.square } else { icons.play }}/>
+        <span>{tune.title}<small>{tune.remark}</small></span>
+      </button>
+    }
+  </div>
+}

@@ -1,0 +1,29 @@
+import test_tabs { css, wait }
+import ./playing { Ear, headline, keys_down, open_page, play, settle }
+import ./speaker { Speaker }
+
+with test_tabs, Speaker = Ear {}
+
+test "a tune plays itself on the keys, and crowns its home note" {
+  tab = open_page()
+  tab.click("Happy Birthday")
+  expect keys_down(tab) == ["C"] and tab.attribute("Happy Birthday", "aria-pressed") == "true"
+  wait(19s)
+  expect headline(tab) == "F major rules" and keys_down(tab).is_empty()
+  expect tab.attribute("Happy Birthday", "aria-pressed") == "false"
+  expect Speaker.press.calls.size == 25 and Speaker.release.calls.size == 25
+}
+
+test "a tune stops for a second click, for another tune, or for a key" {
+  tab = open_page()
+  tab.click("Greensleeves")
+  tab.click("Greensleeves")
+  expect keys_down(tab).is_empty()
+  tab.click("Greensleeves")
+  tab.click("Scarborough Fair")
+  expect keys_down(tab) == ["D"]
+  wait(100ms)
+  play(tab, "h")
+  settle()
+  expect tab.texts(css(".recent b")) == ["D", "A"] and keys_down(tab).is_empty()
+}
