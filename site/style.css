@@ -116,3 +116,4 @@ main { display: grid; grid-template-columns: minmax(0, 1fr) 24.5rem; gap: 1rem; 
 .tile:hover, .tile[aria-pressed="true"] { border-color: var(--gold); }
 .tile svg { flex: none; color: var(--gold); }
 .tile small { display: block; font-size: 0.74rem; }
+.hint { color: var(--faint); font-size: 0.82rem; }

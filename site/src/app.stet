@@ -2,6 +2,7 @@ import ./accompaniment { SoundControls }
 import ./free_play { Tunes }
 import ./keyboard { Keyboard }
 import ./ledger { Ledger }
+import ./lineage { Lineage }
 import ./race { Race }
 import ./recent_notes { RecentNotes }
 import ./session
@@ -32,7 +33,7 @@ view Page() {
       </div>
       <div class="sidebar">
         <Race/>
-        <section class="panel"><Tunes/></section>
+        <section class="panel"><Tunes/><Lineage/></section>
       </div>
       <div class="records">
         <Ledger/>

@@ -12,7 +12,7 @@ pub view Tunes() {
         class="plain tile"
         aria-pressed={is_playing}
         aria-label={tune.title}
-        on.click={if is_playing { session.stop_playback() } else { session.play_tune(tune) }}
+        on.click={if is_playing { session.play_freely() } else { session.play_tune(tune) }}
       >
         <Icon name={if is_playing { icons.square } else { icons.play }}/>
         <span>{tune.title}<small>{tune.remark}</small></span>

@@ -11,7 +11,22 @@ const bell_c = 72
 // Whatever is holding a key down. Several may hold the same one.
 pub type Finger = typing(code: Text) | pointer(id: Int) | button
 
-pub var court = Court()
+// The player's own performance, played again in another key and judged from the start.
+pub data Echo { semitones: Int, court: Court }
+
+pub type Scene = free | echo(Echo)
+
+// The player's own performance and its court are kept while another scene is showing.
+var recording: List<Event> = []
+pub var own_court = Court()
+pub var scene = Scene.free
+
+// The court that's on show.
+pub live court: Court = match @scene {
+  :free => @own_court
+  :echo(echo) => echo.court
+}
+
 pub var sounding: List<Pitch> = []
 var fingers = Map<Finger, Pitch>()
 
@@ -20,7 +35,7 @@ var script: List<Event> = []
 var chosen_tune: Tune? = none
 
 pub live is_playing_back = not @script.is_empty()
-pub live tune: Tune? = if @is_playing_back { @chosen_tune } else { none }
+pub live tune: Tune? = if @is_playing_back and @scene is :free { @chosen_tune } else { none }
 
 fn happen(event: Event) {
   match event {
@@ -36,14 +51,23 @@ fn happen(event: Event) {
   }
 
   last_ruler = @court.ruler()
-  @court = @court.after(event)
+  match edit @scene {
+    :free => record(event)
+    :echo(echo) => echo.court = echo.court.after(event)
+  }
+
   if @court.ruler() != last_ruler and @court.ruler() is some(ruler) { Speaker.ring(bell_c + ruler) }
+}
+
+fn record(event: Event) {
+  @recording.push(event)
+  @own_court = @own_court.after(event)
 }
 
 // A finger that was on another key lets go of that first. The page gives way if it was playing.
 pub fn put_down(finger: Finger, pitch: Pitch) {
   if @fingers.get(finger) == pitch { return }
-  if @is_playing_back { stop_playback() }
+  if @is_playing_back or @scene is :echo(_) { play_freely() }
   lift(finger)
   @fingers[finger] = pitch
   if not @sounding.has(pitch) { happen(:press(pitch)) }
@@ -58,21 +82,41 @@ pub fn lift_all() {
   for finger in @fingers.keys() { lift(finger) }
 }
 
-pub fn stop_playback() {
+fn stop_playback() {
   @script = []
   @fingers = Map()
   for pitch in copy @sounding { happen(:release(pitch)) }
 }
 
-pub fn start_over() {
+pub fn play_freely() {
   stop_playback()
-  @court = Court()
+  @scene = :free
+}
+
+pub fn start_over() {
+  play_freely()
+  @recording = []
+  @own_court = Court()
+}
+
+pub fn replay(semitones: Int) {
+  play_freely()
+
+  // A bid that's under way is seen through first, so that the two lines of rulers end together.
+  while not @own_court.is_settled() { record(:tick) }
+
+  @scene = :echo(Echo { semitones, court: Court() })
+  start_playback(performance.transposed(@recording, semitones))
 }
 
 pub fn play_tune(tune: Tune) {
   start_over()
   @chosen_tune = tune
-  @script = tune.events().reversed()
+  start_playback(tune.events())
+}
+
+fn start_playback(events: [Event]) {
+  @script = events.reversed()
   play_due_events()
 }
 

@@ -23,6 +23,11 @@ pub fn seconds(ticks: Int) -> Text {
   "{tenths / 10}.{tenths % 10}"
 }
 
+pub fn shift(semitones: Int) -> Text {
+  if semitones == 0 { return "in the same key" }
+  "{semitones.abs().with_noun("semitone", "semitones")} {if semitones > 0 { "higher" } else { "lower" }}"
+}
+
 // The throne room, for someone who can't see it.
 pub fn describe(scene: Tableau) -> Text {
   var sentences = List<Text>()
@@ -45,5 +50,6 @@ pub fn describe(scene: Tableau) -> Text {
 }
 
 expect seconds(0) == "0.0" and seconds(59) == "1.4" and seconds(60) == "1.5"
+expect shift(1) == "1 semitone higher" and shift(-5) == "5 semitones lower"
 expect signed(5) == "+5" and signed(0) == "0" and signed(-12) == "−12"
 expect title(2, :dorian) == "D Dorian" and title(3, none) == "E♭"

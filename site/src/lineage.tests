@@ -1,0 +1,55 @@
+import test_tabs { BrowserTab, css, wait }
+import ./playing { Ear, headline, keys_down, open_page, play, settle }
+import ./speaker { Speaker }
+
+with test_tabs, Speaker = Ear {}
+
+fn own_line(tab: BrowserTab) -> List<Text> { tab.texts(css(".own")) }
+
+fn echoed_line(tab: BrowserTab) -> List<Text> { tab.texts(css(".echoed")) }
+
+test "a replay in another key moves every ruler, even one whose bid was still under way" {
+  tab = open_page()
+  expect tab.is_disabled("Replay 3 semitones higher")
+  play(tab, "a:2 d g a:2")
+  settle()
+  play(tab, "h:3 d:2 y h:2")
+  expect own_line(tab) == ["C major"]
+
+  tab.type("Transpose", "-5")
+  tab.click("Replay 5 semitones lower")
+  expect own_line(tab) == ["C major", "A minor"] and echoed_line(tab) == ["?", "?"]
+  expect headline(tab) == "The throne is empty" and keys_down(tab) == ["G"]
+  wait(9s)
+  expect echoed_line(tab) == ["G major", "E minor"] and headline(tab) == "E minor rules"
+  expect tab.has_text(css(".outcome"), "Every ruler came out 5 semitones lower.")
+  pitches = Speaker.press.calls.map(call => call.args.pitch)
+  expect pitches[8..] == pitches[..8].map(pitch => pitch - 5)
+
+  tab.click("Back to my key")
+  expect headline(tab) == "A minor rules" and echoed_line(tab).is_empty()
+}
+
+test "playing during a replay goes back to one's own performance" {
+  tab = open_page()
+  play(tab, "a:2 d g a:2")
+  tab.click("Replay 3 semitones higher")
+  wait(600ms)
+  play(tab, "k")
+  expect headline(tab) == "C major rules" and keys_down(tab).is_empty()
+  expect tab.texts(css(".recent b")) == ["C", "E", "G", "C", "C"]
+}
+
+test "a second replay starts from the original, and a held key doesn't stick" {
+  tab = open_page()
+  tab.key_down("s")
+  wait(500ms)
+  tab.click("Replay 3 semitones higher")
+  tab.key_up("s")
+  wait(200ms)
+  tab.click("Replay 3 semitones higher")
+  settle()
+  expect own_line(tab) == ["D"] and echoed_line(tab) == ["F"] and keys_down(tab).is_empty()
+  tab.click("Start over")
+  expect tab.is_visible("Nobody has been crowned yet.")
+}
