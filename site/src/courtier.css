@@ -9,7 +9,8 @@
 .face { fill: #1b1230; }
 .face path { fill: none; stroke: #1b1230; stroke-width: 1.8; stroke-linecap: round; }
 
-text { text-anchor: middle; }
+/* Without geometricPrecision, text is laid out again in each frame in which its size changes. */
+text { text-anchor: middle; text-rendering: geometricPrecision; }
 .name { fill: #1b1230; font: 700 19px var(--font-heading); }
 .points { fill: var(--parchment); font-size: 15px; font-weight: 600; }
 .is-dissenter .points { fill: var(--alarm); }

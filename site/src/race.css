@@ -6,7 +6,7 @@ li b { margin-top: 0.2rem; color: var(--tint); font-family: var(--font-heading);
 li small { font-size: 0.66rem; font-variant-numeric: tabular-nums; }
 
 .column { display: flex; align-items: flex-end; height: var(--bars); border-bottom: 2px solid var(--tint); }
-.bar { position: relative; width: 100%; border-radius: 4px 4px 0 0; background: oklch(55% 0.08 var(--hue)); transition: height 0.12s linear; }
+.bar { position: relative; width: 100%; border-radius: 4px 4px 0 0; background: oklch(55% 0.08 var(--hue)); }
 :is(.ruler, .challenger) .bar { background: var(--tint); }
 .challenger .bar { box-shadow: 0 0 0 2px #fff; }
 
@@ -30,7 +30,6 @@ li small { font-size: 0.66rem; font-variant-numeric: tabular-nums; }
   font-size: 0.7rem;
   line-height: 1.3;
   text-align: right;
-  transition: bottom 0.12s linear;
 }
 
 .goal span { padding: 0 0.25rem; border-radius: 3px; background: #1e1636d9; }

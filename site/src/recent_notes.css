@@ -17,6 +17,6 @@ li.closes { margin-right: 0.8rem; }
 li:last-child { margin-right: auto; }
 
 .scale { display: flex; flex: 1; align-items: flex-end; width: 100%; }
-.weight { width: 100%; min-height: 2px; border-radius: 3px; background: var(--tint); transition: height 0.15s linear; }
+.weight { width: 100%; min-height: 2px; border-radius: 3px; background: var(--tint); }
 b { margin-top: 0.15rem; font: 700 0.85rem/1.1 var(--font-heading); }
 small { height: 0.8rem; color: var(--gold); font-size: 0.64rem; }
