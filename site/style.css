@@ -33,7 +33,7 @@ body { background: var(--night); }
 [class*="note-"] { --tint: oklch(78% 0.13 var(--hue)); }
 
 /* The room is always dark, and Stet's own parts take its colors. */
-:root, .page {
+:root:has(.page), .page {
   --background: var(--wall);
   --card: var(--wall);
   --border: var(--line);
@@ -92,7 +92,7 @@ main { display: grid; grid-template-columns: minmax(0, 1fr) 24.5rem; gap: 1rem; 
   background: var(--wall);
 }
 
-.panel > header { display: flex; align-items: center; justify-content: space-between; gap: 0.5rem; }
+.panel header { display: flex; align-items: center; justify-content: space-between; gap: 0.5rem; }
 .panel h2 { font-size: 1.15rem; }
 .panel p { margin: 0; }
 
@@ -117,3 +117,6 @@ main { display: grid; grid-template-columns: minmax(0, 1fr) 24.5rem; gap: 1rem; 
 .tile svg { flex: none; color: var(--gold); }
 .tile small { display: block; font-size: 0.74rem; }
 .hint { color: var(--faint); font-size: 0.82rem; }
+
+.activities { padding-top: 0.3rem; }
+.activities [role="tabpanel"] { display: grid; grid-template-columns: minmax(0, 1fr); gap: 0.5rem; margin: 0; padding: 0; }

@@ -1,14 +1,18 @@
+import widgets/tabs
 import ./accompaniment { SoundControls }
+import ./challenges { Puzzle }
 import ./free_play { Tunes }
 import ./keyboard { Keyboard }
 import ./ledger { Ledger }
 import ./lineage { Lineage }
+import ./progress
 import ./race { Race }
 import ./recent_notes { RecentNotes }
 import ./session
 import ./speaker { Speaker }
 import ./synth { Synth }
 import ./throne_room { ThroneRoom }
+import ./trials { Trials }
 import ./wording
 
 with Speaker = Synth {}
@@ -19,7 +23,6 @@ view Page() {
       <h1>"Who Is the Home Note"</h1>
       <div class="row">
         <SoundControls/>
-        <button class="ghost small" on.click={session.start_over()}>"Start over"</button>
       </div>
     </header>
     <main>
@@ -33,7 +36,7 @@ view Page() {
       </div>
       <div class="sidebar">
         <Race/>
-        <section class="panel"><Tunes/><Lineage/></section>
+        <Activities/>
       </div>
       <div class="records">
         <Ledger/>
@@ -53,4 +56,41 @@ view Proclamation() {
       <p>"Play anything, and see which note feels like home"</p>
     }
   </hgroup>
+}
+
+table Activity | label: Str {
+  free_play    | "Free play"
+  challenges   | "Challenges"
+}
+
+view Activities() {
+  live current = if session.scene is :trial(_) { Activity.challenges } else { Activity.free_play }
+
+  fn choose(activity: Activity) {
+    if activity == @current { return }
+    match activity {
+      :free_play => session.play_freely()
+      :challenges => session.begin(Puzzle { challenge: progress.first_unwon() })
+    }
+  }
+
+  <section class="panel activities">
+    <tabs.Tabs
+      id="activities"
+      aria-label="Activities"
+      items={Activity.all}
+      selected={@current}
+      on.select={choose(value)}
+    >
+      view label(activity) { {activity.label} }
+    </tabs.Tabs>
+    <tabs.Panel id="activities">
+      if session.scene is :trial(trial) {
+        <Trials trial={trial}/>
+      } else {
+        <Tunes/>
+        <Lineage/>
+      }
+    </tabs.Panel>
+  </section>
 }

@@ -9,7 +9,10 @@ live echo: Echo? = if session.scene is :echo(echo) { echo } else { none }
 pub view Lineage() {
   live reigns = session.own_court.reigns
 
-  <h3>"The line of rulers"</h3>
+  <header>
+    <h3>"The line of rulers"</h3>
+    <button class="ghost small" on.click={session.start_over()}>"Start over"</button>
+  </header>
   if @reigns.is_empty() {
     <p class="hint">"Nobody has been crowned yet."</p>
   } else {

@@ -1,7 +1,10 @@
 // What's being played now, and the clock that drives the court.
+import ./attempt { Attempt }
+import ./challenges { Challenge, Puzzle }
 import ./court { Court }
 import ./notes { Pitch }
 import ./performance { Event }
+import ./progress
 import ./speaker { Speaker }
 import ./tunes { Tune }
 
@@ -14,7 +17,10 @@ pub type Finger = typing(code: Text) | pointer(id: Int) | button
 // The player's own performance, played again in another key and judged from the start.
 pub data Echo { semitones: Int, court: Court }
 
-pub type Scene = free | echo(Echo)
+// In a demonstration the page plays the answer too, so a win doesn't count.
+pub data Trial { puzzle: Puzzle, attempt: Attempt, is_demonstration: Bool = false }
+
+pub type Scene = free | echo(Echo) | trial(Trial)
 
 // The player's own performance and its court are kept while another scene is showing.
 var recording: List<Event> = []
@@ -25,6 +31,14 @@ pub var scene = Scene.free
 pub live court: Court = match @scene {
   :free => @own_court
   :echo(echo) => echo.court
+  :trial(trial) => trial.attempt.court
+}
+
+// The challenge on show, if the player has won it.
+live victory: Challenge? = match @scene {
+  :trial(trial) if trial.attempt.verdict == :won and not trial.is_demonstration =>
+    trial.puzzle.challenge
+  else => none
 }
 
 pub var sounding: List<Pitch> = []
@@ -51,12 +65,15 @@ fn happen(event: Event) {
   }
 
   last_ruler = @court.ruler()
+  had_won = @victory is not none
   match edit @scene {
     :free => record(event)
     :echo(echo) => echo.court = echo.court.after(event)
+    :trial(trial) => trial.attempt.hear(event)
   }
 
   if @court.ruler() != last_ruler and @court.ruler() is some(ruler) { Speaker.ring(bell_c + ruler) }
+  if not had_won and @victory is some(challenge) { progress.record_win(challenge) }
 }
 
 fn record(event: Event) {
@@ -64,13 +81,22 @@ fn record(event: Event) {
   @own_court = @own_court.after(event)
 }
 
-// A finger that was on another key lets go of that first. The page gives way if it was playing.
+// A finger that was on another key lets go of that first.
 pub fn put_down(finger: Finger, pitch: Pitch) {
   if @fingers.get(finger) == pitch { return }
-  if @is_playing_back or @scene is :echo(_) { play_freely() }
+  give_way()
   lift(finger)
   @fingers[finger] = pitch
   if not @sounding.has(pitch) { happen(:press(pitch)) }
+}
+
+// The page stops playing as soon as the player starts, and no half-played opening is left behind.
+fn give_way() {
+  match @scene {
+    :free => if @is_playing_back { stop_playback() }
+    :echo(_) => play_freely()
+    :trial(trial) => if @is_playing_back or trial.is_demonstration { try_again(copy trial.puzzle) }
+  }
 }
 
 pub fn lift(finger: Finger) {
@@ -113,6 +139,24 @@ pub fn play_tune(tune: Tune) {
   start_over()
   @chosen_tune = tune
   start_playback(tune.events())
+}
+
+pub fn begin(puzzle: Puzzle) {
+  stop_playback()
+  @scene = :trial(Trial { puzzle, attempt: puzzle.attempt() })
+  start_playback(puzzle.opening())
+}
+
+// Nobody needs to hear the opening twice.
+pub fn try_again(puzzle: Puzzle) {
+  stop_playback()
+  @scene = :trial(Trial { puzzle, attempt: puzzle.after_opening() })
+}
+
+pub fn demonstrate(puzzle: Puzzle) {
+  stop_playback()
+  @scene = :trial(Trial { puzzle, attempt: puzzle.after_opening(), is_demonstration: true })
+  start_playback(puzzle.solution())
 }
 
 fn start_playback(events: [Event]) {

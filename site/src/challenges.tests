@@ -1,0 +1,60 @@
+import ./attempt { Verdict }
+
+fn verdict_on(puzzle: Puzzle, events: [Event]) -> Verdict {
+  var attempt = puzzle.after_opening()
+  for event in events { attempt.hear(event) }
+
+  attempt.verdict
+}
+
+fn verdict(challenge: Challenge, score: Str) -> Verdict {
+  verdict_on(Puzzle { challenge }, notation.perform(score))
+}
+
+test "every challenge can be won in every key" {
+  for challenge in Challenge.all {
+    var puzzle = Puzzle { challenge }, rulers = Set<Int>()
+    for _ in 0..12 {
+      start = puzzle.after_opening()
+      expect start.verdict == :open and start.used() == 0 and start.court.is_settled()
+      _ = rulers.add(start.court.ruler() else panic("the opening crowns a note"))
+      expect verdict_on(puzzle, puzzle.solution() + List.filled(90, Event.tick)) == :won
+      puzzle = puzzle.in_next_key()
+    }
+
+    expect rulers.size == 12 and puzzle.semitones == 0
+  }
+}
+
+test "no challenge is won by waiting, or by playing the ruler" (challenge: Challenge) {
+  expect verdict(challenge, "| | | |") == :open
+  expect verdict(challenge, "C4:6 | | |") != :won
+}
+
+test "the verdict waits for a challenger that's on its way" {
+  expect verdict(:blow, "A4:4 |") == :open
+  expect verdict(:blow, "A4:4 | | |") == :won
+  expect verdict(:blow, "E4:4 |") == :fell_short
+}
+
+test "one note too many loses, unless the challenge was already won" {
+  expect verdict(:blow, "A4:2 A4:6 | | |") == :too_many_notes
+  expect verdict(:blow, "A4:6 | | | C4:6 C4:6 | | |") == :won
+}
+
+test "playing the heir loses, in any octave" { expect verdict(:heir, "E4 A3") == :played_the_heir }
+
+test "the wrong ruler, the wrong mode or a played note doesn't win" {
+  expect verdict(:favorite, "A4:6 | | |") == :open
+  expect verdict(:mood, "D4:3 F4:2 A4:2 B♭4 F4 D4:5 | | |") == :fell_short
+  expect verdict(:ghost, "A4:6 A4:6 | | |") == :fell_short
+
+  // This crowns G, which the opening played.
+  expect verdict(:ghost, "F♯4:6 | | |") == :open
+}
+
+test "the words follow the key" {
+  expect Puzzle { challenge: :heir, semitones: -5 }.task()
+    == "Crown E without playing it, in 6 notes or fewer."
+  expect Puzzle { challenge: :blow, semitones: 2 }.task() == "Depose D with one note."
+}

@@ -1,0 +1,99 @@
+import test_tabs { BrowserTab, css, wait }
+import ./playing { Ear, headline, keys_down, open_page, play, settle }
+import ./speaker { Speaker }
+
+with test_tabs, Speaker = Ear {}
+
+fn verdict(tab: BrowserTab) -> Text { tab.texts(css(".verdict")).join("") }
+
+fn open_challenge(title: Str) -> BrowserTab {
+  tab = open_page()
+  tab.click("Challenges")
+  tab.click(title)
+  expect verdict(tab) == "Listen to the opening…"
+  wait(4s)
+  tab
+}
+
+test "a win is announced, and remembered after a reload" {
+  tab = open_challenge("A Small Coup")
+  expect headline(tab) == "C major rules" and tab.is_visible("Depose C in 4 notes or fewer.")
+  play(tab, "h:3 d:2")
+  expect verdict(tab) == "Your turn, with 2 notes left. Long notes weigh more."
+  play(tab, "h:5")
+  settle()
+  expect verdict(tab) == "You won, with 3 notes!" and tab.texts(css(".spent")) == ["A", "E", "A"]
+  tab.click("Next")
+  expect tab.is_visible("Crown G in 5 notes or fewer.")
+
+  tab.reload()
+  tab.click("Challenges")
+  expect tab.is_visible("A Small Coup, won") and tab.is_visible("Crown G in 5 notes or fewer.")
+}
+
+test "a note can be crowned without being played, and playing it loses" {
+  tab = open_challenge("The Absent Heir")
+  play(tab, "d h")
+  expect verdict(tab) == "You played the very note that had to stay silent."
+  tab.click("Try again")
+  play(tab, "d:3 j:3 l:3 y:3")
+  settle()
+  expect verdict(tab) == "You won, with 4 notes!" and headline(tab) == "A minor rules"
+}
+
+test "running out of notes loses, and so does playing on" {
+  tab = open_challenge("A Single Blow")
+  play(tab, "d")
+  expect verdict(tab) == "No notes are left. Let go, and wait for the court."
+  settle()
+  expect verdict(tab) == "Not this time. The court has heard all your notes."
+  tab.click("Try again")
+  play(tab, "h h:6")
+  settle()
+  expect verdict(tab) == "That was one note too many." and tab.is_visible("A Single Blow")
+}
+
+test "a demonstration wins nothing, and the next key starts a real attempt" {
+  tab = open_challenge("A Single Blow")
+  tab.click("Show me")
+  expect keys_down(tab) == ["A"]
+  settle()
+  expect verdict(tab) == "That's one way. Now find yours." and tab.is_visible("A Single Blow")
+  play(tab, "u:6")
+  settle()
+  expect verdict(tab) == "You won, with 1 note!" and tab.is_visible("A Single Blow, won")
+}
+
+test "playing over the opening skips it, in whatever key" {
+  tab = open_challenge("The Favorite")
+  tab.click("Another key")
+  wait(100ms)
+  play(tab, "s")
+  expect tab.texts(css(".recent b")) == ["G", "B", "D", "B", "G", "D"]
+  expect tab.texts(css(".spent")) == ["D"] and keys_down(tab).is_empty()
+  expect headline(tab) == "G major rules" and tab.is_visible("Crown D in 5 notes or fewer.")
+}
+
+test "one's own performance waits while a challenge is tried" {
+  tab = open_page()
+  play(tab, "u")
+  settle()
+  tab.click("Challenges")
+  wait(600ms)
+  tab.click("Free play")
+  settle()
+  expect headline(tab) == "B♭ rules" and tab.texts(css(".recent b")) == ["B♭"]
+}
+
+test "wins in two tabs both count, and saved rubbish is ignored" {
+  first = open_challenge("A Single Blow")
+  first.store(:local, "progress", "rubbish")
+  second = open_challenge("A Small Coup")
+  first.key_down("h")
+  second.key_down("h")
+  settle()
+  first.key_up("h")
+  second.key_up("h")
+  settle()
+  expect first.is_visible("A Single Blow, won") and first.is_visible("A Small Coup, won")
+}
