@@ -78,7 +78,7 @@ h1, h2, h3 { margin: 0; font-family: var(--font-heading); }
 }
 
 main { display: grid; grid-template-columns: minmax(0, 1fr) 24.5rem; gap: 1rem; align-items: start; }
-.sidebar { display: grid; grid-template-columns: minmax(0, 1fr); gap: 1rem; }
+.wing { display: grid; grid-template-columns: minmax(0, 1fr); gap: 1rem; }
 
 .panel {
   display: grid;
@@ -96,13 +96,12 @@ main { display: grid; grid-template-columns: minmax(0, 1fr) 24.5rem; gap: 1rem; 
 .panel h2 { font-size: 1.15rem; }
 .panel p { margin: 0; }
 
-.records { display: grid; grid-template-columns: minmax(0, 1fr); gap: 1rem; }
-
 .panel h3 { font-size: 1rem; }
 
 .tile {
   display: flex;
   align-items: center;
+  justify-content: flex-start;
   gap: 0.5rem;
   padding: 0.4rem 0.55rem;
   border: 1px solid var(--line);
@@ -115,8 +114,25 @@ main { display: grid; grid-template-columns: minmax(0, 1fr) 24.5rem; gap: 1rem; 
 
 .tile:hover, .tile[aria-pressed="true"] { border-color: var(--gold); }
 .tile svg { flex: none; color: var(--gold); }
-.tile small { display: block; font-size: 0.74rem; }
+.tile small { display: block; color: var(--faint); font-size: 0.74rem; }
 .hint { color: var(--faint); font-size: 0.82rem; }
 
 .activities { padding-top: 0.3rem; }
 .activities [role="tabpanel"] { display: grid; grid-template-columns: minmax(0, 1fr); gap: 0.5rem; margin: 0; padding: 0; }
+
+/* In one column, the keyboard stays at the foot of the window while the rest scrolls. */
+@media (max-width: 60rem) {
+  .page { padding: 0 0.5rem; }
+  .masthead { padding: 0.45rem 0.1rem; }
+  .masthead h1 { font-size: 1.15rem; }
+  main { display: flex; flex-direction: column; gap: 0; align-items: stretch; }
+  .wing, .hall { display: contents; }
+  .panel { margin-top: 0.5rem; }
+  .proclamation { padding-top: 0.5rem; }
+  .proclamation h2 { font-size: 1.4rem; }
+  .activities { order: 1; }
+  .race { order: 2; }
+  .ledger { order: 3; }
+  .primer { order: 4; margin-bottom: 0.5rem; }
+  html { scroll-padding-bottom: 11rem; }
+}

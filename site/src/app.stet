@@ -5,6 +5,7 @@ import ./free_play { Tunes }
 import ./keyboard { Keyboard }
 import ./ledger { Ledger }
 import ./lineage { Lineage }
+import ./primer { Primer }
 import ./progress
 import ./race { Race }
 import ./recent_notes { RecentNotes }
@@ -26,20 +27,21 @@ view Page() {
       </div>
     </header>
     <main>
-      <div class="hall">
-        <div class="room">
-          <Proclamation/>
-          <ThroneRoom/>
+      <div class="wing">
+        <div class="hall">
+          <div class="room">
+            <Proclamation/>
+            <ThroneRoom/>
+          </div>
+          <RecentNotes/>
+          <Keyboard/>
         </div>
-        <RecentNotes/>
-        <Keyboard/>
+        <Ledger/>
       </div>
-      <div class="sidebar">
+      <div class="wing">
         <Race/>
         <Activities/>
-      </div>
-      <div class="records">
-        <Ledger/>
+        <Primer/>
       </div>
     </main>
   </div>

@@ -35,3 +35,18 @@ test "starting over empties the throne, even with a key held" {
   settle()
   expect headline(tab) == "The throne is empty"
 }
+
+test "on a phone nothing spills over, and the keyboard stays in reach" {
+  set_time_limit(120s)
+  tab = open_page()
+  tab.resize(360, 700)
+  tab.click("Show the votes")
+  play(tab, "a w s e d f t g y h u j")
+  wait(500ms)
+  expect not tab.overflows_horizontally(css("html"))
+  tab.click("Challenges")
+  tab.click("The Exile")
+  expect not tab.overflows_horizontally(css("html"))
+  keyboard = tab.bounding_box(css(".keyboard"))
+  expect (keyboard.y + keyboard.height - 700.0).abs() < 1.0
+}

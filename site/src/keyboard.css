@@ -59,6 +59,10 @@
   clip-path: var(--crown);
 }
 
+@media (max-width: 60rem) {
+  .keyboard { position: sticky; bottom: 0; z-index: 5; order: 5; margin-inline: -0.5rem; border-top: 4px solid #6e1734; background: var(--night); }
+}
+
 @media (hover: none) {
   .key small { display: none; }
 }

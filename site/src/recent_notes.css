@@ -20,3 +20,7 @@ li:last-child { margin-right: auto; }
 .weight { width: 100%; min-height: 2px; border-radius: 3px; background: var(--tint); }
 b { margin-top: 0.15rem; font: 700 0.85rem/1.1 var(--font-heading); }
 small { height: 0.8rem; color: var(--gold); font-size: 0.64rem; }
+
+@media (max-width: 60rem) {
+  .recent { height: 4rem; border-bottom: 1px solid var(--line); border-radius: 0 0 14px 14px; }
+}
