@@ -48,11 +48,11 @@ view Page() {
 }
 
 view Proclamation() {
-  <hgroup class="proclamation">
+  <hgroup class="proclamation" aria-live="polite">
     if session.court.ruler() is some(ruler) {
-      mode = session.court.cases[ruler].heard_mode()
-      <h2>"{wording.title(ruler, mode)} rules"</h2>
-      <p>{mode?.mood else "major or minor? Play its third to say"}</p>
+      case = session.court.cases[ruler]
+      <h2>"{wording.title(ruler, case.heard_mode())} rules"</h2>
+      <p>{wording.character(case)}</p>
     } else {
       <h2>"The throne is empty"</h2>
       <p>"Play anything, and see which note feels like home"</p>

@@ -21,7 +21,7 @@ test "one note is crowned after a second and a half, and has no mode yet" {
   wait(1200ms)
   expect headline(tab) == "The throne is empty"
   wait(150ms)
-  expect headline(tab) == "D rules"
+  expect headline(tab) == "D rules" and tab.is_visible("major or minor? Play its third to say")
 }
 
 test "starting over empties the throne, even with a key held" {
@@ -44,6 +44,8 @@ test "on a phone nothing spills over, and the keyboard stays in reach" {
   play(tab, "a w s e d f t g y h u j")
   wait(500ms)
   expect not tab.overflows_horizontally(css("html"))
+  votes = tab.bounding_box(css(".ledger table"))
+  expect votes.x + votes.width <= 360.0
   tab.click("Challenges")
   tab.click("The Exile")
   expect not tab.overflows_horizontally(css("html"))

@@ -5,5 +5,7 @@
 
 @media (max-width: 40rem) {
   .reason { display: block; font-size: 0.7rem; white-space: nowrap; }
+  .ledger :global(table) { width: 100%; min-width: 0 !important; table-layout: auto; }
   .ledger :global(:is(th, td)) { padding-inline: 0.3rem; white-space: normal; }
+  .ledger :global(th *) { white-space: normal; }
 }

@@ -21,6 +21,8 @@ li small { font-size: 0.66rem; font-variant-numeric: tabular-nums; }
 
 .track { position: absolute; inset: 0 0 auto; height: var(--bars); pointer-events: none; }
 
+.rule { display: grid; place-items: center; padding: 0 2.5rem; color: var(--faint); font-size: 0.88rem; text-align: center; }
+
 .goal {
   position: absolute;
   inset-inline: 0;

@@ -26,6 +26,10 @@ pub view Race() {
             <span>"{goal} to challenge"</span>
           </p>
         </div>
+      } else {
+        <p class="track rule">
+          "To be crowned, a note has to lead by {margin} points for {wording.seconds(hold_ticks)} seconds."
+        </p>
       }
     </div>
     <p class="summary">{@standing?.summary() else "Nobody has any points yet."}</p>
@@ -50,7 +54,7 @@ view Bar(note: Note) {
 view Requirements(lead: Int, ticks: Int) {
   <div class="requirements">
     <label>
-      <span>"Lead" <span class="figure">"{max(lead, 0)} of {margin} points"</span></span>
+      <span>"Lead" <span class="figure">"{max(lead, 0)}, needs {margin}"</span></span>
       <progress max={margin} value={lead.clamp(0, margin)}></progress>
     </label>
     <label>

@@ -15,12 +15,12 @@ test "a lone note's points are its votes in each candidate's best mode" {
   wait(325ms)
   expect tab.texts(css(".race li small")).join(" ") == "900 600 300 300 300 700 0 400 600 600 300 0"
   expect summary(tab) == "C leads F by 200, and will be crowned if that lasts."
-  expect figures(tab) == ["200 of 30 points", "0.8 of 1.5 s"]
+  expect figures(tab) == ["200, needs 30", "0.8 of 1.5 s"]
   expect tab.texts(css(".goal")) == ["730 to challenge"]
   expect tab.texts(css(".race .challenger b")) == ["C"]
   settle()
   expect summary(tab) == "C is safe, 200 ahead of F."
-  expect figures(tab) == ["0 of 30 points", "0.0 of 1.5 s"]
+  expect figures(tab) == ["0, needs 30", "0.0 of 1.5 s"]
   expect tab.texts(css(".goal")) == ["930 to challenge"]
   expect tab.texts(css(".race .ruler b")) == ["C"]
 }

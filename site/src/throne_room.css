@@ -1,9 +1,11 @@
-svg { display: block; width: 100%; height: auto; max-height: max(15rem, 100dvh - 25rem); overflow: visible; }
+svg { display: block; width: 100%; height: auto; max-height: max(15rem, 100dvh - 22rem); overflow: visible; }
 
 .window path { fill: #2a2454; stroke: var(--line); stroke-width: 5; }
-.window .lead { fill: none; stroke-width: 3; }
+.window.lit path { fill: oklch(46% 0.1 var(--hue)); transition: fill 1s; }
+.window path.lead, .window.lit path.lead { fill: none; stroke-width: 3; }
 .ledge { fill: #4a3d75; }
 .floor { fill: #171029; transform: scaleX(3); transform-origin: center; }
+.ray { stroke: var(--tint); stroke-width: 5; stroke-linecap: round; opacity: 0; }
 
 .dais { transition: transform 0.55s ease; }
 .beam { fill: var(--parchment); }
@@ -13,6 +15,7 @@ svg { display: block; width: 100%; height: auto; max-height: max(15rem, 100dvh -
 
 @media (prefers-reduced-motion: no-preference) {
   .contested .throne { animation: wobble 0.22s ease-in-out infinite alternate; }
+  .ray { animation: burst 1.1s ease-out; }
   .waiting { animation: hover 1.8s ease-in-out infinite alternate; }
 }
 
@@ -23,6 +26,11 @@ svg { display: block; width: 100%; height: auto; max-height: max(15rem, 100dvh -
 @keyframes wobble {
   from { transform: rotate(-1.3deg); }
   to { transform: rotate(1.3deg); }
+}
+
+@keyframes burst {
+  from { opacity: 1; }
+  to { transform: translateY(-130px); }
 }
 
 @keyframes hover {

@@ -1,5 +1,6 @@
 // The picture of the court.
 import ./courtier { Courtier }
+import ./notes { Note }
 import ./session
 import ./tableau { Tableau, balcony, beam_thickness, beam_width, floor, middle, width }
 import ./wording
@@ -14,6 +15,7 @@ pub view ThroneRoom() {
     class.contested={session.court.throne.bid is not none}
   >
     <Hall/>
+    if session.court.ruler() is some(ruler) { <Fanfare key={ruler} ruler={ruler}/> }
     <g class="dais" style.transform="translate({middle}px, {@scene.beam}px)">
       <Throne is_empty={session.court.ruler() is none}/>
       <rect class="beam" x={-beam_width / 2.0} width={beam_width} height={beam_thickness} rx="3"/>
@@ -31,7 +33,11 @@ view Hall() {
   </defs>
   <ellipse cx={middle} cy="205" rx="300" ry="205" fill="url(#glow)"/>
   for x in [106, 774] {
-    <g class="window" transform="translate({x} 20)">
+    <g
+      class="window note-{session.court.ruler() else 0}"
+      class.lit={session.court.ruler() is not none}
+      transform="translate({x} 20)"
+    >
       <path d="M-38 118V50Q-38 14 0 0Q38 14 38 50V118Z"/>
       <path class="lead" d="M0 0V118M-38 54H38M-38 86H38"/>
     </g>
@@ -51,6 +57,17 @@ view Hall() {
   <rect class="floor" y={floor} width={width} height={tableau.height - floor}/>
 }
 
+// A new ruler's color bursts out from the throne.
+view Fanfare(ruler: Note) {
+  <g class="fanfare note-{ruler}">
+    <g transform="translate({middle} 130)">
+      for ray in 0..16 {
+        <g transform="rotate({F64(ray) * 22.5})"><path class="ray" d="M0 -70V-100"/></g>
+      }
+    </g>
+  </g>
+}
+
 // Its feet are at the origin.
 view Throne(is_empty: Bool) {
   <g class="throne">
@@ -59,7 +76,7 @@ view Throne(is_empty: Bool) {
     <circle class="gilt" cx="-52" cy="-143" r="7"/>
     <circle class="gilt" cx="52" cy="-143" r="7"/>
     <circle class="gilt" cy="-180" r="7"/>
-    <path class="gilt" d="M-66 -78H-52V-38H52V-78H66V0H52Q50 -20 30 -22H-30Q-50 -20 -52 0H-66Z"/>
+    <path class="gilt" d="M-66 -78H-52V-42H52V-78H66V0H52Q50 -20 30 -22H-30Q-50 -20 -52 0H-66Z"/>
     <circle class="gilt" cx="-59" cy="-80" r="10"/>
     <circle class="gilt" cx="59" cy="-80" r="10"/>
     <rect class="cushion" x="-51" y="-52" width="102" height="17" rx="8"/>

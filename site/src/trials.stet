@@ -15,6 +15,11 @@ pub view Trials(trial: Trial) {
   <Allowance attempt={trial.attempt}/>
   <p role="status" class="verdict is-{trial.attempt.verdict.name}">{announcement(trial)}</p>
   <div class="actions">
+    <button class="small" on.click={session.try_again(@puzzle)}>"Try again"</button>
+    <button class="small ghost" on.click={session.demonstrate(@puzzle)}>"Show me"</button>
+    <button class="small ghost" on.click={session.begin(@puzzle.in_next_key())}>
+      "Another key"
+    </button>
     if trial.attempt.verdict == :won and not trial.is_demonstration {
       <button
         class="small primary"
@@ -23,11 +28,6 @@ pub view Trials(trial: Trial) {
         "Next"
       </button>
     }
-    <button class="small" on.click={session.try_again(@puzzle)}>"Try again"</button>
-    <button class="small ghost" on.click={session.demonstrate(@puzzle)}>"Show me"</button>
-    <button class="small ghost" on.click={session.begin(@puzzle.in_next_key())}>
-      "Another key"
-    </button>
   </div>
   <Hint key={@puzzle.challenge.name} text={@puzzle.hint()}/>
 }

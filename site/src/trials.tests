@@ -39,6 +39,7 @@ test "a note can be crowned without being played, and playing it loses" {
   play(tab, "d:3 j:3 l:3 y:3")
   settle()
   expect verdict(tab) == "You won, with 4 notes!" and headline(tab) == "A minor rules"
+  expect tab.is_visible("held up by its supporters alone")
 }
 
 test "running out of notes loses, and so does playing on" {

@@ -1,4 +1,5 @@
 // How the page puts things into words.
+import ./evidence { Case }
 import ./modes { Mode }
 import ./notes { Note }
 import ./performance
@@ -8,6 +9,12 @@ import ./tableau { Part, Tableau }
 pub fn title(note: Note, mode: Mode?) -> Text {
   known = mode else return notes.name(note)
   "{notes.name(note)} {known.label}"
+}
+
+// What's worth saying about a ruler.
+pub fn character(case: Case) -> Text {
+  if case.shares[0] == 0 and case.points > 0 { return "held up by its supporters alone" }
+  case.heard_mode()?.mood else "major or minor? Play its third to say"
 }
 
 pub fn signed(points: Int) -> Text {
