@@ -9,7 +9,7 @@ var is_tab_visible = true
 var volume = 80
 
 live pitches: List<Pitch> = match session.court.ruler() {
-  some(ruler) if @is_drone_on and @is_tab_visible => {
+  some(ruler) if @is_drone_on => {
     speaker.drone_pitches(ruler, session.court.cases[ruler].heard_mode())
   }
   else => []
@@ -22,15 +22,20 @@ task follow_ruler {
 }
 
 task follow_volume {
-  restart on @volume
+  restart on @volume, @is_tab_visible
 
-  Speaker.set_volume(@volume)
+  Speaker.set_volume(if @is_tab_visible { @volume } else { 0 })
 }
 
-// Nobody wants to hunt for the tab that's humming.
+// A hidden tab's clock stops, so a tune would hang on one note. Nobody wants to hunt for the tab
+// that's humming.
 task follow_tab {
   loop {
     await Window.wait_for(["visibilitychange"])
+
+    // A page that's closing is hidden too, after a test's speaker has gone. It never gets past
+    // this.
+    await sleep(10ms)
     @is_tab_visible = Window.is_visible()
   }
 }

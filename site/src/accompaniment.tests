@@ -1,4 +1,4 @@
-import test_tabs
+import test_tabs { wait }
 import ./playing { Ear, open_page, play, settle }
 
 with test_tabs, Speaker = Ear {}
@@ -28,7 +28,7 @@ test "each key sounds and stops once" {
   expect Speaker.release.calls.map(call => call.args.pitch) == [60, 76, 61]
 }
 
-test "the drone stops for its switch, a hidden tab or an empty throne" {
+test "the drone stops for its switch or an empty throne" {
   tab = open_page()
   play(tab, "g")
   settle()
@@ -36,16 +36,17 @@ test "the drone stops for its switch, a hidden tab or an empty throne" {
   expect drone().is_empty()
   tab.click("Drone")
   expect drone() == [43, 50, 55]
-  tab.hide()
-  expect drone().is_empty()
-  tab.show()
-  expect drone() == [43, 50, 55]
   tab.click("Start over")
   expect drone().is_empty()
 }
 
-test "the slider sets the volume" {
+test "the slider sets the volume, and a hidden tab is silent" {
   tab = open_page()
   tab.type("Volume", "35")
-  expect Speaker.set_volume.calls.map(call => call.args.percent) == [80, 35]
+  tab.click("Greensleeves")
+  tab.hide()
+  wait(10ms)
+  tab.show()
+  wait(10ms)
+  expect Speaker.set_volume.calls.map(call => call.args.percent) == [80, 35, 0, 35]
 }

@@ -52,3 +52,10 @@ test "on a phone nothing spills over, and the keyboard stays in reach" {
   keyboard = tab.bounding_box(css(".keyboard"))
   expect (keyboard.y + keyboard.height - 700.0).abs() < 1.0
 }
+
+test "nothing that's done at random breaks the page" {
+  set_time_limit(300s)
+  tab = open_page()
+  tab.set_frame_rate(5)
+  tab.run_random_steps(60)
+}

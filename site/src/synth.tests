@@ -11,4 +11,8 @@ test "the browser accepts every call that the real synthesizer makes" with test_
   tab.type("Volume", "0")
   tab.click("Drone")
   expect headline(tab) == "C major rules"
+  tab.hide()
+  tab.show()
+  tab.reload()
+  expect headline(tab) == "The throne is empty"
 }
