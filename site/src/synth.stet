@@ -75,19 +75,22 @@ fn change_drone(pitches: [Pitch]) {
   }
 }
 
-// Two saws that are slightly out of tune beat slowly against each other. Higher reeds are quieter.
+// Two saws that are slightly out of tune beat slowly against each other. They're unequal so that
+// they never cancel. Higher reeds are quieter.
 fn reed(current: Rig, pitch: Pitch) -> Voice {
   context = current.context
   level = GainNode(context, gain: 0.0)
-  level.gain.set_target_at_time(3.0 / frequency(pitch), context.current_time, 0.3)
+  level.gain.set_target_at_time(6.5 / frequency(pitch), context.current_time, 0.3)
   level.connect(current.input)
   filter = BiquadFilterNode(context, type: :lowpass, frequency: 700.0)
   filter.connect(level)
 
   var oscillators = List<OscillatorNode>()
-  for cents in [-2.0, 3.0] {
+  for (cents, gain) in [(0.0, 1.0), (5.0, 0.35)] {
     saw = OscillatorNode(context, frequency: frequency(pitch), detune: cents, type: :sawtooth)
-    saw.connect(filter)
+    mix = GainNode(context, gain: gain)
+    saw.connect(mix)
+    mix.connect(filter)
     saw.start()
     oscillators.push(saw)
   }
