@@ -32,6 +32,21 @@ pub proof fn rulers_earn_the_throne(events: [Event], courts: [Court], at: Int, n
   bid_keeps_time(events, courts, at - 1, note)
 }
 
+// However the player stabs at the keys, the drone can't flicker. Nobody is crowned until the set
+// time has passed since the last coronation.
+pub proof fn reigns_last(events: [Event], courts: [Court], crowned_at: Int, at: Int) {
+  require is_history(events, courts) and 0 < crowned_at <= at <= events.size
+  require courts[crowned_at].ruler() != courts[crowned_at - 1].ruler()
+
+  spec elapsed = events[crowned_at..at].count(event => event is :tick)
+  claim if elapsed < throne.hold_ticks {
+    courts[at].ruler() == courts[crowned_at].ruler()
+      and (courts[at].throne.bid?.ticks else 0) <= elapsed
+  }
+
+  if at > crowned_at { reigns_last(events, courts, crowned_at, at - 1) }
+}
+
 // The challenger that the page shows is the note that's leading, and its clock is right.
 pub proof fn bid_keeps_time(events: [Event], courts: [Court], at: Int, note: Note) {
   require is_history(events, courts) and 0 <= at <= events.size

@@ -56,6 +56,12 @@ pub fn Throne.new() -> Throne { Throne { ruler: none, bid: none } }
 pub fn Throne.after(self, points: [Int], is_tick: Bool) -> Throne {
   require points.size == 12
 
+  // The player is never shown a new home note while another has as good a case.
+  claim if result.ruler != @ruler {
+    result.ruler is some(heir)
+      and every other in 0..12 { other == heir or points[other] < points[heir] }
+  }
+
   note = leader(points, @ruler) else return Throne { ruler: @ruler, bid: none }
   ticks = match @bid {
     some(bid) if bid.note == note => if is_tick { bid.ticks + 1 } else { bid.ticks }
