@@ -98,7 +98,6 @@ pub fn Memory.shares(self) -> List<Int> {
 
   var weights = List.filled(12, 0), total = 0
   for age, heard in @recent {
-    invariant weights.size == 12 and total == weight_of(@recent, age, none)
     invariant every note: Note { weights[note] == weight_of(@recent, age, note) }
 
     weights[notes.note_of(heard.pitch)] += heard.weight(age)

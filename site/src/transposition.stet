@@ -120,17 +120,6 @@ proof fn cases_move(from: [Int], to: [Int], semitones: Int) {
 
   prove every note: Note {
     evidence.seen_from(moved(note, semitones), to) == evidence.seen_from(note, from)
-  } by {
-    view_moves(from, to, semitones, note)
-  }
-}
-
-proof fn view_moves(from: [Int], to: [Int], semitones: Int, home: Note) {
-  require is_rotated(from, to, semitones)
-  claim evidence.seen_from(moved(home, semitones), to) == evidence.seen_from(home, from)
-
-  prove every step in 0..12 {
-    moved(moved(home, semitones), step) == moved(moved(home, step), semitones)
   }
 }
 
