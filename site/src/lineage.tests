@@ -50,6 +50,7 @@ test "a second replay starts from the original, and a held key doesn't stick" {
   tab.click("Replay 3 semitones higher")
   settle()
   expect own_line(tab) == ["D"] and echoed_line(tab) == ["F"] and keys_down(tab).is_empty()
+  expect tab.attribute(css(".own .ruler"), "title") == "Crowned at note 1, with a lead of 200"
   tab.click("Start over")
   expect tab.is_visible("Nobody has been crowned yet.")
 }

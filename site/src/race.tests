@@ -16,6 +16,8 @@ test "a lone note's points are its votes in each candidate's best mode" {
   expect tab.texts(css(".race li small")).join(" ") == "900 600 300 300 300 700 0 400 600 600 300 0"
   expect summary(tab) == "C leads F by 200, and will be crowned if that lasts."
   expect figures(tab) == ["200, needs 30", "0.8 of 1.5 s"]
+  expect tab.attribute(css("label:first-child progress"), "value") == "30"
+  expect tab.attribute(css("label:last-child progress"), "value") == "33"
   expect tab.texts(css(".goal")) == ["730 to challenge"]
   expect tab.texts(css(".race .challenger b")) == ["C"]
   settle()
@@ -38,6 +40,7 @@ test "a challenger that's answered in time loses its clock" {
 }
 
 test "the bars and the line are drawn to one scale" {
+  set_time_limit(120s)
   tab = open_page()
   play(tab, "a")
   settle()

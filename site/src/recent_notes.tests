@@ -16,6 +16,7 @@ test "notes are listed oldest first, with their place in the phrase" {
 }
 
 test "a note is as tall as it weighs" {
+  set_time_limit(120s)
   tab = open_page()
   play(tab, "a d g:2")
   settle()

@@ -30,3 +30,11 @@ test "a whole scale of supporters fits under the beam without touching" {
     expect (figure.x + figure.radius - middle).abs() <= beam_width / 2.0
   }
 }
+
+test "a challenger climbs the ladder, and then walks along the beam to the throne" {
+  var figure = Figure { note: 0, part: :challenger, points: 0, x: 0.0, y: 0.0, radius: 0.0 }
+  figure.go_up_ladder(0.0, raised_beam)
+  expect (figure.x, figure.y + figure.radius) == (ladder_x, floor)
+  figure.go_up_ladder(1.0, raised_beam)
+  expect (figure.x, figure.y + figure.radius) == (middle + 90.0, raised_beam)
+}

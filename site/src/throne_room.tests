@@ -25,3 +25,14 @@ test "a challenger sets out for the throne, and a note sings while it's held" {
   wait(500ms)
   expect description(tab) == "Challenging: G." and tab.texts(css(".singing .name")) == ["G"]
 }
+
+test "the supporters' stems reach the beam" {
+  set_time_limit(120s)
+  tab = open_page()
+  tab.set_reduced_motion(true)
+  play(tab, "a:2 d g a:2")
+  settle()
+  beam = tab.bounding_box(css(".beam"))
+  stems = tab.bounding_boxes(css(".is-supporter .stem"))
+  expect stems.size == 2 and stems.all(stem => (stem.y - beam.y - beam.height).abs() < 1.0)
+}

@@ -1,4 +1,4 @@
-import test_tabs { BrowserTab, css, wait }
+import test_tabs { BrowserTab, css, role, wait }
 import ./playing { Ear, headline, keys_down, open_page, play, settle }
 import ./speaker { Speaker }
 
@@ -51,7 +51,8 @@ test "running out of notes loses, and so does playing on" {
   tab.click("Try again")
   play(tab, "h h:6")
   settle()
-  expect verdict(tab) == "That was one note too many." and tab.is_visible("A Single Blow")
+  expect verdict(tab) == "That was one note too many."
+    and tab.is_visible(role(:button, "A Single Blow"))
 }
 
 test "a demonstration wins nothing, and the next key starts a real attempt" {
@@ -59,7 +60,8 @@ test "a demonstration wins nothing, and the next key starts a real attempt" {
   tab.click("Show me")
   expect keys_down(tab) == ["A"]
   settle()
-  expect verdict(tab) == "That's one way. Now find yours." and tab.is_visible("A Single Blow")
+  expect verdict(tab) == "That's one way. Now find yours."
+    and tab.is_visible(role(:button, "A Single Blow"))
   play(tab, "u:6")
   settle()
   expect verdict(tab) == "You won, with 1 note!" and tab.is_visible("A Single Blow, won")
