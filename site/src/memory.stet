@@ -45,20 +45,25 @@ fn Heard.released(self, pitch: Pitch) -> Heard {
   Heard { ..self, is_held: @is_held and @pitch != pitch }
 }
 
-// The newest note comes first, so a note's position is its age.
-pub type Memory { pub readonly recent: List<Heard>, pub readonly quiet_ticks: Rest = 0 }
+// The newest note comes first, so a note's position is its age. The keys that are down have a list
+// of their own, since a key can still be held after its note has been forgotten.
+pub type Memory {
+  pub readonly recent: List<Heard>,
+  pub readonly keys_down: List<Pitch> = [],
+  pub readonly quiet_ticks: Rest = 0,
+}
   claim @recent.size <= capacity
 
 pub fn Memory.new() -> Memory { Memory { recent: [] } }
 
 pub fn Memory.is_in_phrase(self) -> Bool { @recent.size > 0 and not @recent[0].closes_phrase }
 
-pub fn Memory.is_sounding(self) -> Bool { @recent.any(heard => heard.is_held) }
+pub fn Memory.is_sounding(self) -> Bool { not @keys_down.is_empty() }
 
 pub fn Memory.after(self, event: Event) -> Memory {
   match event {
     :press(pitch) => @after_press(pitch)
-    :release(pitch) => Memory { ..self, recent: @recent.map(heard => heard.released(pitch)) }
+    :release(pitch) => @after_release(pitch)
     :tick => @after_tick()
   }
 }
@@ -66,12 +71,20 @@ pub fn Memory.after(self, event: Event) -> Memory {
 fn Memory.after_press(self, pitch: Pitch) -> Memory {
   var recent: List<Heard> = [Heard { pitch, opens_phrase: not @is_in_phrase() }]
   recent.extend(@recent[..min(@recent.size, capacity - 1)])
-  Memory { recent }
+  Memory { recent, keys_down: copy @keys_down + [pitch] }
+}
+
+fn Memory.after_release(self, pitch: Pitch) -> Memory {
+  Memory {
+    ..self,
+    recent: @recent.map(heard => heard.released(pitch)),
+    keys_down: @keys_down.filter(other => other != pitch),
+  }
 }
 
 fn Memory.after_tick(self) -> Memory {
   if @is_sounding() {
-    return Memory { recent: @recent.map(heard => heard.lengthened()) }
+    return Memory { recent: @recent.map(heard => heard.lengthened()), keys_down: copy @keys_down }
   }
 
   var recent = copy @recent

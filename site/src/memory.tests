@@ -50,3 +50,11 @@ test "the twenty-fifth note pushes out the first" {
   expect remember(perform("G4:6 " + "C4 ".repeat(23))).shares()[g] > 0
   expect remember(perform("G4:6 " + "C4 ".repeat(24))).shares()[g] == 0
 }
+
+test "a held key keeps its phrase open, even once the court has forgotten its note" {
+  over_a_pedal = [Event.press(60)] + perform("E4 G4 ".repeat(each(1, 2, 11, 12, 30)) + "| |")
+  expect remember(over_a_pedal).recent.all(heard => not heard.closes_phrase)
+
+  almost = remember(over_a_pedal + [Event.release(60)] + List.filled(29, Event.tick))
+  expect almost.is_in_phrase() and almost.after(:tick).recent[0].closes_phrase
+}

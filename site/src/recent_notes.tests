@@ -15,6 +15,17 @@ test "notes are listed oldest first, with their place in the phrase" {
   expect tab.texts(css(".recent li")) == ["C first", "E", "G last", "B♭ alone", "A first"]
 }
 
+test "no note is marked last while an older one is still held" {
+  tab = open_page()
+  tab.key_down("a")
+  play(tab, "d g ".repeat(12))
+  settle()
+  expect tab.texts(css(".recent li")).join(" ") == "E G ".repeat(12).trim()
+  tab.key_up("a")
+  settle()
+  expect tab.texts(css(".recent li")).last() == "G last"
+}
+
 test "a note is as tall as it weighs" {
   set_time_limit(120s)
   tab = open_page()

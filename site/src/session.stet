@@ -41,7 +41,7 @@ live victory: Challenge? = match @scene {
   else => none
 }
 
-pub var sounding: List<Pitch> = []
+pub live sounding: List<Pitch> = @court.memory.keys_down
 var fingers = Map<Finger, Pitch>()
 
 // What the page has yet to play by itself. The next event comes last.
@@ -53,14 +53,8 @@ pub live tune: Tune? = if @is_playing_back and @scene is :free { @chosen_tune } 
 
 fn happen(event: Event) {
   match event {
-    :press(pitch) => {
-      @sounding.push(pitch)
-      Speaker.press(pitch)
-    }
-    :release(pitch) => {
-      @sounding.retain(other => other != pitch)
-      Speaker.release(pitch)
-    }
+    :press(pitch) => Speaker.press(pitch)
+    :release(pitch) => Speaker.release(pitch)
     :tick => {}
   }
 

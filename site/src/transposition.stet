@@ -43,8 +43,14 @@ spec fn is_moved_heard(from: Heard, to: Heard, semitones: Int) -> Bool {
   to.pitch == from.pitch + semitones and to == Heard { ..from, pitch: to.pitch }
 }
 
+spec fn are_moved_keys(from: [Int], to: [Int], semitones: Int) -> Bool {
+  (every pitch in from { to.has(pitch + semitones) })
+    and every pitch in to { from.has(pitch - semitones) }
+}
+
 spec fn is_moved_memory(from: Memory, to: Memory, semitones: Int) -> Bool {
   from.quiet_ticks == to.quiet_ticks
+    and are_moved_keys(from.keys_down, to.keys_down, semitones)
     and from.recent.size == to.recent.size
     and every age in 0..from.recent.size {
       is_moved_heard(from.recent[age], to.recent[age], semitones)
