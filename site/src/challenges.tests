@@ -16,8 +16,8 @@ test "every challenge can be won in every key" {
     var puzzle = Puzzle { challenge }, rulers = Set<Int>()
     for _ in 0..12 {
       start = puzzle.after_opening()
-      expect start.verdict == :open and start.used() == 0 and start.court.is_settled()
-      _ = rulers.add(start.court.ruler() else panic("the opening crowns a note"))
+      expect start.verdict == :open and start.used() == 0 and start.court().is_settled()
+      _ = rulers.add(start.court().ruler() else panic("the opening crowns a note"))
       expect verdict_on(puzzle, puzzle.solution() + List.filled(90, Event.tick)) == :won
       puzzle = puzzle.in_next_key()
     }

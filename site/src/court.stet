@@ -93,10 +93,51 @@ pub spec fn is_history(events: [Event], courts: [Court]) -> Bool {
     }
 }
 
+pub spec data History { courts: [Court] }
+
+pub spec fn History.ends_in(self, events: [Event], court: Court) -> Bool {
+  is_history(events, @courts) and identical(@courts[events.size], court)
+}
+
+// Whether `court` is the last in a history of this performance.
+pub spec fn is_judgment(events: [Event], court: Court) -> Bool {
+  any history: History { history.ends_in(events, court) }
+}
+
+pub proof fn judgment_begins(court: Court) {
+  require Court() returns _ and identical(Court(), court)
+  claim is_judgment([], court)
+
+  prove History { courts: [court] }.ends_in([], court)
+}
+
+pub proof fn judgment_goes_on(events: [Event], court: Court, event: Event) {
+  require is_judgment(events, court) and court.after(event) returns _
+  claim is_judgment(events + [event], court.after(event))
+
+  prove every history: History {
+    if history.ends_in(events, court) { is_judgment(events + [event], court.after(event)) }
+  } by {
+    prove History { courts: history.courts + [court.after(event)] }.ends_in(
+      events + [event],
+      court.after(event),
+    )
+  }
+}
+
 // The court at the end of a performance.
 pub fn judge(events: [Event]) -> Court {
+  claim is_judgment(events, result)
+
   var court = Court()
-  for event in events { court = court.after(event) }
+  proof judgment_begins(court)
+  for at, event in events {
+    invariant is_judgment(events[..at], court)
+
+    next = court.after(event)
+    proof judgment_goes_on(events[..at], court, event)
+    court = next
+  }
 
   court
 }

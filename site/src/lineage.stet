@@ -23,7 +23,7 @@ pub view Lineage() {
             <div class="own"><Ruler reign={reign}/></div>
             if @echo is some(replay) {
               <div class="echoed">
-                if replay.court.reigns.get(position) is some(moved) {
+                if replay.hearing.court.reigns.get(position) is some(moved) {
                   <Ruler reign={moved}/>
                 } else {
                   <span class="ruler">"?"</span>
@@ -76,7 +76,10 @@ fn outcome(replay: Echo) -> Text {
 
   reigns = session.own_court.reigns
   expected = reigns.map(reign => notes.moved(reign.note, replay.semitones))
-  if replay.court.reigns.map(reign => reign.note) != expected { return "The rulers differ." }
+  if replay.hearing.court.reigns.map(reign => reign.note) != expected {
+    return "The rulers differ."
+  }
+
   if reigns.is_empty() {
     "Nobody was crowned this time either."
   } else {

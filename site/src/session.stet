@@ -2,6 +2,7 @@
 import ./attempt { Attempt }
 import ./challenges { Challenge, Puzzle }
 import ./court { Court }
+import ./hearing { Hearing }
 import ./notes { Pitch }
 import ./performance { Event }
 import ./progress
@@ -15,7 +16,7 @@ const bell_c = 72
 pub type Finger = typing(code: Text) | pointer(id: Int) | button
 
 // The player's own performance, played again in another key and judged from the start.
-pub data Echo { semitones: Int, court: Court }
+pub data Echo { semitones: Int, hearing: Hearing }
 
 // In a demonstration the page plays the answer too, so a win doesn't count.
 pub data Trial { puzzle: Puzzle, attempt: Attempt, is_demonstration: Bool = false }
@@ -23,15 +24,16 @@ pub data Trial { puzzle: Puzzle, attempt: Attempt, is_demonstration: Bool = fals
 pub type Scene = free | echo(Echo) | trial(Trial)
 
 // The player's own performance and its court are kept while another scene is showing.
-var recording: List<Event> = []
-pub var own_court = Court()
+var own = Hearing()
 pub var scene = Scene.free
+
+pub live own_court: Court = @own.court
 
 // The court that's on show.
 pub live court: Court = match @scene {
   :free => @own_court
-  :echo(echo) => echo.court
-  :trial(trial) => trial.attempt.court
+  :echo(echo) => echo.hearing.court
+  :trial(trial) => trial.attempt.court()
 }
 
 // The challenge on show, if the player has won it.
@@ -61,18 +63,13 @@ fn happen(event: Event) {
   last_ruler = @court.ruler()
   had_won = @victory is not none
   match edit @scene {
-    :free => record(event)
-    :echo(echo) => echo.court = echo.court.after(event)
+    :free => @own.hear(event)
+    :echo(echo) => echo.hearing.hear(event)
     :trial(trial) => trial.attempt.hear(event)
   }
 
   if @court.ruler() != last_ruler and @court.ruler() is some(ruler) { Speaker.ring(bell_c + ruler) }
   if not had_won and @victory is some(challenge) { progress.record_win(challenge) }
-}
-
-fn record(event: Event) {
-  @recording.push(event)
-  @own_court = @own_court.after(event)
 }
 
 // A finger that was on another key lets go of that first.
@@ -115,18 +112,17 @@ pub fn play_freely() {
 
 pub fn start_over() {
   play_freely()
-  @recording = []
-  @own_court = Court()
+  @own = Hearing()
 }
 
 pub fn replay(semitones: Int) {
   play_freely()
 
   // A bid that's under way is seen through first, so that the two lines of rulers end together.
-  while not @own_court.is_settled() { record(:tick) }
+  while not @own_court.is_settled() { @own.hear(:tick) }
 
-  @scene = :echo(Echo { semitones, court: Court() })
-  start_playback(performance.transposed(@recording, semitones))
+  @scene = :echo(Echo { semitones, hearing: Hearing() })
+  start_playback(performance.transposed(@own.events, semitones))
 }
 
 pub fn play_tune(tune: Tune) {

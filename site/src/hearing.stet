@@ -1,0 +1,24 @@
+// A performance so far, and the court that has heard it. Every court that the page shows is kept in
+// one of these, so all that's proved of a history is true of it.
+import ./court { Court, is_judgment }
+import ./performance { Event }
+
+pub type Hearing { pub readonly events: List<Event>, pub readonly court: Court }
+  claim is_judgment(@events, @court)
+
+pub fn Hearing.new() -> Hearing {
+  claim result.events.is_empty()
+
+  opening = Court()
+  proof court.judgment_begins(opening)
+  Hearing { events: [], court: opening }
+}
+
+pub fn Hearing.hear(edit self, event: Event) {
+  claim @events == old @events + [event]
+
+  next = @court.after(event)
+  proof court.judgment_goes_on(@events, @court, event)
+  @court = next
+  @events.push(event)
+}
