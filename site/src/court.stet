@@ -17,6 +17,8 @@ pub type Court {
   pub readonly notes_played: Int,
 }
   claim @cases.size == 12
+  // Nobody in the line of rulers was crowned with less than the margin.
+  claim every reign in @reigns { reign.lead >= throne.margin }
   // The last in the line of rulers is the one on the throne.
   claim if @reigns.is_empty() {
     @throne.ruler is none
@@ -43,6 +45,16 @@ pub fn Court.after(self, event: Event) -> Court {
   claim result.memory == @memory.after(event)
   claim result.cases == evidence.cases(result.memory.shares())
   claim result.throne == @throne.after(result.points(), event is :tick)
+  claim result.notes_played == @notes_played + (if event is :press(_) { 1 } else { 0 })
+
+  // The line of rulers gains an entry at each coronation, and changes at no other time.
+  claim if result.ruler() != @ruler() and result.ruler() is some(heir) {
+    lead = result.points()[heir] - result.points()[opponent(result.points(), @ruler(), heir)]
+    mode = result.cases[heir].heard_mode()
+    result.reigns == @reigns + [Reign { note: heir, mode, lead, notes_played: result.notes_played }]
+  } else {
+    result.reigns == @reigns
+  }
 
   memory = @memory.after(event)
   cases = evidence.cases(memory.shares())

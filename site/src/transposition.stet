@@ -1,10 +1,38 @@
 // The proof that transposing a performance transposes its rulers. Nothing here runs in the page.
-import ./court { Court, is_history }
+import ./court { Court, History, Reign, is_history, is_judgment, opponent }
 import ./evidence
 import ./memory { Heard, Memory, weight_of }
 import ./notes { Note, moved }
 import ./performance { Event, is_moved_event, is_transposition }
 import ./throne { Throne, is_leading, leader }
+
+// What a replay shows. The line of rulers is as long as the original's, and each is moved by the
+// same number of semitones, with the same mode and lead, and crowned at the same note. Any Hearing,
+// and any answer of `judge`, is such a judgment.
+pub proof fn line_moves_with_the_music(
+  events: [Event],
+  court: Court,
+  other_events: [Event],
+  other_court: Court,
+  semitones: Int,
+) {
+  require is_judgment(events, court) and is_judgment(other_events, other_court)
+  require is_transposition(events, other_events, semitones)
+  claim is_moved_line(court.reigns, other_court.reigns, semitones)
+  claim is_moved_note(court.ruler(), other_court.ruler(), semitones)
+
+  prove every history: History {
+    every other: History {
+      if history.ends_in(events, court) and other.ends_in(other_events, other_court) {
+        is_moved_court(court, other_court, semitones)
+      }
+    }
+  } by {
+    rulers_move_with_the_music(
+      events, history.courts, other_events, other.courts, semitones, events.size,
+    )
+  }
+}
 
 // At every moment of a transposed performance, the ruler is the original's, moved by the same
 // number of semitones. Its case is the same too, and that includes its mode.
@@ -70,9 +98,17 @@ spec fn is_moved_throne(from: Throne, to: Throne, semitones: Int) -> Bool {
     and from.bid?.ticks == to.bid?.ticks
 }
 
+spec fn is_moved_line(from: [Reign], to: [Reign], semitones: Int) -> Bool {
+  from.size == to.size and every i in 0..from.size {
+    to[i] == Reign { ..from[i], note: moved(from[i].note, semitones) }
+  }
+}
+
 spec fn is_moved_court(from: Court, to: Court, semitones: Int) -> Bool {
   is_moved_memory(from.memory, to.memory, semitones)
     and is_moved_throne(from.throne, to.throne, semitones)
+    and is_moved_line(from.reigns, to.reigns, semitones)
+    and from.notes_played == to.notes_played
     and every note: Note { to.cases[moved(note, semitones)] == from.cases[note] }
 }
 
@@ -92,6 +128,37 @@ proof fn court_moves(from: Court, event: Event, to: Court, other: Event, semiton
     event is :tick,
     semitones,
   )
+
+  if from.after(event).ruler() is some(heir) {
+    winning_lead_moves(
+      from.after(event).points(),
+      from.ruler(),
+      to.after(other).points(),
+      to.ruler(),
+      semitones,
+      heir,
+    )
+  }
+}
+
+// Notes that tie for second place may swap places, but the lead over them is the same.
+proof fn winning_lead_moves(
+  points: [Int],
+  ruler: Note?,
+  other_points: [Int],
+  other_ruler: Note?,
+  semitones: Int,
+  heir: Note,
+) {
+  require is_rotated(points, other_points, semitones)
+    and is_moved_note(ruler, other_ruler, semitones)
+  claim other_points[opponent(other_points, other_ruler, moved(heir, semitones))]
+    == points[opponent(points, ruler, heir)]
+
+  spec rival = opponent(other_points, other_ruler, moved(heir, semitones))
+  prove moved(moved_back(rival, semitones), semitones) == rival
+  prove other_points[moved(opponent(points, ruler, heir), semitones)]
+    == points[opponent(points, ruler, heir)]
 }
 
 proof fn memory_moves(from: Memory, event: Event, to: Memory, other: Event, semitones: Int) {
