@@ -9,6 +9,15 @@ pub data Contest { contender: Note, opponent: Note, lead: Int, ticks: Int? }
 
 // There's no contest until something has been played.
 pub fn of(now: Court) -> Contest? {
+  claim (result is none) == (now.notes_played == 0)
+
+  // The clock that's shown belongs to the note that's named, whose lead is at least the margin.
+  claim if result is some(shown) and now.throne.bid is some(bid) {
+    shown.contender == bid.note and shown.ticks == bid.ticks and shown.lead >= throne.margin
+  }
+
+  claim if result is some(shown) and now.throne.bid is none { shown.ticks is none }
+
   if now.notes_played == 0 { return none }
   points = now.points()
   contender = court.best_except(points, now.ruler())

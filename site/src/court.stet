@@ -16,7 +16,10 @@ pub type Court {
   pub readonly reigns: List<Reign>,
   pub readonly notes_played: Int,
 }
-  claim @cases.size == 12
+  claim @cases.size == 12 and @cases == evidence.cases(@memory.shares())
+  claim if @throne.bid is some(bid) {
+    throne.is_leading(@cases.map(case => case.points), @throne.ruler, bid.note)
+  }
   // Nobody in the line of rulers was crowned with less than the margin.
   claim every reign in @reigns { reign.lead >= throne.margin }
   // The last in the line of rulers is the one on the throne.
@@ -41,9 +44,36 @@ pub fn Court.ruler(self) -> Note? { @throne.ruler }
 
 pub fn Court.points(self) -> List<Int> { @cases.map(case => case.points) }
 
+// What each percent of the voter's share counts for, in the candidate's best mode.
+pub fn Court.vote(self, candidate: Note, voter: Note) -> Int {
+  @cases[candidate].mode.vote(notes.interval(candidate, voter))
+}
+
+// The points that the voter gives to the candidate.
+pub fn Court.points_from(self, candidate: Note, voter: Note) -> Int {
+  claim result == @memory.shares()[voter] * @vote(candidate, voter)
+  claim @memory.shares()[voter] > 0 or result == 0
+
+  @cases[candidate].points_from(notes.interval(candidate, voter))
+}
+
+// The twelve notes' votes for a candidate add up to the points by which the throne is decided.
+pub proof fn votes_add_up(court: Court, candidate: Note, given: [Int]) {
+  require given.size == 12 and every voter: Note {
+    given[voter] == court.memory.shares()[voter] * court.vote(candidate, voter)
+  }
+
+  claim given.sum() == court.points()[candidate]
+
+  // A case is summed from its own note up, and not from C.
+  spec case = court.cases[candidate]
+  spec steps = range_list(0, 12).map(step => case.shares[step] * case.mode.vote(step))
+  prove given == steps[12 - candidate..] + steps[..12 - candidate]
+  prove steps == steps[..12 - candidate] + steps[12 - candidate..]
+}
+
 pub fn Court.after(self, event: Event) -> Court {
   claim result.memory == @memory.after(event)
-  claim result.cases == evidence.cases(result.memory.shares())
   claim result.throne == @throne.after(result.points(), event is :tick)
   claim result.notes_played == @notes_played + (if event is :press(_) { 1 } else { 0 })
 

@@ -5,9 +5,20 @@ import ./notes { Interval, Note }
 
 // `shares` goes up by semitones from the candidate, and not from C. A case is worked out from that
 // alone, so no note can be favored for its name.
-pub data Case { shares: List<Int>, mode: Mode, points: Int }
+pub type Case { pub readonly shares: List<Int>, pub readonly mode: Mode, pub readonly points: Int }
+  claim @shares.size == 12 and @points == total_vote(@mode, @shares)
+  claim every other: Mode { total_vote(other, @shares) <= @points }
+
+pub spec fn total_vote(mode: Mode, shares: [Int]) -> Int {
+  require shares.size == 12
+
+  range_list(0, 12).sum(step => shares[step] * mode.vote(step))
+}
 
 fn points_in(mode: Mode, shares: [Int]) -> Int {
+  require shares.size == 12
+  claim result == total_vote(mode, shares)
+
   var points = 0
   for step in 0..12 { points += shares[step] * mode.vote(step) }
 
@@ -16,6 +27,9 @@ fn points_in(mode: Mode, shares: [Int]) -> Int {
 
 // A candidate is judged in whichever mode suits it best.
 pub fn Case.new(shares: [Int]) -> Case {
+  require shares.size == 12
+  claim result.shares == shares
+
   var mode = Mode.major, points = points_in(:major, shares)
   for other in Mode.all {
     other_points = points_in(other, shares)
@@ -45,5 +59,7 @@ pub fn seen_from(home: Note, shares: [Int]) -> List<Int> {
 
 // A case for each of the twelve notes, starting from C.
 pub fn cases(shares: [Int]) -> List<Case> {
+  require shares.size == 12
+
   List.filled_by(12, home => Case(seen_from(home, shares)))
 }

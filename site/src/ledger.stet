@@ -1,16 +1,11 @@
-// The arithmetic behind the two cases that matter, note by note.
-import fields
+// The table of votes.
 import extra/data_table
-import ./contest { Contest }
 import ./court { Court }
 import ./modes
 import ./notes { Note }
 import ./session
+import ./tally
 import ./wording
-
-// `first` and `second` are the points that the note gives to each of the two candidates.
-data Testimony { name: Text, note: Note, share: Int, first: Int, second: Int }
-Testimony is fields.Fields
 
 // A table that changed at every tick would be slow to draw, and too fast to read.
 var counted = Court()
@@ -22,28 +17,6 @@ task recount {
     await sleep(400ms)
     @counted = session.court
   }
-}
-
-// The ruler comes first, and on an empty throne the front runner does.
-fn candidates(now: Court, standing: Contest) -> (Note, Note) {
-  if now.ruler() is some(ruler) {
-    (ruler, standing.contender)
-  } else {
-    (standing.contender, standing.opponent)
-  }
-}
-
-fn testimonies(now: Court, first: Note, second: Note) -> List<Testimony> {
-  shares = now.memory.shares()
-  all = List.filled_by(12, note => Testimony {
-    name: notes.name(note),
-    note,
-    share: shares[note],
-    first: now.cases[first].points_from(notes.interval(first, note)),
-    second: now.cases[second].points_from(notes.interval(second, note)),
-  })
-
-  all.filter(testimony => testimony.share > 0)
 }
 
 fn heading(now: Court, candidate: Note) -> Text {
@@ -65,8 +38,7 @@ pub view Ledger() {
       "Each note votes on every candidate, by its weight and its place in that candidate's scale."
     </p>
     if not @is_open { return }
-    if contest.of(@counted) is some(standing) {
-      (first, second) = candidates(@counted, standing)
+    if tally.candidates(@counted) is some((first, second)) {
       <Votes first={first} second={second}/>
     } else {
       <p class="muted">"Play a few notes, and their votes will be counted here."</p>
@@ -75,7 +47,7 @@ pub view Ledger() {
 }
 
 view Votes(first: Note, second: Note) {
-  live rows = testimonies(@counted, first, second)
+  live rows = tally.testimonies(@counted, first, second)
   live first_heading = heading(@counted, first)
   live second_heading = heading(@counted, second)
   live columns = [
@@ -101,7 +73,7 @@ view Votes(first: Note, second: Note) {
 
 view Vote(candidate: Note, voter: Note, points: Int) {
   live step = notes.interval(candidate, voter)
-  live vote = @counted.cases[candidate].mode.vote(@step)
+  live vote = @counted.vote(candidate, voter)
 
   <span class="reason">"{modes.role(@step)} ×{wording.number(@vote)} "</span>
   <span class="points" class.against={points < 0}>{wording.signed(points)}</span>

@@ -21,8 +21,3 @@ test "the votes for the ruler and its nearest rival add up to their points" {
     "E 5% major 3rd ×6 +30 leading ×2 +10",
   ]
 }
-
-test "while the throne is empty, the front runner's column comes first" {
-  now = Court().after(:press(60))
-  expect candidates(now, contest.of(now) else panic("a note was played")) == (0, 5)
-}

@@ -25,6 +25,20 @@ pub data Figure { key note: Note, part: Part, points: Int, x: F64, y: F64, radiu
 pub data Tableau { figures: List<Figure>, beam: F64 }
 
 pub fn Tableau.new(court: Court) -> Tableau {
+  claim result.figures.size == 12 and every note: Note { result.figures[note].note == note }
+
+  // The ruler is drawn on the throne, and nobody else is.
+  claim every note: Note {
+    (result.figures[note].part == :ruler) == (court.ruler() == note)
+  }
+
+  // Each note shows the points that it gives to the ruler.
+  claim if court.ruler() is some(ruler) {
+    every note: Note {
+      result.figures[note].points == court.points_from(ruler, note)
+    }
+  }
+
   var figures = List.filled_by(12, note => in_gallery(court, note))
   supporters = figures
     .filter(figure => figure.part == :supporter)
@@ -43,8 +57,7 @@ pub fn Tableau.new(court: Court) -> Tableau {
 
 // Every note has a seat of its own, with six on each side of the room.
 fn in_gallery(court: Court, note: Note) -> Figure {
-  points =
-    court.ruler().map(ruler => court.cases[ruler].points_from(notes.interval(ruler, note))) else 0
+  points = court.ruler().map(ruler => court.points_from(ruler, note)) else 0
   x = (if note < 6 { 44.0 } else { width - 168.0 }) + 62.0 * F64(note % 3)
   y = (if note % 6 < 3 { balcony } else { floor }) - usual_radius
   Figure { note, part: part_of(court, note, points), points, x, y, radius: usual_radius }

@@ -58,7 +58,17 @@ pub proof fn rulers_move_with_the_music(
       other_events[at - 1],
       semitones,
     )
+  } else {
+    new_court_favors_nobody(semitones)
   }
+}
+
+proof fn new_court_favors_nobody(semitones: Int) {
+  require Court() returns _
+  claim is_moved_court(Court(), Court(), semitones)
+
+  shares_move(Court().memory, Court().memory, semitones)
+  cases_move(Court().memory.shares(), Court().memory.shares(), semitones)
 }
 
 spec fn moved_back(note: Note, semitones: Int) -> Note { moved(note, 12 - moved(0, semitones)) }
