@@ -39,6 +39,8 @@ pub fn Attempt.own_notes(self) -> List<Note> { @played[@played.size - @used()..]
 
 pub fn Attempt.hear(edit self, event: Event) {
   spec was_open = old @verdict == :open
+  claim never panics
+  claim terminates
   claim @goal == old @goal and @allowed == old @allowed and @opening_size == old @opening_size
   claim @hearing.events == old @hearing.events + [event]
   claim was_open or @verdict == old @verdict

@@ -1,5 +1,5 @@
 // The whole judgment: what's remembered, the case for each note, and who has ruled.
-import ./evidence { Case }
+import ./evidence { Case, Points }
 import ./memory { Memory }
 import ./modes { Mode }
 import ./notes { Note }
@@ -30,6 +30,9 @@ pub type Court {
   }
 
 pub fn Court.new() -> Court {
+  claim never panics
+  claim terminates
+
   memory = Memory()
   Court {
     memory,
@@ -42,7 +45,7 @@ pub fn Court.new() -> Court {
 
 pub fn Court.ruler(self) -> Note? { @throne.ruler }
 
-pub fn Court.points(self) -> List<Int> { @cases.map(case => case.points) }
+pub fn Court.points(self) -> List<Points> { @cases.map(case => case.points) }
 
 // What each percent of the voter's share counts for, in the candidate's best mode.
 pub fn Court.vote(self, candidate: Note, voter: Note) -> Int {
@@ -73,6 +76,8 @@ pub proof fn votes_add_up(court: Court, candidate: Note, given: [Int]) {
 }
 
 pub fn Court.after(self, event: Event) -> Court {
+  claim never panics except [count_is_full]
+  claim terminates
   claim result.memory == @memory.after(event)
   claim result.throne == @throne.after(result.points(), event is :tick)
   claim result.notes_played == @notes_played + (if event is :press(_) { 1 } else { 0 })
@@ -90,7 +95,8 @@ pub fn Court.after(self, event: Event) -> Court {
   cases = evidence.cases(memory.shares())
   points = cases.map(case => case.points)
   throne = @throne.after(points, event is :tick)
-  notes_played = @notes_played + (if event is :press(_) { 1 } else { 0 })
+  notes_played =
+    @notes_played.checked_add(if event is :press(_) { 1 } else { 0 }) else count_is_full()
 
   var reigns = copy @reigns
   if throne.ruler != @ruler() and throne.ruler is some(note) {
@@ -101,18 +107,23 @@ pub fn Court.after(self, event: Event) -> Court {
   Court { memory, cases, throne, reigns, notes_played }
 }
 
+// No list of events is long enough to get here, so a Hearing and `judge` never do.
+fn count_is_full() -> never { panic("too many notes have been played to count") }
+
 // Whether nothing more will happen until another note is played.
 pub fn Court.is_settled(self) -> Bool {
   not @memory.is_sounding() and not @memory.is_in_phrase() and @throne.bid is none
 }
 
 // The note that `note` has to lead by the margin.
-pub fn opponent(points: [Int], ruler: Note?, note: Note) -> Note {
+pub fn opponent(points: [Points], ruler: Note?, note: Note) -> Note {
+  require points.size == 12
+
   ruler else best_except(points, note)
 }
 
 // The note with the most points, apart from any that's left out.
-pub fn best_except(points: [Int], left_out: Note?) -> Note {
+pub fn best_except(points: [Points], left_out: Note?) -> Note {
   require points.size == 12
   claim left_out != result
     and every other: Note { left_out == other or points[other] <= points[result] }
@@ -169,12 +180,14 @@ pub proof fn judgment_goes_on(events: [Event], court: Court, event: Event) {
 
 // The court at the end of a performance.
 pub fn judge(events: [Event]) -> Court {
+  claim never panics
+  claim terminates
   claim is_judgment(events, result)
 
   var court = Court()
   proof judgment_begins(court)
   for at, event in events {
-    invariant is_judgment(events[..at], court)
+    invariant is_judgment(events[..at], court) and court.notes_played <= at
 
     next = court.after(event)
     proof judgment_goes_on(events[..at], court, event)

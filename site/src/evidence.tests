@@ -27,8 +27,7 @@ test "a rarer mode is chosen only once its own note is heard" {
   expect cases([0, 0, 25, 0, 0, 1, 0, 50, 0, 0, 0, 24])[g].heard_mode() == Mode.mixolydian
 }
 
-test "the votes add up to the points, and no other mode has more" (drawn: [u8; 12]) {
-  shares = drawn.map(share => Int(share))
+test "the votes add up to the points, and no other mode has more" (shares: [Share; 12]) {
   case = Case(shares)
   expect List.filled_by(12, step => case.points_from(step)).sum() == case.points
   for mode in Mode.all {

@@ -5,8 +5,11 @@ import ./performance { Event }
 
 pub type Hearing { pub readonly events: List<Event>, pub readonly court: Court }
   claim is_judgment(@events, @court)
+  claim @court.notes_played <= @events.size
 
 pub fn Hearing.new() -> Hearing {
+  claim never panics
+  claim terminates
   claim result.events.is_empty()
 
   opening = Court()
@@ -14,7 +17,10 @@ pub fn Hearing.new() -> Hearing {
   Hearing { events: [], court: opening }
 }
 
+// Whatever has been played, and whatever comes next, the court hears it.
 pub fn Hearing.hear(edit self, event: Event) {
+  claim never panics
+  claim terminates
   claim @events == old @events + [event]
 
   next = @court.after(event)

@@ -21,6 +21,9 @@ const freshness_by_age: [Int; capacity] = [
 pub type Length = Int where 0 <= it <= longest_ticks
 pub type Rest = Int where 0 <= it <= rest_ticks
 
+// A note's part of all the weight, in whole percents.
+pub type Share = Int where 0 <= it <= 100
+
 pub data Heard {
   pitch: Pitch,
   ticks: Length = 0,
@@ -102,8 +105,9 @@ pub spec fn weight_of(recent: [Heard], count: Int, only: Note?) -> Int {
 }
 
 // How much of all the weight each of the twelve notes has, in whole percents, rounded down.
-pub fn Memory.shares(self) -> List<Int> {
+pub fn Memory.shares(self) -> List<Share> {
   spec whole = max(weight_of(@recent, @recent.size, none), 1)
+  claim never panics
   claim result.size == 12
   claim every note: Note {
     result[note] == weight_of(@recent, @recent.size, note) * 100 / whole
@@ -112,10 +116,11 @@ pub fn Memory.shares(self) -> List<Int> {
   var weights = List.filled(12, 0), total = 0
   for age, heard in @recent {
     invariant every note: Note { weights[note] == weight_of(@recent, age, note) }
+    invariant every note: Note { 0 <= weights[note] <= total }
 
     weights[notes.note_of(heard.pitch)] += heard.weight(age)
     total += heard.weight(age)
   }
 
-  weights.map(weight => weight * 100 / max(total, 1))
+  weights.map(weight => Share(weight * 100 / max(total, 1)))
 }

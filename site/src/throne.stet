@@ -1,5 +1,6 @@
 // Who rules, and how a challenger takes over. `points` always has a score for each of the twelve
 // notes.
+import ./evidence { Points }
 import ./notes { Note }
 
 // A challenger has to lead by this many points, for this long without a break.
@@ -17,7 +18,7 @@ pub spec fn is_leading(points: [Int], ruler: Note?, note: Note) -> Bool {
 }
 
 // The points that `note` would have to reach to be leading.
-pub fn points_to_lead(points: [Int], ruler: Note?, note: Note) -> Int {
+pub fn points_to_lead(points: [Points], ruler: Note?, note: Note) -> Int {
   require points.size == 12
   claim if ruler != note { (points[note] >= result) == is_leading(points, ruler, note) }
 
@@ -31,7 +32,7 @@ pub fn points_to_lead(points: [Int], ruler: Note?, note: Note) -> Int {
   needed
 }
 
-pub fn leader(points: [Int], ruler: Note?) -> Note? {
+pub fn leader(points: [Points], ruler: Note?) -> Note? {
   require points.size == 12
   claim every note: Note { (result == note) == is_leading(points, ruler, note) }
 
@@ -53,7 +54,7 @@ pub fn Throne.new() -> Throne { Throne { ruler: none, bid: none } }
 
 // The throne once the scores have become `points`. Only a tick adds to a challenger's time, but any
 // event can cost it the lead, and then its time starts again.
-pub fn Throne.after(self, points: [Int], is_tick: Bool) -> Throne {
+pub fn Throne.after(self, points: [Points], is_tick: Bool) -> Throne {
   require points.size == 12
 
   // The player is never shown a new home note while another has as good a case.

@@ -2,12 +2,12 @@ const c = 0
 const d = 2
 const g = 7
 
-fn scores(for_c: Int, for_d: Int, for_g: Int) -> List<Int> {
+fn scores(for_c: Points, for_d: Points, for_g: Points) -> List<Points> {
   [for_c, 0, for_d, 0, 0, 0, 0, for_g, 0, 0, 0, 0]
 }
 
 // The scores change, and then stay the same for so many ticks.
-fn Throne.holding(self, points: [Int], ticks: Int) -> Throne {
+fn Throne.holding(self, points: [Points], ticks: Int) -> Throne {
   var throne = @after(points, false)
   for _ in 0..ticks { throne = throne.after(points, true) }
 

@@ -1,7 +1,7 @@
 // The proof that transposing a performance transposes its rulers. Nothing here runs in the page.
 import ./court { Court, History, Reign, is_history, is_judgment, opponent }
-import ./evidence
-import ./memory { Heard, Memory, weight_of }
+import ./evidence { Points }
+import ./memory { Heard, Memory, Share, weight_of }
 import ./notes { Note, moved }
 import ./performance { Event, is_moved_event, is_transposition }
 import ./throne { Throne, is_leading, leader }
@@ -153,9 +153,9 @@ proof fn court_moves(from: Court, event: Event, to: Court, other: Event, semiton
 
 // Notes that tie for second place may swap places, but the lead over them is the same.
 proof fn winning_lead_moves(
-  points: [Int],
+  points: [Points],
   ruler: Note?,
-  other_points: [Int],
+  other_points: [Points],
   other_ruler: Note?,
   semitones: Int,
   heir: Note,
@@ -194,7 +194,7 @@ proof fn weights_move(from: Memory, to: Memory, semitones: Int, count: Int) {
   if count > 0 { weights_move(from, to, semitones, count - 1) }
 }
 
-proof fn cases_move(from: [Int], to: [Int], semitones: Int) {
+proof fn cases_move(from: [Share], to: [Share], semitones: Int) {
   require is_rotated(from, to, semitones)
   require evidence.cases(from) returns _ and evidence.cases(to) returns _
   claim every note: Note {
@@ -208,9 +208,9 @@ proof fn cases_move(from: [Int], to: [Int], semitones: Int) {
 
 proof fn throne_moves(
   from: Throne,
-  points: [Int],
+  points: [Points],
   to: Throne,
-  other_points: [Int],
+  other_points: [Points],
   is_tick: Bool,
   semitones: Int,
 ) {
@@ -232,9 +232,9 @@ proof fn throne_moves(
 }
 
 proof fn lead_moves(
-  points: [Int],
+  points: [Points],
   ruler: Note?,
-  other_points: [Int],
+  other_points: [Points],
   other_ruler: Note?,
   semitones: Int,
   note: Note,
