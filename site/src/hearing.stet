@@ -1,7 +1,9 @@
 // A performance so far, and the court that has heard it. Every court that the page shows is kept in
 // one of these, so all that's proved of a history is true of it.
 import ./court { Court, is_judgment }
+import ./memory
 import ./performance { Event }
+import ./throne
 
 pub type Hearing { pub readonly events: List<Event>, pub readonly court: Court }
   claim is_judgment(@events, @court)
@@ -22,9 +24,35 @@ pub fn Hearing.hear(edit self, event: Event) {
   claim never panics
   claim terminates
   claim @events == old @events + [event]
+  claim @court == (old @court).after(event)
 
   next = @court.after(event)
   proof court.judgment_goes_on(@events, @court, event)
   @court = next
   @events.push(event)
+}
+
+// Lets time pass until the phrase has ended, and any challenger has been crowned.
+pub fn Hearing.settle(edit self) {
+  require not @court.memory.is_sounding()
+  claim never panics
+  claim terminates
+  claim @court.is_settled()
+  claim @events == old @events + List.filled(@events.size - old @events.size, Event.tick)
+
+  while not @court.is_settled() {
+    invariant not @court.memory.is_sounding()
+    decreases longest_wait(@court)
+
+    @hear(:tick)
+  }
+}
+
+// The end of a phrase changes the points, so a new challenger may set out then.
+spec fn longest_wait(now: Court) -> Int {
+  if now.memory.is_in_phrase() {
+    return memory.rest_ticks - now.memory.quiet_ticks + 1 + throne.hold_ticks
+  }
+
+  if now.throne.bid is some(bid) { throne.hold_ticks - bid.ticks } else { 0 }
 }

@@ -64,6 +64,16 @@ pub fn Memory.is_in_phrase(self) -> Bool { @recent.size > 0 and not @recent[0].c
 pub fn Memory.is_sounding(self) -> Bool { not @keys_down.is_empty() }
 
 pub fn Memory.after(self, event: Event) -> Memory {
+  // A note's place in its phrase never changes, except that the newest may become the last.
+  spec added = if event is :press(_) { 1 } else { 0 }
+  claim result.recent.size == min(@recent.size + added, capacity)
+  claim every age in added..result.recent.size {
+    (now, before) = (result.recent[age], @recent[age - added])
+    now.pitch == before.pitch
+      and now.opens_phrase == before.opens_phrase
+      and (age == 0 or now.closes_phrase == before.closes_phrase)
+  }
+
   match event {
     :press(pitch) => @after_press(pitch)
     :release(pitch) => @after_release(pitch)

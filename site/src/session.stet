@@ -119,7 +119,7 @@ pub fn replay(semitones: Int) {
   play_freely()
 
   // A bid that's under way is seen through first, so that the two lines of rulers end together.
-  while not @own_court.is_settled() { @own.hear(:tick) }
+  @own.settle()
 
   @scene = :echo(Echo { semitones, hearing: Hearing() })
   start_playback(performance.transposed(@own.events, semitones))

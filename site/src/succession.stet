@@ -1,8 +1,11 @@
 // The rule of succession, proved of whole performances. Nothing here runs in the page.
 import ./court { Court, is_history }
 import ./notes { Note }
-import ./performance { Event }
+import ./performance { Event, tick_ms }
 import ./throne
+
+// The lemmas here go by these constants, so this ties them to the figures in the rule.
+claim throne.margin == 30 and throne.hold_ticks * tick_ms == 1500
 
 // Whether event number `at`, counting from 1, leaves `note` leading whoever ruled just before it.
 spec fn leads_at(courts: [Court], at: Int, note: Note) -> Bool {
