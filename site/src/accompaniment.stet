@@ -5,7 +5,6 @@ import ./session
 import ./speaker { Speaker }
 
 var is_drone_on = true
-var is_tab_visible = true
 var volume = 80
 
 live pitches: List<Pitch> = match session.court.ruler() {
@@ -21,23 +20,14 @@ task follow_ruler {
   Speaker.drone(@pitches)
 }
 
-task follow_volume {
-  restart on @volume, @is_tab_visible
-
-  Speaker.set_volume(if @is_tab_visible { @volume } else { 0 })
-}
-
 // A hidden tab's clock stops, so a tune would hang on one note. Nobody wants to hunt for the tab
 // that's humming.
-task follow_tab {
-  loop {
-    await Window.wait_for(["visibilitychange"])
+task follow_volume {
+  restart on @volume, session.is_tab_visible
 
-    // A page that's closing is hidden too, after a test's speaker has gone. It never gets past
-    // this.
-    await sleep(10ms)
-    @is_tab_visible = Window.is_visible()
-  }
+  // A page that's closing is hidden too, after a test's speaker has gone. It never gets past this.
+  if not session.is_tab_visible { await sleep(10ms) }
+  Speaker.set_volume(if session.is_tab_visible { @volume } else { 0 })
 }
 
 pub view SoundControls() {

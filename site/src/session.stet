@@ -176,12 +176,21 @@ task lift_on_leaving {
   }
 }
 
-// A hidden tab gets no frames, so a long gap counts as a short one.
+pub var is_tab_visible = true
+
+task follow_tab {
+  loop {
+    await Window.wait_for(["visibilitychange"])
+    @is_tab_visible = Window.is_visible()
+  }
+}
+
+// A computer that stalls or sleeps gives no frames, so a long gap counts as a short one.
 const longest_frame_ms = 250.0
 
 // The clock stops once the court has settled, since ticks would change nothing.
 task keep_time {
-  run while @is_playing_back or not @court.is_settled()
+  run while @is_tab_visible and (@is_playing_back or not @court.is_settled())
 
   var last_frame = await Window.next_frame(), owed_ms = 0.0
   loop {
