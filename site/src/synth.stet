@@ -87,16 +87,22 @@ fn reed(current: Rig, pitch: Pitch) -> Voice {
 
   var oscillators = List<OscillatorNode>()
   for (cents, gain) in [(0.0, 1.0), (5.0, 0.35)] {
-    saw = OscillatorNode(context, frequency: frequency(pitch), detune: cents, type: :sawtooth)
+    hertz = frequency(pitch) * (2.0).pow(cents / 1200.0)
+    saw = OscillatorNode(context, frequency: hertz, type: :sawtooth)
     mix = GainNode(context, gain: gain)
     saw.connect(mix)
     mix.connect(filter)
-    saw.start()
+    saw.start(in_step(hertz, context.current_time + 0.03))
     oscillators.push(saw)
   }
 
   Voice { oscillators, level }
 }
+
+// The next time at which a saw can start, so that it's in step with those in other octaves. A saw
+// starts halfway up its ramp, so if two start together, the higher cancels the lower's overtone and
+// that octave is lost.
+fn in_step(hertz: F64, earliest: F64) -> F64 { ((earliest * hertz).ceil() + 0.5) / hertz }
 
 fn ring_bell(pitch: Pitch) {
   Rig { context, input } = @rig else return

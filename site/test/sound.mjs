@@ -1,0 +1,155 @@
+#!/usr/bin/env node
+// Listens to the built page. The tests in src/ only see what's asked of the synthesizer.
+import assert from "node:assert/strict"
+import { after, test } from "node:test"
+import { openStudio } from "./studio/studio.mjs"
+
+const studio = await openStudio(process.env.SITE)
+after(() => studio.close())
+
+// Amplitudes, where 1 is full scale. These are 46 and 80 decibels below that.
+const audible = 0.005
+const silent = 0.0001
+
+const keys = [..."awsedftgyhujkolp;"]
+const range = (low, high) => Array.from({ length: high - low + 1 }, (_, step) => low + step)
+const peak = clip => clip.samples.reduce((most, sample) => Math.max(most, Math.abs(sample)), 0)
+
+// The amplitude of one pitch in a clip, through a Hann window.
+function strength({ samples, sampleRate }, pitch) {
+  const turn = (2 * Math.PI * 440 * 2 ** ((pitch - 69) / 12)) / sampleRate
+  let real = 0
+  let imaginary = 0
+  samples.forEach((sample, at) => {
+    const windowed = sample * Math.sin((Math.PI * at) / samples.length) ** 2
+    real += windowed * Math.cos(turn * at)
+    imaginary += windowed * Math.sin(turn * at)
+  })
+
+  return (4 * Math.hypot(real, imaginary)) / samples.length
+}
+
+const loudestPitch = (clip, pitches) =>
+  pitches.reduce((best, pitch) => (strength(clip, pitch) > strength(clip, best) ? pitch : best))
+
+// Every note of the chord is heard, and up to its highest, nothing else is but their overtones.
+function assertChord(clip, chord) {
+  const overtones = chord.flatMap(pitch => [pitch + 12, pitch + 19])
+  const heard = range(36, chord.at(-1) + 1).filter(pitch => strength(clip, pitch) > audible)
+  assert.deepEqual(heard.filter(pitch => chord.includes(pitch) || !overtones.includes(pitch)), chord)
+}
+
+function assertSilent(clip) {
+  assert.ok(clip.samples.length > 0 && peak(clip) < silent, `it peaks at ${peak(clip)}`)
+}
+
+test("each key sounds its own pitch, until it's let go", async () => {
+  const { notes, afterward } = await studio.record(async page => {
+    await page.click("Drone")
+    const notes = []
+    for (const key of keys) {
+      await page.keyDown(key)
+      notes.push(await page.listen(0.4))
+      await page.keyUp(key)
+    }
+
+    await page.wait(8)
+    assert.equal(await page.oscillators(), 0)
+    return { notes, afterward: await page.listen(0.5) }
+  })
+
+  assert.deepEqual(notes.map(note => loudestPitch(note, range(47, 89))), range(60, 76))
+  notes.forEach((note, step) => assert.ok(strength(note, 60 + step) > 10 * audible))
+  assertSilent(afterward)
+})
+
+test("the drone is the ruler's chord, and nothing is left of the last ruler's", async () => {
+  const reigns = [
+    { tune: "a:2 g a:2", headline: "C rules", chord: [48, 55, 60] },
+    { tune: "d a", headline: "C major rules", chord: [48, 55, 60, 64] },
+    { tune: "h:3 d:2 y h:4", headline: "A minor rules", chord: [45, 52, 57, 60] },
+    { tune: "a:4 d g:2 f g a:6", headline: "C major rules", chord: [48, 55, 60, 64] },
+  ]
+
+  const drones = await studio.record(async page => {
+    const drones = []
+    for (const { tune, headline, chord } of reigns) {
+      await page.play(tune)
+      await page.wait(8)
+      assert.equal(await page.headline(), headline)
+
+      // Each reed has two. One that had only been turned down would still cost the processor.
+      assert.equal(await page.oscillators(), 2 * chord.length)
+      drones.push(await page.listen(1))
+    }
+
+    return drones
+  })
+
+  reigns.forEach(({ chord }, position) => assertChord(drones[position], chord))
+})
+
+test("a coronation rings the new ruler's note", async () => {
+  const { before, bell } = await studio.record(async page => {
+    await page.click("Drone")
+    await page.play("s")
+    await page.wait(0.9)
+    const before = await page.listen(0.3)
+    await page.wait(0.1)
+    return { before, bell: await page.listen(0.3) }
+  })
+
+  assert.equal(loudestPitch(bell, range(47, 89)), 74)
+  assert.ok(strength(before, 74) < audible && audible < strength(bell, 74))
+})
+
+test("the switch, the slider, a hidden tab and starting over each silence the drone", async () => {
+  const { on, off } = await studio.record(async page => {
+    const on = []
+    const off = []
+    await page.play("g")
+    await page.wait(7)
+    for (const [silence, restore] of [
+      [() => page.click("Drone"), () => page.click("Drone")],
+      [() => page.setVolume(0), () => page.setVolume(80)],
+      [() => page.setHidden(true), () => page.setHidden(false)],
+      [() => page.click("Start over"), () => page.play("g")],
+    ]) {
+      await silence()
+      await page.wait(4)
+      off.push(await page.listen(0.5))
+      await restore()
+      await page.wait(4)
+      on.push(await page.listen(1))
+    }
+
+    return { on, off }
+  })
+
+  off.forEach(assertSilent)
+  for (const clip of on) assertChord(clip, [43, 50, 55])
+})
+
+test("a volume that's set before the first note counts", async () => {
+  const strike = percent =>
+    studio.record(async page => {
+      await page.setVolume(percent)
+      await page.keyDown("h")
+      return page.listen(0.25)
+    })
+
+  const ratio = strength(await strike(60), 69) / strength(await strike(30), 69)
+  assert.ok(Math.abs(ratio - 4) < 0.1, `twice the setting is ${ratio} times the amplitude`)
+})
+
+test("every key at once, over the drone and at full volume, doesn't clip", async () => {
+  const crash = await studio.record(async page => {
+    await page.setVolume(100)
+    await page.play("a d g a")
+    await page.wait(3)
+    for (const key of keys) await page.keyDown(key)
+    return page.listen(2)
+  })
+
+  assert.ok(0.3 < peak(crash) && peak(crash) < 1, `it peaks at ${peak(crash)}`)
+})

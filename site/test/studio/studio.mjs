@@ -1,0 +1,161 @@
+// Plays the built page in Chromium, and records what it sends to the speakers.
+import { spawn } from "node:child_process"
+import { once } from "node:events"
+import { mkdtempSync, readFileSync, rmSync } from "node:fs"
+import { readFile } from "node:fs/promises"
+import { createServer } from "node:http"
+import { tmpdir } from "node:os"
+import { extname, join } from "node:path"
+
+const contentTypes = { ".html": "text/html", ".js": "text/javascript", ".css": "text/css" }
+const inPage = readFileSync(new URL("in_page.js", import.meta.url), "utf8")
+
+async function serve(site) {
+  const server = createServer(async (request, response) => {
+    const path = new URL(request.url, "http://site").pathname.replace(/\/$/, "/index.html")
+    const body = await readFile(join(site, path)).catch(() => undefined)
+    response.writeHead(body ? 200 : 404, { "content-type": contentTypes[extname(path)] ?? "" })
+    response.end(body)
+  })
+
+  await once(server.listen(0, "127.0.0.1"), "listening")
+  return server
+}
+
+// Chromium takes the DevTools protocol on two pipes, with a zero byte after each message, and quits
+// when they close. Its sandbox can't run as root.
+function launch(profile) {
+  const flags = ["--headless", "--remote-debugging-pipe", `--user-data-dir=${profile}`]
+  if (process.getuid?.() === 0) flags.push("--no-sandbox")
+  const child = spawn(process.env.CHROME_PATH ?? "chromium", flags, {
+    stdio: ["ignore", "ignore", "ignore", "pipe", "pipe"],
+  })
+
+  const waiting = new Map()
+  let unread = ""
+  child.stdio[4].setEncoding("utf8").on("data", text => {
+    const messages = text.split("\0")
+    messages[0] = unread + messages[0]
+    unread = messages.pop()
+    for (const message of messages.map(json => JSON.parse(json))) waiting.get(message.id)?.(message)
+  })
+
+  async function send(method, params = {}, sessionId = undefined) {
+    const id = waiting.size + 1
+    const reply = new Promise(resolve => waiting.set(id, resolve))
+    child.stdio[3].write(`${JSON.stringify({ id, method, params, sessionId })}\0`)
+    const { result, error } = await reply
+    if (error) throw new Error(`${method}: ${error.message}`)
+    return result
+  }
+
+  return { send, closed: once(child, "close") }
+}
+
+export async function openStudio(site) {
+  const server = await serve(site)
+  const profile = mkdtempSync(join(tmpdir(), "studio-"))
+  const chromium = launch(profile)
+
+  return {
+    // Runs `steps` on a fresh page. The clips that they took have their samples once this returns.
+    async record(steps) {
+      const { targetId } = await chromium.send("Target.createTarget", { url: "about:blank" })
+      const session = await chromium.send("Target.attachToTarget", { targetId, flatten: true })
+      const page = new Page((method, params) => chromium.send(method, params, session.sessionId))
+      try {
+        await page.open(`http://127.0.0.1:${server.address().port}/`)
+        const clips = await steps(page)
+        await page.finish()
+        return clips
+      } finally {
+        await chromium.send("Target.closeTarget", { targetId })
+      }
+    },
+
+    async close() {
+      chromium.send("Browser.close")
+      await chromium.closed
+      server.close()
+      rmSync(profile, { recursive: true, force: true, maxRetries: 5 })
+    },
+  }
+}
+
+class Page {
+  #send
+  #clips = []
+
+  constructor(send) {
+    this.#send = send
+  }
+
+  async #evaluate(expression) {
+    const options = { expression, awaitPromise: true, returnByValue: true }
+    const { result, exceptionDetails } = await this.#send("Runtime.evaluate", options)
+    if (exceptionDetails) throw new Error(exceptionDetails.exception.description)
+    return result.value
+  }
+
+  async open(url) {
+    await this.#send("Page.enable")
+    await this.#send("Page.addScriptToEvaluateOnNewDocument", { source: inPage })
+    await this.#send("Page.navigate", { url })
+    const deadline = Date.now() + 60_000
+    while (!(await this.#evaluate(`!!document.querySelector(".keyboard")`))) {
+      if (Date.now() > deadline) throw new Error("the page drew no keyboard")
+      await new Promise(resolve => setTimeout(resolve, 50))
+    }
+
+    await this.click("Hide the votes")
+  }
+
+  #key(type, key) {
+    const code = key === ";" ? "Semicolon" : `Key${key.toUpperCase()}`
+    return this.#send("Input.dispatchKeyEvent", { type, key, code })
+  }
+
+  keyDown = key => this.#key("keyDown", key)
+  keyUp = key => this.#key("keyUp", key)
+  wait = seconds => this.#evaluate(`studio.wait(${seconds * 1000})`)
+  setHidden = isHidden => this.#evaluate(`studio.setHidden(${isHidden})`)
+  oscillators = () => this.#evaluate("studio.oscillators()")
+  headline = () => this.#evaluate(`document.querySelector(".proclamation h2").textContent`)
+
+  click = label =>
+    this.#evaluate(`[...document.querySelectorAll("button, label")]
+      .find(control => control.textContent.trim() === ${JSON.stringify(label)}).click()`)
+
+  setVolume = percent =>
+    this.#evaluate(`{
+      const slider = document.querySelector("[aria-label=Volume]")
+      slider.value = ${percent}
+      slider.dispatchEvent(new Event("input", { bubbles: true }))
+    }`)
+
+  // Plays computer keys, as in "a d g:4". Each lasts a quarter of a second, or so many of those.
+  async play(typed) {
+    for (const [key, beats = 1] of typed.split(" ").map(word => word.split(":"))) {
+      await this.keyDown(key)
+      await this.wait(beats / 4)
+      await this.keyUp(key)
+    }
+  }
+
+  async listen(seconds) {
+    const from = await this.#evaluate("studio.position()")
+    await this.wait(seconds)
+    const clip = { from, to: await this.#evaluate("studio.position()") }
+    this.#clips.push(clip)
+    return clip
+  }
+
+  async finish() {
+    const bytes = Uint8Array.from(Buffer.from(await this.#evaluate("studio.finish()"), "base64"))
+    const sampleRate = await this.#evaluate("studio.sampleRate")
+    for (const clip of this.#clips) {
+      clip.samples = new Float32Array(bytes.buffer).subarray(clip.from, clip.to)
+      clip.sampleRate = sampleRate
+    }
+  }
+}
