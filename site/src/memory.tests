@@ -58,3 +58,68 @@ test "a held key keeps its phrase open, even once the court has forgotten its no
   almost = remember(over_a_pedal + [Event.release(60)] + List.filled(29, Event.tick))
   expect almost.is_in_phrase() and almost.after(:tick).recent[0].closes_phrase
 }
+
+// A plain model of the README's rules, which looks at the whole performance afresh for each note.
+fn model_weights(events: [Event]) -> List<(Pitch, Int)> {
+  var presses = List<(Int, Pitch)>(), down = Set<Pitch>(), phrase_ends = Set<Int>(), silence = 0
+  for at, event in events {
+    match event {
+      :press(pitch) => {
+        presses.push((at, pitch))
+        _ = down.add(pitch)
+        silence = 0
+      }
+      :release(pitch) => _ = down.swap_remove(pitch)
+      :tick => if down.is_empty() { silence += 25 }
+    }
+
+    if silence >= 750 { _ = phrase_ends.add(presses.size) }
+  }
+
+  List.filled_by(min(presses.size, 24), age => {
+    number = presses.size - age
+    (at, pitch) = presses[number - 1]
+    rest = events[at..]
+    held = rest[..(rest.find(:release(pitch)) else rest.size)].count(event => event is :tick)
+    is_first = number == 1 or phrase_ends.has(number - 1)
+    halves = 2 + (if is_first { 1 } else { 0 }) + (if phrase_ends.has(number) { 2 } else { 0 })
+    freshness = (100.0 * (0.9).pow(F64(age))).round().to_int_clamped(0, 100)
+    (pitch, (4 + min(held, 60)) * halves * freshness)
+  })
+}
+
+// With few keys, one is often struck again, or let go, while it's held.
+type Key = Int where 0 <= it <= 4
+type Ticks = Int where 0 <= it <= 70
+type Move = down(Key) | up(Key) | all_up | hold(Ticks) | trill(Key, times: Ticks)
+
+fn events_of(move: Move) -> List<Event> {
+  match move {
+    :down(key) => [:press(60 + 3 * key)]
+    :up(key) => [:release(60 + 3 * key)]
+    :all_up => List.filled_by(5, key => Event.release(60 + 3 * key))
+    :hold(ticks) => List.filled(ticks, Event.tick)
+    :trill(key, times) =>
+      List.filled(times, 61 + key).flat_map(pitch => [Event.press(pitch), :tick, :release(pitch)])
+  }
+}
+
+test "the weights and shares agree with a plain model" (moves: List<Move>) {
+  var events = List<Event>(), memory = Memory()
+  for move in moves {
+    for event in events_of(move) {
+      events.push(event)
+      memory = memory.after(event)
+    }
+
+    model = model_weights(events)
+    recent = memory.recent
+    expect List.filled_by(recent.size, age => (recent[age].pitch, recent[age].weight(age))) == model
+    total = max(model.sum(((_, weight)) => weight), 1)
+    for note, share in memory.shares() {
+      expect share
+        == model.filter(((pitch, _)) => pitch % 12 == note).sum(((_, weight)) => weight) * 100
+          / total
+    }
+  }
+}

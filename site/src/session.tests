@@ -1,5 +1,5 @@
-import test_tabs { BrowserTab, css, wait }
-import ./playing { Ear, headline, keys_down, open_page, play }
+import test_tabs { BrowserTab, becomes_true, css, wait }
+import ./playing { Ear, headline, keys_down, open_page, play, settle }
 
 with test_tabs, Speaker = Ear {}
 
@@ -51,4 +51,82 @@ test "the clock keeps the same time on any screen" {
   before = ticks_held(tab)
   wait(1s)
   expect ticks_held(tab) == before + 40
+}
+
+type Letter = a | d | g | h | y
+type Tenths = Int where 1 <= it <= 20
+
+type Step =
+  | tap(Letter, Tenths)
+  | hold(Letter)
+  | let_go(Letter)
+  | pause(Tenths)
+  | listen
+  | replay
+  | visit_a_challenge(Letter)
+  | look_away
+
+type Steps = List<Step> where it.size <= 12
+type Shift = Int where -12 <= it <= 12
+
+fn take_step(tab: BrowserTab, edit held: Set<Letter>, step: Step) {
+  match step {
+    :tap(letter, tenths) => {
+      move_key(tab, edit held, letter, true)
+      wait(100ms * tenths)
+      move_key(tab, edit held, letter, false)
+    }
+    :hold(letter) => move_key(tab, edit held, letter, true)
+    :let_go(letter) => move_key(tab, edit held, letter, false)
+    :pause(tenths) => wait(100ms * tenths)
+    :listen => tab.click("Palace Intrigue")
+    :replay => if tab.is_enabled(css(".replay button")) { tab.click(css(".replay button")) }
+    :visit_a_challenge(letter) => {
+      tab.click("Challenges")
+      move_key(tab, edit held, letter, true)
+      wait(300ms)
+      tab.click("Free play")
+    }
+    :look_away => {
+      tab.hide()
+      wait(1s)
+      tab.show()
+    }
+  }
+}
+
+fn move_key(tab: BrowserTab, edit held: Set<Letter>, letter: Letter, is_down: Bool) {
+  if is_down and held.add(letter) { tab.key_down(letter.name) }
+  if not is_down and held.swap_remove(letter) { tab.key_up(letter.name) }
+}
+
+// The rulers in one of the two lines, each moved by so many semitones.
+fn line(tab: BrowserTab, selector: Str, semitones: Int) -> List<(Int, Text)> {
+  names = ["C", "C♯", "D", "E♭", "E", "F", "F♯", "G", "A♭", "A", "B♭", "B"]
+  tab.texts(css(selector)).map(title => {
+    (name, mode) = title.cut(' ')
+    note = names.find(name) else panic("every ruler has been replayed")
+    ((note + semitones).floor_mod(12), "{mode else ""}")
+  })
+}
+
+test "however playing is interrupted, a replay moves every ruler and no key sticks" (
+  steps: Steps,
+  semitones: Shift,
+) {
+  set_time_limit(300s)
+  tab = open_page()
+  tab.set_frame_rate(4)
+  var held = Set<Letter>()
+  for step in steps { take_step(tab, edit held, step) }
+  play(tab, "s")
+
+  tab.type("Transpose", "{semitones}")
+  tab.click(css(".replay button"))
+  expect becomes_true(60s, () => not tab.has_text(css(".outcome"), "Replaying"))
+  settle()
+  expect line(tab, ".echoed", 0) == line(tab, ".own", semitones)
+  expect keys_down(tab).is_empty()
+  expect Speaker.press.calls.map(call => call.args.pitch).sorted()
+    == Speaker.release.calls.map(call => call.args.pitch).sorted()
 }
