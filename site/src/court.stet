@@ -72,6 +72,8 @@ pub proof fn votes_add_up(court: Court, candidate: Note, given: [Int]) {
   spec case = court.cases[candidate]
   spec steps = range_list(0, 12).map(step => case.shares[step] * case.mode.vote(step))
   prove given == steps[12 - candidate..] + steps[..12 - candidate]
+
+  // So they're the same two runs of votes, in the other order.
   prove steps == steps[..12 - candidate] + steps[12 - candidate..]
 }
 

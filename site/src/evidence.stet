@@ -29,11 +29,7 @@ fn points_in(mode: Mode, shares: [Share]) -> Points {
   claim result == total_vote(mode, shares)
 
   var points = 0
-  for step in 0..12 {
-    invariant -600 * step <= points <= 900 * step
-
-    points += shares[step] * mode.vote(step)
-  }
+  for step in 0..12 { points += shares[step] * mode.vote(step) }
 
   points
 }

@@ -63,7 +63,6 @@ pub proof fn keys_are_known(events: [Event], courts: [Court], at: Int, pitch: Pi
 
   if at > 0 {
     keys_are_known(events, courts, at - 1, pitch)
-    prove courts[at].memory == courts[at - 1].memory.after(events[at - 1])
     key_follows_event(courts[at - 1].memory, events[at - 1], pitch)
   }
 }
@@ -80,6 +79,7 @@ proof fn silence_is_heard(events: [Event], courts: [Court], at: Int) {
   if courts[at].memory.keys_down.first() is some(pitch) {
     keys_are_known(events, courts, at, pitch)
   } else {
+    // The court lists no key, and it would list any that was down.
     prove every pitch: Pitch { not is_down(events, at, pitch) } by {
       keys_are_known(events, courts, at, pitch)
     }

@@ -67,7 +67,6 @@ proof fn new_court_favors_nobody(semitones: Int) {
   require Court() returns _
   claim is_moved_court(Court(), Court(), semitones)
 
-  shares_move(Court().memory, Court().memory, semitones)
   cases_move(Court().memory.shares(), Court().memory.shares(), semitones)
 }
 
@@ -167,8 +166,6 @@ proof fn winning_lead_moves(
 
   spec rival = opponent(other_points, other_ruler, moved(heir, semitones))
   prove moved(moved_back(rival, semitones), semitones) == rival
-  prove other_points[moved(opponent(points, ruler, heir), semitones)]
-    == points[opponent(points, ruler, heir)]
 }
 
 proof fn memory_moves(from: Memory, event: Event, to: Memory, other: Event, semitones: Int) {
