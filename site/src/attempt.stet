@@ -26,6 +26,12 @@ pub type Attempt {
 }
   // Nobody wins without playing, or with more notes than were allowed.
   claim if @verdict == :won { 1 <= @played.size - @opening_size <= @allowed }
+  // Until the verdict, the notes that count are just those that the court has heard struck.
+  claim if @verdict == :open { @played == struck(@hearing.events) }
+
+spec fn struck(events: [Event]) -> [Note] {
+  events.flat_map(event => if event is :press(pitch) { [notes.note_of(pitch)] } else { [] })
+}
 
 pub fn Attempt.new(goal: Goal, allowed: Size, opening_size: Size) -> Attempt {
   Attempt { goal, allowed, opening_size }

@@ -10,6 +10,7 @@ pub Testimony is fields.Fields
 
 // The ruler comes first, and on an empty throne the front runner does.
 pub fn candidates(now: Court) -> (Note, Note)? {
+  claim never panics
   claim (result is none) == (now.notes_played == 0)
 
   // No note that's left out of the table has a better case than the second.
@@ -35,6 +36,8 @@ pub fn candidates(now: Court) -> (Note, Note)? {
 
 // A row for each note that has a share of the weight.
 pub fn testimonies(now: Court, first: Note, second: Note) -> List<Testimony> {
+  claim never panics
+
   // Each column adds up to the points that decide the throne.
   claim result.sum(row => row.first) == now.points()[first]
   claim result.sum(row => row.second) == now.points()[second]
