@@ -63,6 +63,24 @@ test("each key sounds its own pitch, until it's let go", async () => {
   assertSilent(afterward)
 })
 
+test("a key that's let go fades within half a second", async () => {
+  const lateStrength = async isHeld => {
+    const clip = await studio.record(async page => {
+      await page.keyDown("h")
+      await page.wait(0.5)
+      if (!isHeld) await page.keyUp("h")
+      await page.wait(0.5)
+      return page.listen(0.2)
+    })
+
+    return strength(clip, 69)
+  }
+
+  // The hall still echoes it.
+  const ratio = (await lateStrength(false)) / (await lateStrength(true))
+  assert.ok(ratio < 0.3, `it still has ${ratio} of a held key's amplitude`)
+})
+
 test("the drone is the ruler's chord, and nothing is left of the last ruler's", async () => {
   const reigns = [
     { tune: "a:2 g a:2", headline: "C rules", chord: [48, 55, 60] },
