@@ -9,50 +9,58 @@ Play freely while twelve notes compete for a throne. The page weighs your recent
 
 It's written in Stet, whose pages are experimental. It has been tried only in Chromium.
 
-    stet run --watch    # serves it at http://127.0.0.1:8080
-    stet test           # runs the tests, some of them in Chromium
-    stet prove          # proves the claims
-    stet release        # writes the site to site/dist
+    stet run --watch       # serves it at http://127.0.0.1:8080
+    stet test              # runs the tests, some of them in Chromium
+    stet test --scripts    # also listens to it, with node and `chromium` on the PATH
+    stet prove             # proves the claims
+    stet release           # writes the site to site/dist
 
 ## The rules
 
 1. **At most one note holds the throne.** Once it's filled, it stays filled for the rest of the performance.
 2. **A challenger takes over only after leading by 30 points for 1.5 seconds without a break.** To lead, it has to be alone in first place and 30 ahead of the ruler. For an empty throne, it has to be 30 ahead of every note. A tie is never broken, since that would favor some notes over others.
-3. **The evidence is shown:** what each recent note weighs, every candidate's points, the challenger's lead and time, and each vote for the ruler and its nearest rival.
+3. **The evidence is shown:** what each recent note weighs, every candidate's points, the challenger's lead and time, and each vote for the ruler and its nearest rival. The table of votes is counted every 0.4 seconds, so that it can be read, and may be that far behind the rest.
 4. **Transposing a whole performance moves every ruler by exactly the same number of semitones.**
 
-The points come from the last 24 notes. A note gains weight for up to 1.5 seconds, and loses a tenth of it to each later note. A phrase ends after 0.75 seconds of silence. Its first note counts one and a half times, and its last counts double. Each note then votes by its share of the weight, and each candidate is judged in the best of six modes. The votes are in `modes.stet`, and were tuned by hand, so the answer is an estimate. No mode is named until a third has been heard. A ruler's mode follows the music at once, with no margin. Silence fades nothing, which leaves time to study the evidence.
+The points come from the last 24 notes. A note starts as if it had lasted a tenth of a second, gains weight for up to 1.5 seconds, and loses a tenth of it to each later note. A phrase ends after 0.75 seconds of silence, which means with no key down. Its first note counts one and a half times, and its last counts double. Each note then votes by its share of the weight, and each candidate is judged in the best of six modes. The votes are in `modes.stet`, and were tuned by hand, so the answer is an estimate. No mode is named until a third has been heard. A ruler's mode follows the music at once, with no margin. Silence fades nothing, which leaves time to study the evidence.
 
-In a challenge, a note more than you're allowed loses, and the opening's notes count as played. A win that the page demonstrates isn't yours. A hidden tab is silent, and its clock stops. Each of the twelve notes has one name, so G♯ is always written A♭.
+In a challenge, a note more than you're allowed loses, and the opening's notes count as played. A win that the page demonstrates isn't yours. A hidden tab is silent, and its clock stops. If the computer stalls, that counts for a quarter of a second at most. Each of the twelve notes has one name, so G♯ is always written A♭.
 
 ## What's proved, and what's tested
 
-A performance is a list of presses, releases and ticks of 25 ms. These are proved of every performance, for calls that return:
+A performance is a list of presses, releases and ticks of 25 ms. These are proved of every performance:
 
-- Rule 1. The throne's type has room for one ruler, and no event empties it.
-- Rule 2, in both directions: a note is crowned exactly when it has led for 60 ticks. No reign is shorter than that, and a new ruler always has more points than any other note (`succession.stet`, `throne.stet`).
-- Rule 4, at every moment and for any number of semitones. The ruler's mode and points are unchanged too (`transposition.stet`).
-- A challenge is won only with the right note on the throne, within the notes allowed. If that note had to be unplayed, it wasn't struck in the opening or the attempt (`attempt.stet`).
+- **The court hears every event.** It never panics or loops forever, though memory could run out. Free play, a replay and a challenge each keep their court in a `Hearing`, which is proved to hold the judgment of the events it was given. So is the answer of `judge`, and all that follows is true of each (`hearing.stet`, `court.stet`).
+- **Rule 1.** The throne's type has room for one ruler, and no event empties it.
+- **Rule 2,** in both directions: a note is crowned exactly when it has led by 30 points for 1.5 seconds of ticks. No reign is shorter than that, and a new ruler always has more points than any other note. The line of rulers gains an entry at each coronation, and at no other time (`succession.stet`, `throne.stet`, `court.stet`).
+- **Rule 3's arithmetic.** Each figure in the table of votes is a note's share times its vote, and each column adds up to the points that decide the throne. The table's candidates are the ruler, or else the front runner, and the strongest other note. The throne room is given the same figures, and the challenger's clock belongs to the note that's leading (`tally.stet`, `tableau.stet`, `contest.stet`). The proofs stop at the values that the views are given.
+- **Rule 4,** at every moment and for any number of semitones. The ruler's mode and points are unchanged too. So is the line of past rulers, apart from its notes: each has the same mode and lead, and is crowned at the same place in the melody (`transposition.stet`).
+- **Phrases.** The newest note is marked last exactly when no key has been down for 0.75 seconds, however long ago a held key was struck. A note is marked first exactly when it begins the performance or follows such a silence (`phrasing.stet`).
+- **Challenges.** One is won only with the right note on the throne, within the notes allowed. If that note had to be unplayed, it wasn't struck in the opening or the attempt (`attempt.stet`).
 
 These are only tested:
 
-- That the weights and votes are as described, and give sensible answers for scales and known tunes.
-- That each challenge asks for what its words say, and can be won in all twelve keys.
-- Rule 3, and all else that the page does: turning keys and time into events, recording and replaying them, the list of past rulers, the drawings and the saved wins.
-- That the drone is asked for the ruler's notes, and that Chromium accepts the synthesizer's calls. No test listens to the sound.
+- That each note's weight is as described, against a plain model, and that the votes give sensible answers for scales and known tunes. The proofs hold whatever those numbers are.
+- That each challenge asks for what its words say, counts its opening's notes rightly, and can be won in all twelve keys.
+- Turning keys and time into events. That includes the clock's pace, its stopping in a hidden tab, and that it can rest once the court has settled, since ticks would change nothing.
+- That a replay is given the transposed recording, and plays all of it, however the playing was interrupted.
+- All that the views draw, including that the table of votes keeps within 0.4 seconds of the race, and the saved wins.
+- The sound. `site/test/sound.mjs` plays the built page in Chromium and measures its output: each key's pitch and fading, the drone's chord with nothing left of the last ruler's, the bell, the volume, each way of silencing it, and that all the keys at once don't clip. It renders to a buffer, so no test has a real sound card, or judges the tone.
+
+These are checked as the page runs: that no key is down when a replay waits for the court to settle, which is then proved to end, and some indexes and sums outside the court, which `stet check -v` lists.
 
 ## The code
 
-It's all in `site/src`.
+It's all in `site/src`, apart from the test of the sound in `site/test`.
 
 | Part | Files |
 |-|-|
-| The judgment | `notes`, `modes`, `performance`, `memory`, `evidence`, `throne`, `court` |
-| Its proofs | `succession`, `transposition` |
+| The judgment | `notes`, `modes`, `performance`, `memory`, `evidence`, `throne`, `court`, `hearing` |
+| Its proofs | `succession`, `transposition`, `phrasing` |
 | Things to play | `notation`, `tunes`, `challenges`, `attempt` |
 | State | `session`, `progress` |
 | Sound | `speaker`, `synth`, `accompaniment` |
-| What to show | `keys`, `tableau`, `contest`, `wording` |
+| What to show | `keys`, `tableau`, `contest`, `tally`, `wording` |
 | Views | `app`, `keyboard`, `throne_room`, `courtier`, `recent_notes`, `race`, `ledger`, `free_play`, `lineage`, `trials`, `primer` |
 
 It uses Stet's look, tabs, icons and data table. It leaves out `widgets/shortcuts`, which runs a command at a press, because a piano also needs to hear each key come up. It leaves out `sound`, which makes samples one by one, because the browser's oscillators are enough.
