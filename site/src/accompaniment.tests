@@ -1,5 +1,5 @@
 import test_tabs { wait }
-import ./playing { Ear, open_page, play, settle }
+import ./playing { Ear, headline, open_page, play, settle }
 
 with test_tabs, Speaker = Ear {}
 
@@ -15,6 +15,16 @@ test "the drone changes allegiance at a coronation, and not before" {
   settle()
   expect drone() == [45, 52, 57, 60]
   expect Speaker.ring.calls.map(call => call.args.pitch) == [72, 81]
+}
+
+test "the drone never contradicts the only third that was played" {
+  tab = open_page()
+
+  // The melodic minor scale has E♭ and no E, and the dominant seventh chord has E and no E♭.
+  play(tab, each("a s e f g h j k", "a:4 d g u:4 k:4"))
+  settle()
+  expect headline(tab) == "C rules" and drone() == [48, 55, 60]
+  expect tab.is_visible("torn between major and minor")
 }
 
 test "each key sounds and stops once" {

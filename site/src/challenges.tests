@@ -53,6 +53,10 @@ test "the wrong ruler, the wrong mode or a played note doesn't win" {
   expect verdict(:ghost, "F♯4:6 | | |") == :open
 }
 
+test "Dorian isn't won with a major third in place of its own" {
+  expect verdict(:mood, "D4:6 F♯4 B4 A4:5 D4:3 D4 | | |") == :fell_short
+}
+
 test "the words follow the key" {
   expect Puzzle { challenge: :heir, semitones: -5 }.task()
     == "Crown E without playing it, in 6 notes or fewer."
