@@ -1,0 +1,45 @@
+// The page never calls the music major or minor, in words or in the drone, by a third that nobody
+// played. Nothing here runs in the page.
+import ./court { Court }
+import ./memory { Heard, weight_of }
+import ./notes { Note, moved, note_of }
+import ./speaker { drone_pitches }
+
+spec fn is_among(recent: [Heard], note: Note) -> Bool {
+  any heard in recent { note_of(heard.pitch) == note }
+}
+
+// A mode is named only if its own third is one of the recent notes.
+pub proof fn named_third_was_played(court: Court, candidate: Note) {
+  claim if court.cases[candidate].heard_mode() is some(mode) {
+    is_among(court.memory.recent, moved(candidate, mode.third()))
+  }
+
+  spec third = moved(candidate, court.cases[candidate].mode.third())
+  only_played_notes_weigh(court.memory.recent, court.memory.recent.size, third)
+}
+
+// Nor is the best mode ever kept back, once its third has a percent of the weight.
+pub proof fn mode_is_named(court: Court, candidate: Note) {
+  spec case = court.cases[candidate]
+  claim if court.memory.shares()[moved(candidate, case.mode.third())] > 0 {
+    case.heard_mode() == case.mode
+  }
+}
+
+// The drone has the ruler and its fifth, and nothing else that isn't one of the recent notes.
+pub proof fn drone_follows_the_player(court: Court, ruler: Note) {
+  claim every pitch in drone_pitches(ruler, court.cases[ruler].heard_mode()) {
+    note = note_of(pitch)
+    note == ruler or note == moved(ruler, 7) or is_among(court.memory.recent, note)
+  }
+
+  named_third_was_played(court, ruler)
+}
+
+proof fn only_played_notes_weigh(recent: [Heard], count: Int, note: Note) {
+  require 0 <= count <= recent.size
+  claim is_among(recent, note) or weight_of(recent, count, note) == 0
+
+  if count > 0 { only_played_notes_weigh(recent, count - 1, note) }
+}
