@@ -22,7 +22,7 @@ It's written in Stet, whose pages are experimental. It has been tried only in Ch
 3. **The evidence is shown:** what each recent note weighs, every candidate's points, the challenger's lead and time, and each vote for the ruler and its nearest rival. The table of votes is counted every 0.4 seconds, so that it can be read, and may be that far behind the rest.
 4. **Transposing a whole performance moves every ruler by exactly the same number of semitones.**
 
-The points come from the last 24 notes. A note starts as if it had lasted a tenth of a second, gains weight for up to 1.5 seconds, and loses a tenth of it to each later note. A phrase ends after 0.75 seconds of silence, which means with no key down. Its first note counts one and a half times, and its last counts double. Each note then votes by its share of the weight, and each candidate is judged in the best of six modes. The votes are in `modes.stet`, and were tuned by hand, so the answer is an estimate. No mode is named until a third has been heard. A ruler's mode follows the music at once, with no margin. Silence fades nothing, which leaves time to study the evidence.
+The points come from the last 24 notes. A note starts as if it had lasted a tenth of a second, gains weight for up to 1.5 seconds, and loses a tenth of it to each later note. A phrase ends after 0.75 seconds of silence, which means with no key down. Its first note counts one and a half times, and its last counts double. Each note then votes by its share of the weight, and each candidate is judged in the best of six modes. The votes are in `modes.stet`, and were tuned by hand, so the answer is an estimate. A mode is named, and its third joins the drone, only while that third has at least 1% of the weight. If only the other third has, the ruler is "torn between major and minor". A ruler's mode follows the music at once, with no margin. Silence fades nothing, which leaves time to study the evidence.
 
 In a challenge, a note more than you're allowed loses, and the opening's notes count as played. A win that the page demonstrates isn't yours. A hidden tab is silent, and its clock stops. If the computer stalls, that counts for a quarter of a second at most. Each of the twelve notes has one name, so G♯ is always written A♭.
 
@@ -35,8 +35,9 @@ A performance is a list of presses, releases and ticks of 25 ms. These are prove
 - **Rule 2,** in both directions: a note is crowned exactly when it has led by 30 points for 1.5 seconds of ticks. No reign is shorter than that, and a new ruler always has more points than any other note. The line of rulers gains an entry at each coronation, and at no other time (`succession.stet`, `throne.stet`, `court.stet`).
 - **Rule 3's arithmetic.** Each figure in the table of votes is a note's share times its vote, and each column adds up to the points that decide the throne. The table's candidates are the ruler, or else the front runner, and the strongest other note. The throne room is given the same figures, and the challenger's clock belongs to the note that's leading (`tally.stet`, `tableau.stet`, `contest.stet`). The proofs stop at the values that the views are given.
 - **Rule 4,** at every moment and for any number of semitones. The ruler's mode and points are unchanged too. So is the line of past rulers, apart from its notes: each has the same mode and lead, and is crowned at the same place in the melody (`transposition.stet`).
+- **Modes.** A mode is named only if its own third is one of the recent notes, and the drone's chord has no other third (`thirds.stet`).
 - **Phrases.** The newest note is marked last exactly when no key has been down for 0.75 seconds, however long ago a held key was struck. A note is marked first exactly when it begins the performance or follows such a silence (`phrasing.stet`).
-- **Challenges.** One is won only with the right note on the throne, within the notes allowed. If that note had to be unplayed, it wasn't struck in the opening or the attempt (`attempt.stet`).
+- **Challenges.** One is won only with the right note on the throne, in the right mode if it asks for one, and within the notes allowed. If that note had to be unplayed, it wasn't struck in the opening or the attempt (`attempt.stet`).
 
 These are only tested:
 
@@ -56,7 +57,7 @@ It's all in `site/src`, apart from the test of the sound in `site/test`.
 | Part | Files |
 |-|-|
 | The judgment | `notes`, `modes`, `performance`, `memory`, `evidence`, `throne`, `court`, `hearing` |
-| Its proofs | `succession`, `transposition`, `phrasing` |
+| Its proofs | `succession`, `transposition`, `phrasing`, `thirds` |
 | Things to play | `notation`, `tunes`, `challenges`, `attempt` |
 | State | `session`, `progress` |
 | Sound | `speaker`, `synth`, `accompaniment` |

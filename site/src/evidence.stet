@@ -51,9 +51,10 @@ pub fn Case.new(shares: [Share]) -> Case {
   Case { shares, mode, points }
 }
 
-// Until a third has been heard, it would only be a guess to call the music major or minor.
+// Until the best mode's own third has been heard, it would only be a guess to call the music major
+// or minor. The other notes can choose a mode even against the only third that was played.
 pub fn Case.heard_mode(self) -> Mode? {
-  if @shares[3] > 0 or @shares[4] > 0 { @mode } else { none }
+  if @shares[@mode.third()] > 0 { @mode } else { none }
 }
 
 // The points that come from the note at this interval above the candidate.
