@@ -64,3 +64,23 @@ test "leaving the tab lets go of every key" {
   tab.show()
   expect keys_down(tab).is_empty()
 }
+
+test "a mouse that was down when the tab was left plays nothing by hovering" {
+  tab = open_page()
+  tab.point_at(css(board), white_key_x(tab, 0), 110.0)
+  tab.pointer_down()
+  tab.hide()
+  tab.show()
+  tab.point_at(css(board), white_key_x(tab, 4), 110.0)
+  expect tab.texts(css(".recent b")) == ["C"] and keys_down(tab).is_empty()
+}
+
+test "a finger that's left on a key spends no note of the next attempt" {
+  tab = open_page()
+  tab.click("Challenges")
+  tab.finger_down(css(board), white_key_x(tab, 4), 110.0)
+  expect tab.texts(css(".spent")) == ["G"]
+  tab.click("Try again")
+  tab.finger_move(css(board), white_key_x(tab, 4), 105.0)
+  expect tab.texts(css(".spent")).is_empty()
+}
