@@ -84,3 +84,62 @@ test "a finger that's left on a key spends no note of the next attempt" {
   tab.finger_move(css(board), white_key_x(tab, 4), 105.0)
   expect tab.texts(css(".spent")).is_empty()
 }
+
+type Holder = letter | mouse | finger
+
+fn hold(tab: BrowserTab, holder: Holder) {
+  match holder {
+    :letter => tab.key_down("g")
+    :mouse => {
+      tab.point_at(css(board), white_key_x(tab, 4), 110.0)
+      tab.pointer_down()
+    }
+    :finger => tab.finger_down(css(board), white_key_x(tab, 4), 110.0)
+  }
+}
+
+// All that a holder can do without being pressed again.
+fn stir_and_let_go(tab: BrowserTab, holder: Holder) {
+  for position in [4, 5] {
+    match holder {
+      :letter => tab.key_repeat("g")
+      :mouse => tab.point_at(css(board), white_key_x(tab, position), 105.0)
+      :finger => tab.finger_move(css(board), white_key_x(tab, position), 105.0)
+    }
+  }
+
+  match holder {
+    :letter => tab.key_up("g")
+    :mouse => tab.pointer_up()
+    :finger => tab.finger_up()
+  }
+}
+
+test "after any interruption, only a new press strikes a key or stops the page's playing" {
+  set_time_limit(120s)
+  holder = Holder.all[each(0..Holder.all.size)]
+  (activity, button) = each(
+    ("Free play", "Start over"),
+    ("Free play", "Greensleeves"),
+    ("Free play", "Replay 3 semitones higher"),
+    ("Free play", "Challenges"),
+    ("Challenges", "Try again"),
+    ("Challenges", "Show me"),
+    ("Challenges", "Another key"),
+    ("Challenges", "The Ghost"),
+    ("Challenges", "Free play"),
+  )
+
+  tab = open_page()
+  tab.click(activity)
+  hold(tab, holder)
+  wait(100ms)
+  expect keys_down(tab) == ["G"]
+  tab.press_in(button, "enter")
+
+  (presses, playing) = (Speaker.press.calls.size, keys_down(tab))
+  stir_and_let_go(tab, holder)
+  expect Speaker.press.calls.size == presses and keys_down(tab) == playing
+  hold(tab, holder)
+  expect Speaker.press.calls.size == presses + 1 and keys_down(tab) == ["G"]
+}
