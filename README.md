@@ -24,7 +24,7 @@ It's written in Stet, whose pages are experimental. It has been tried only in Ch
 
 The points come from the last 24 notes. A note starts as if it had lasted a tenth of a second, gains weight for up to 1.5 seconds, and loses a tenth of it to each later note. A phrase ends after 0.75 seconds of silence, which means with no key down. Its first note counts one and a half times, and its last counts double. Each note then votes by its share of the weight, and each candidate is judged in the best of six modes. The votes are in `modes.stet`, and were tuned by hand, so the answer is an estimate. A mode is named, and its third joins the drone, only while that third has at least 1% of the weight. If only the other third has, the ruler is "torn between major and minor". A ruler's mode follows the music at once, with no margin. Silence fades nothing, which leaves time to study the evidence.
 
-In a challenge, a note more than you're allowed loses, and the opening's notes count as played. A win that the page demonstrates isn't yours. A hidden tab is silent, and its clock stops. If the computer stalls, that counts for a quarter of a second at most. Each of the twelve notes has one name, so G♯ is always written A♭.
+In a challenge, a note more than you're allowed loses, and the opening's notes count as played. A win that the page demonstrates isn't yours. Leaving the tab lets go of every key, and so does starting anything new, until it's pressed again. A hidden tab is silent, and its clock stops. If the computer stalls, that counts for a quarter of a second at most. Each of the twelve notes has one name, so G♯ is always written A♭.
 
 ## What's proved, and what's tested
 

@@ -24,34 +24,22 @@ action strike(pitch: Pitch) {
   session.lift(:button)
 }
 
+fn key_under(event: PointerEvent) -> Pitch? {
+  keys.at(event.x * 100.0 / event.width, event.y * 100.0 / event.height)
+}
+
 pub view Keyboard() {
-  var pressed_pointers = Set<Int>()
-
-  fn slide(event: PointerEvent) {
-    if not @pressed_pointers.has(event.id) { return }
-    match keys.at(event.x * 100.0 / event.width, event.y * 100.0 / event.height) {
-      some(pitch) => session.put_down(:pointer(event.id), pitch)
-      none => session.lift(:pointer(event.id))
-    }
-  }
-
-  fn let_go(event: PointerEvent) {
-    _ = @pressed_pointers.swap_remove(event.id)
-    session.lift(:pointer(event.id))
-  }
-
   <div
     class="keyboard"
     role="group"
     aria-label="Keyboard"
     on.pointerdown={
       if event.button != 0 { return }
-      _ = @pressed_pointers.add(event.id)
-      slide(event)
+      if key_under(event) is some(pitch) { session.put_down(:pointer(event.id), pitch) }
     }
-    on.pointermove={slide(event)}
-    on.pointerup={let_go(event)}
-    on.pointercancel={let_go(event)}
+    on.pointermove={session.slide(:pointer(event.id), key_under(event))}
+    on.pointerup={session.lift(:pointer(event.id))}
+    on.pointercancel={session.lift(:pointer(event.id))}
     on.contextmenu={event.prevent_default()}
   >
     for key in keys.all { <PianoKey piano_key={key}/> }

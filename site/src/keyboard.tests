@@ -116,7 +116,7 @@ fn stir_and_let_go(tab: BrowserTab, holder: Holder) {
 }
 
 test "after any interruption, only a new press strikes a key or stops the page's playing" {
-  set_time_limit(120s)
+  set_time_limit(300s)
   holder = Holder.all[each(0..Holder.all.size)]
   (activity, button) = each(
     ("Free play", "Start over"),

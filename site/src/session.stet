@@ -44,7 +44,9 @@ live victory: Challenge? = match @scene {
 }
 
 pub live sounding: List<Pitch> = @court.memory.keys_down
-var fingers = Map<Finger, Pitch>()
+
+// The fingers that are down, and their keys. One that has slid off the keyboard has none.
+var fingers = Map<Finger, Pitch?>()
 
 // What the page has yet to play by itself. The next event comes last.
 var script: List<Event> = []
@@ -74,11 +76,22 @@ fn happen(event: Event) {
 
 // A finger that was on another key lets go of that first.
 pub fn put_down(finger: Finger, pitch: Pitch) {
-  if @fingers.get(finger) == pitch { return }
+  if @fingers.get(finger) is some(held) and held == pitch { return }
   give_way()
   lift(finger)
   @fingers[finger] = pitch
   if not @sounding.has(pitch) { happen(:press(pitch)) }
+}
+
+// A finger that has been lifted, even by an interruption, plays nothing until it's put down again.
+pub fn slide(finger: Finger, to: Pitch?) {
+  if not @fingers.has(finger) { return }
+  if to is some(pitch) {
+    put_down(finger, pitch)
+  } else {
+    lift(finger)
+    @fingers[finger] = none
+  }
 }
 
 // The page stops playing as soon as the player starts, and no half-played opening is left behind.
@@ -91,7 +104,7 @@ fn give_way() {
 }
 
 pub fn lift(finger: Finger) {
-  pitch = @fingers.swap_remove(finger) else return
+  some(some(pitch)) = @fingers.swap_remove(finger) else return
   if not @fingers.any((_, other) => other == pitch) { happen(:release(pitch)) }
 }
 
