@@ -143,3 +143,10 @@ test "after any interruption, only a new press strikes a key or stops the page's
   hold(tab, holder)
   expect Speaker.press.calls.size == presses + 1 and keys_down(tab) == ["G"]
 }
+
+test "a white key that has the focus doesn't cover the black key beside it" {
+  tab = open_page()
+  tab.press_in("D4", "enter")
+  tab.point_at(css(board), tab.bounding_box(css(board)).width * 0.12, 30.0)
+  expect tab.texts(css(".key:hover b")) == ["C♯"]
+}
