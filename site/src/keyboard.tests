@@ -150,3 +150,19 @@ test "a white key that has the focus doesn't cover the black key beside it" {
   tab.point_at(css(board), tab.bounding_box(css(board)).width * 0.12, 30.0)
   expect tab.texts(css(".key:hover b")) == ["C♯"]
 }
+
+fn label(pitch: Pitch) -> Text { "{notes.name(notes.note_of(pitch))}{pitch / 12 - 1}" }
+
+test "the key that's drawn under the pointer is the one it would play, whichever has the focus" {
+  set_time_limit(300s)
+  tab = open_page()
+  size = tab.bounding_box(css(board))
+  for focused in keys.all {
+    tab.press_in(label(focused.pitch), "enter")
+    for (across, down) in [(0.1, 30.0), (0.5, 30.0), (0.9, 30.0), (0.1, 80.0), (0.9, 80.0)] {
+      x = focused.left + focused.width * across
+      tab.point_at(css(board), size.width * x / 100.0, size.height * down / 100.0)
+      expect tab.attribute(css(".key:hover"), "aria-label") == keys.at(x, down).map(label)
+    }
+  }
+}
