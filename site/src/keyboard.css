@@ -35,7 +35,7 @@
 }
 
 .key.down { background: var(--tint); color: #1b1230; }
-.key:focus-visible { z-index: 2; outline: 3px solid var(--gold); outline-offset: -3px; }
+.key:focus-visible { outline: 3px solid var(--gold); outline-offset: -3px; }
 .key b { font: 700 1rem/1.2 var(--font-heading); }
 
 /* The computer's key looks like one, so that it isn't taken for a note's name. */
