@@ -1,4 +1,4 @@
-import test_tabs { css }
+import test_tabs { BrowserTab, css, wait }
 import ./playing { Ear, open_page, play, settle }
 import ./speaker { Speaker }
 
@@ -36,4 +36,19 @@ test "a note is as tall as it weighs" {
   heights = tab.bounding_boxes(css(".weight")).map(box => box.height)
   expect (heights[0] / heights[2] - 0.35).abs() < 0.03
     and (heights[1] / heights[2] - 0.26).abs() < 0.03
+}
+
+fn is_in_view(tab: BrowserTab, position: Int) -> Bool {
+  (strip, note) =
+    (tab.bounding_box(css(".recent")), tab.bounding_boxes(css(".recent li"))[position])
+  strip.x <= note.x and note.x + note.width <= strip.x + strip.width
+}
+
+test "on a phone, the oldest note that counts can be scrolled to" {
+  set_time_limit(120s)
+  tab = open_page()
+  tab.resize(360, 700)
+  play(tab, "a d g ".repeat(8))
+  tab.scroll_by(css(".recent"), -1000.0, 0.0)
+  expect is_in_view(tab, 0)
 }
