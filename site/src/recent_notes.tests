@@ -52,3 +52,25 @@ test "on a phone, the oldest note that counts can be scrolled to" {
   tab.scroll_by(css(".recent"), -1000.0, 0.0)
   expect is_in_view(tab, 0)
 }
+
+test "at any width, the newest note is in view and the keyboard can scroll to the oldest" {
+  set_time_limit(300s)
+  tab = open_page()
+  tab.set_frame_rate(4)
+
+  // A phrase's last note takes the most room.
+  rest = each(0s, 1s)
+  for _ in 0..24 {
+    play(tab, "a")
+    wait(rest)
+  }
+
+  for width in [320, 390, 768, 970, 1024, 1280] {
+    tab.resize(width, 800)
+    expect is_in_view(tab, 23)
+    tab.focus(css(".recent"))
+    for _ in 0..20 { tab.press("left") }
+    expect is_in_view(tab, 0)
+    tab.scroll_by(css(".recent"), 1000.0, 0.0)
+  }
+}
