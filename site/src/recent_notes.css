@@ -1,5 +1,10 @@
+/* When there isn't room for them all, a reversed row stays scrolled to the newest note. */
 .recent {
-  display: grid;
+  display: flex;
+  flex-direction: row-reverse;
+  overflow: auto hidden;
+  scrollbar-width: thin;
+  outline-offset: -3px;
   height: 4.9rem;
   padding: 0.45rem 0.75rem 0.15rem;
   border: 1px solid var(--line);
@@ -8,13 +13,12 @@
   background: var(--wall);
 }
 
-p { place-self: center; margin: 0; color: var(--faint); font-size: 0.85rem; text-align: center; }
+p { margin: auto; color: var(--faint); font-size: 0.85rem; text-align: center; }
 
-/* When there isn't room for them all, it's the oldest that go off the edge. */
-ol { display: flex; justify-content: flex-end; gap: 3px; margin: 0; padding: 0; overflow: hidden; list-style: none; }
+ol { display: flex; flex: 1; gap: 3px; margin: 0; padding: 0; list-style: none; }
 li { display: flex; flex-direction: column; align-items: center; min-width: 1.35rem; margin: 0; line-height: 1.1; }
 li.closes { margin-right: 0.8rem; }
-li:last-child { margin-right: auto; }
+li:last-child { margin-right: 0; }
 
 .scale { display: flex; flex: 1; align-items: flex-end; width: 100%; }
 .weight { width: 100%; min-height: 2px; border-radius: 3px; background: var(--tint); }

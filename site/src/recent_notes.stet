@@ -8,11 +8,11 @@ pub view RecentNotes() {
   live weights = List.filled_by(@recent.size, age => @recent[age].weight(age))
   live heaviest = @weights.max() else 1
 
-  <div class="recent">
+  <div class="recent" role="group" aria-label="Recent notes" tabindex="0">
     if @recent.is_empty() {
       <p>"Your notes appear here. Long ones weigh more, and so do a phrase's first and last."</p>
     } else {
-      <ol aria-label="Recent notes, oldest first">
+      <ol aria-label="Oldest first">
         for age in reverse 0..@recent.size key session.court.notes_played - age {
           <Witness heard={@recent[age]} height={@weights[age] * 100 / @heaviest}/>
         }
