@@ -54,3 +54,10 @@ test "a second replay starts from the original, and a held key doesn't stick" {
   tab.click("Start over")
   expect tab.is_visible("Nobody has been crowned yet.")
 }
+
+test "the line says when each ruler was crowned and by what lead, with no mouse over it" {
+  tab = open_page()
+  play(tab, "s s")
+  settle()
+  expect tab.is_visible("note 2, lead 200")
+}
