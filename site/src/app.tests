@@ -53,6 +53,19 @@ test "on a phone nothing spills over, and the keyboard stays in reach" {
   expect (keyboard.y + keyboard.height - 700.0).abs() < 1.0
 }
 
+test "no screen keeps a fact in a title, which only a mouse can read" {
+  set_time_limit(120s)
+  tab = open_page()
+  tab.set_frame_rate(4)
+  play(tab, "a d g a")
+  settle()
+  for button in ["Show the votes", "Replay 3 semitones higher", "Challenges", "Show me"] {
+    tab.click(button)
+    settle()
+    expect tab.texts(css("body [title], svg title")).is_empty()
+  }
+}
+
 test "nothing that's done at random breaks the page" {
   set_time_limit(300s)
   tab = open_page()
