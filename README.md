@@ -19,7 +19,7 @@ It's written in Stet, whose pages are experimental. It has been tried only in Ch
 
 1. **At most one note holds the throne.** Once it's filled, it stays filled for the rest of the performance.
 2. **A challenger takes over only after leading by 30 points for 1.5 seconds without a break.** To lead, it has to be alone in first place and 30 ahead of the ruler. For an empty throne, it has to be 30 ahead of every note. A tie is never broken, since that would favor some notes over others.
-3. **The evidence is shown:** what each recent note weighs, every candidate's points, the challenger's lead and time, and each vote for the ruler and its nearest rival. The table of votes is counted every 0.4 seconds, so that it can be read, and may be that far behind the rest.
+3. **The evidence is shown:** what each recent note weighs, every candidate's points, the challenger's lead and time, each vote for the ruler and its nearest rival, and the note and lead at which each past ruler was crowned. The table of votes is counted every 0.4 seconds, so that it can be read, and may be that far behind the rest.
 4. **Transposing a whole performance moves every ruler by exactly the same number of semitones.**
 
 The points come from the last 24 notes. A note starts as if it had lasted a tenth of a second, gains weight for up to 1.5 seconds, and loses a tenth of it to each later note. A phrase ends after 0.75 seconds of silence, which means with no key down. Its first note counts one and a half times, and its last counts double. Each note then votes by its share of the weight, and each candidate is judged in the best of six modes. The votes are in `modes.stet`, and were tuned by hand, so the answer is an estimate. A mode is named, and its third joins the drone, only while that third has at least 1% of the weight. If only the other third has, the ruler is "torn between major and minor". A ruler's mode follows the music at once, with no margin. Silence fades nothing, which leaves time to study the evidence.
@@ -64,4 +64,4 @@ It's all in `site/src`, apart from the test of the sound in `site/test`.
 | What to show | `keys`, `tableau`, `contest`, `tally`, `wording` |
 | Views | `app`, `keyboard`, `throne_room`, `courtier`, `recent_notes`, `race`, `ledger`, `free_play`, `lineage`, `trials`, `primer` |
 
-It uses Stet's look, tabs, icons and data table. It leaves out `widgets/shortcuts`, which runs a command at a press, because a piano also needs to hear each key come up. It leaves out `sound`, which makes samples one by one, because the browser's oscillators are enough.
+It uses Stet's look, tabs, icons and data table. It leaves out `widgets/shortcuts`, which runs a command at a press, because a piano also needs to hear each key come up. It leaves out `widgets/tooltips`, since a tip on each past ruler would make each a stop for the Tab key. It leaves out `sound`, which makes samples one by one, because the browser's oscillators are enough.

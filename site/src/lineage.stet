@@ -26,7 +26,7 @@ pub view Lineage() {
                 if replay.hearing.court.reigns.get(position) is some(moved) {
                   <Ruler reign={moved}/>
                 } else {
-                  <span class="ruler">"?"</span>
+                  <span class="ruler"><b>"?"</b><small>"still to come"</small></span>
                 }
               </div>
             }
@@ -39,11 +39,9 @@ pub view Lineage() {
 }
 
 view Ruler(reign: Reign) {
-  <span
-    class="ruler note-{reign.note}"
-    title="Crowned at note {reign.notes_played}, with a lead of {reign.lead}"
-  >
-    {wording.title(reign.note, reign.mode)}
+  <span class="ruler note-{reign.note}">
+    <b>{wording.title(reign.note, reign.mode)}</b>
+    <small>"note {reign.notes_played}, lead {reign.lead}"</small>
   </span>
 }
 

@@ -4,9 +4,9 @@ import ./speaker { Speaker }
 
 with test_tabs, Speaker = Ear {}
 
-fn own_line(tab: BrowserTab) -> List<Text> { tab.texts(css(".own")) }
+fn own_line(tab: BrowserTab) -> List<Text> { tab.texts(css(".own b")) }
 
-fn echoed_line(tab: BrowserTab) -> List<Text> { tab.texts(css(".echoed")) }
+fn echoed_line(tab: BrowserTab) -> List<Text> { tab.texts(css(".echoed b")) }
 
 test "a replay in another key moves every ruler, even one whose bid was still under way" {
   tab = open_page()
@@ -50,7 +50,7 @@ test "a second replay starts from the original, and a held key doesn't stick" {
   tab.click("Replay 3 semitones higher")
   settle()
   expect own_line(tab) == ["D"] and echoed_line(tab) == ["F"] and keys_down(tab).is_empty()
-  expect tab.attribute(css(".own .ruler"), "title") == "Crowned at note 1, with a lead of 200"
+  expect tab.texts(css(".line small")) == ["note 1, lead 200", "note 1, lead 200"]
   tab.click("Start over")
   expect tab.is_visible("Nobody has been crowned yet.")
 }

@@ -125,7 +125,7 @@ test "however playing is interrupted, a replay moves every ruler and no key stic
   tab.click(css(".replay button"))
   expect becomes_true(60s, () => not tab.has_text(css(".outcome"), "Replaying"))
   settle()
-  expect line(tab, ".echoed", 0) == line(tab, ".own", semitones)
+  expect line(tab, ".echoed b", 0) == line(tab, ".own b", semitones)
   expect keys_down(tab).is_empty()
   expect Speaker.press.calls.map(call => call.args.pitch).sorted()
     == Speaker.release.calls.map(call => call.args.pitch).sorted()
