@@ -36,6 +36,9 @@ pub fn Mode.vote(self, interval: Interval) -> Int {
 
 // The mode's own third, which is what makes it sound bright or dark.
 pub fn Mode.third(self) -> Interval {
+  // Of the two thirds, it's the one that's in the mode's scale.
+  claim result is 3 | 4 and @vote(result) > 0 and @vote(7 - result) < 0
+
   if self is :major | :mixolydian | :lydian { 4 } else { 3 }
 }
 
