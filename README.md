@@ -2,7 +2,7 @@
 
 Play freely while twelve notes compete for a throne. The page weighs your recent notes to estimate which one feels like home, and in which mode. That note sits on a throne that its supporters hold up, and sounds as a drone until your melody crowns another.
 
-- **Play** with the mouse, with your fingers, or with the computer's keys from `a` to `;`.
+- **Play** with the mouse, with your fingers, or with the computer's keys from `a` to `;`, which go by their places on a QWERTY keyboard.
 - **Listen** to one of four tunes, and take over whenever you like. A tune starts a new performance.
 - **Replay** your performance in another key, and compare the two lines of rulers.
 - **Try the seven challenges,** in any key. They ask you to depose the ruler in a few notes, or to crown a note that nobody has played. Your wins are all that the browser keeps.
@@ -14,6 +14,16 @@ It's written in Stet, whose pages are experimental. It has been tried only in Ch
     stet test --scripts    # also listens to it, with node and `chromium` on the PATH
     stet prove             # proves the claims
     stet release           # writes the site to site/dist
+
+## Open questions
+
+The spec doesn't settle these, so they're for the owner.
+
+1. **Should a performance be harder to lose?** Choosing a tune, starting over or reloading erases it, with no warning and no undo. A tune could leave it waiting, as a challenge does.
+2. **Should a ruler's mode have a margin or a delay?** It has neither. When two modes are nearly level, rounding can swap them several times during one held note, and the headline and the drone's third swap too.
+3. **Should a lone third settle major or minor?** The melodic minor scale is "torn", since its sixth and seventh outvote its third. Judging it only in the minor modes would name it, but would change the points, and so some rulers.
+4. **Should a replay keep long rests?** A silence is recorded only until its phrase has ended and any challenger is crowned, so a long rest may come back as 0.75 seconds. The rulers are the same either way.
+5. **Should the Transpose slider keep its place?** It goes back to 3 after a visit to the challenges.
 
 ## The rules
 
@@ -35,7 +45,7 @@ A performance is a list of presses, releases and ticks of 25 ms. These are prove
 - **Rule 2,** in both directions: a note is crowned exactly when it has led by 30 points for 1.5 seconds of ticks. No reign is shorter than that, and a new ruler always has more points than any other note. The line of rulers gains an entry at each coronation, and at no other time (`succession.stet`, `throne.stet`, `court.stet`).
 - **Rule 3's arithmetic.** Each figure in the table of votes is a note's share times its vote, and each column adds up to the points that decide the throne. The table's candidates are the ruler, or else the front runner, and the strongest other note. The throne room is given the same figures, and the challenger's clock belongs to the note that's leading (`tally.stet`, `tableau.stet`, `contest.stet`). The proofs stop at the values that the views are given.
 - **Rule 4,** at every moment and for any number of semitones. The ruler's mode and points are unchanged too. So is the line of past rulers, apart from its notes: each has the same mode and lead, and is crowned at the same place in the melody (`transposition.stet`).
-- **Modes.** A mode is named only if its own third is one of the recent notes, and the drone's chord has no other third (`thirds.stet`).
+- **Modes.** A mode is named only if its own third is one of the recent notes. The chord that's worked out for the drone has the ruler, its fifth, and no other note that wasn't played (`thirds.stet`).
 - **Phrases.** The newest note is marked last exactly when no key has been down for 0.75 seconds, however long ago a held key was struck. A note is marked first exactly when it begins the performance or follows such a silence (`phrasing.stet`).
 - **Challenges.** One is won only with the right note on the throne, in the right mode if it asks for one, and within the notes allowed. If that note had to be unplayed, it wasn't struck in the opening or the attempt (`attempt.stet`).
 
@@ -43,9 +53,9 @@ These are only tested:
 
 - That each note's weight is as described, against a plain model, and that the votes give sensible answers for scales and known tunes. The proofs hold whatever those numbers are.
 - That each challenge asks for what its words say, counts its opening's notes rightly, and can be won in all twelve keys.
-- Turning keys and time into events. That includes the clock's pace, its stopping in a hidden tab, and that it can rest once the court has settled, since ticks would change nothing.
+- Turning keys and time into events. That includes letting go of every key at an interruption, the clock's pace, its stopping in a hidden tab, and that it can rest once the court has settled, since ticks would change nothing.
 - That a replay is given the transposed recording, and plays all of it, however the playing was interrupted.
-- All that the views draw, including that the table of votes keeps within 0.4 seconds of the race, and the saved wins.
+- All that the views draw, including that the table of votes keeps within 0.4 seconds of the race, that every recent note can be scrolled to, and the saved wins.
 - The sound. `site/test/sound.mjs` plays the built page in Chromium and measures its output: each key's pitch and fading, the drone's chord with nothing left of the last ruler's, the bell, the volume, each way of silencing it, and that all the keys at once don't clip. It renders to a buffer, so no test has a real sound card, or judges the tone.
 
 These are checked as the page runs: that no key is down when a replay waits for the court to settle, which is then proved to end, and some indexes and sums outside the court, which `stet check -v` lists.
