@@ -3,7 +3,7 @@
 Play freely while twelve notes compete for a throne. The page weighs your recent notes to estimate which one feels like home, and in which mode. That note sits on a throne that its supporters hold up, and sounds as a drone until your melody crowns another.
 
 - **Play** with the mouse, with your fingers, or with the computer's keys from `a` to `;`, which go by their places on a QWERTY keyboard.
-- **Listen** to one of four tunes, and take over whenever you like. A tune starts a new performance.
+- **Listen** to one of four tunes, and take over whenever you like. A tune starts a new performance, as Start over does, and you can bring your own back.
 - **Replay** your performance in another key, and compare the two lines of rulers.
 - **Try the seven challenges,** in any key. They ask you to depose the ruler in a few notes, or to crown a note that nobody has played. Your wins are all that the browser keeps.
 
@@ -15,26 +15,27 @@ It's written in Stet, whose pages are experimental. It has been tried only in Ch
     stet prove             # proves the claims
     stet release           # writes the site to site/dist
 
-## Open questions
-
-The spec doesn't settle these, so they're for the owner.
-
-1. **Should a performance be harder to lose?** Choosing a tune, starting over or reloading erases it, with no warning and no undo. A tune could leave it waiting, as a challenge does.
-2. **Should a ruler's mode have a margin or a delay?** It has neither. When two modes are nearly level, rounding can swap them several times during one held note, and the headline and the drone's third swap too.
-3. **Should a lone third settle major or minor?** The melodic minor scale is "torn", since its sixth and seventh outvote its third. Judging it only in the minor modes would name it, but would change the points, and so some rulers.
-4. **Should a replay keep long rests?** A silence is recorded only until its phrase has ended and any challenger is crowned, so a long rest may come back as 0.75 seconds. The rulers are the same either way.
-5. **Should the Transpose slider keep its place?** It goes back to 3 after a visit to the challenges.
-
 ## The rules
 
 1. **At most one note holds the throne.** Once it's filled, it stays filled for the rest of the performance.
 2. **A challenger takes over only after leading by 30 points for 1.5 seconds without a break.** To lead, it has to be alone in first place and 30 ahead of the ruler. For an empty throne, it has to be 30 ahead of every note. A tie is never broken, since that would favor some notes over others.
 3. **The evidence is shown:** what each recent note weighs, every candidate's points, the challenger's lead and time, each vote for the ruler and its nearest rival, and the note and lead at which each past ruler was crowned. The table of votes is counted every 0.4 seconds, so that it can be read, and may be that far behind the rest.
-4. **Transposing a whole performance moves every ruler by exactly the same number of semitones.**
+4. **Transposing a whole performance moves every ruler by exactly the same number of semitones,** and leaves the named mode the same at every moment.
+5. **A mode is never named or sounded without its own third among the recent notes.** While that third keeps 1% of the weight, the ruler's mode gives way only to one that has been its best for 0.5 seconds without a break.
+6. **A performance that's brought back goes on just as if you had only let go of the keys.**
 
-The points come from the last 24 notes. A note starts as if it had lasted a tenth of a second, gains weight for up to 1.5 seconds, and loses a tenth of it to each later note. A phrase ends after 0.75 seconds of silence, which means with no key down. Its first note counts one and a half times, and its last counts double. Each note then votes by its share of the weight, and each candidate is judged in the best of six modes. The votes are in `modes.stet`, and were tuned by hand, so the answer is an estimate. A mode is named, and its third joins the drone, only while that third has at least 1% of the weight. If only the other third has, the ruler is "torn between major and minor". A ruler's mode follows the music at once, with no margin. Silence fades nothing, which leaves time to study the evidence.
+The points come from the last 24 notes. A note starts as if it had lasted a tenth of a second, gains weight for up to 1.5 seconds, and loses a tenth of it to each later note. A phrase ends after 0.75 seconds of silence, which means with no key down. Its first note counts one and a half times, and its last counts double. Each note then votes by its share of the weight, and each candidate is judged in the best of six modes. If just one of its two thirds has at least 1% of the weight, only the three modes with that third count. The votes are in `modes.stet`, and were tuned by hand, so the answer is an estimate. Silence fades nothing, which leaves time to study the evidence.
+
+The headline, the words under it, the drone's third and a challenge that asks for a mode all go by the ruler's named mode. A new mode needs no margin. Its wait runs in silence too, and a replay or a challenge's verdict sees it through. There's no wait at a coronation, while no mode is named, or when the named mode's third has fallen below 1%: the ruler then takes its best mode at once, or none if it has neither third. The wait changes no points, so the table of votes names the best mode, whose votes it shows, even while the headline has another. It names none for a candidate that has neither third.
+
+A tune or Start over sets the old performance aside, in place of any earlier one, if you struck at least one of its notes yourself. "Bring back my performance" stops whatever is playing, lets go of every key, and restores it with its evidence, drone and line of rulers. The one that it replaces is set aside by the same rule, and the button goes if that leaves nothing aside. No time passes for a performance while it's aside, and a visit to the challenges disturbs neither. The Transpose slider keeps its place until a reload.
 
 In a challenge, a note more than you're allowed loses, and the opening's notes count as played. A win that the page demonstrates isn't yours. Leaving the tab lets go of every key, and so does starting anything new, until it's pressed again. A hidden tab is silent, and its clock stops. If the computer stalls, that counts for a quarter of a second at most. Each of the twelve notes has one name, so G♯ is always written A♭.
+
+## Limits
+
+- A reload keeps only your wins. Both performances are lost.
+- A replay shortens long rests. A silence is recorded only until its phrase has ended and no challenger or mode is waiting, so a long rest may come back as 0.75 seconds. The rulers and their modes are the same either way.
 
 ## What's proved, and what's tested
 
