@@ -1,9 +1,7 @@
 import test_tabs { wait }
-import ./playing { Ear, headline, open_page, play, settle }
+import ./playing { Ear, drone, headline, open_page, play, settle }
 
 with test_tabs, Speaker = Ear {}
-
-fn drone() -> List<Pitch> { Speaker.drone.calls.last()?.args.pitches else [] }
 
 test "the drone changes allegiance at a coronation, and not before" {
   tab = open_page()

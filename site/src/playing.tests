@@ -37,4 +37,8 @@ pub fn settle() { wait(3s) }
 
 pub fn headline(tab: BrowserTab) -> Text { tab.texts(css(".proclamation h2")).join("") }
 
+pub fn ruler_points(tab: BrowserTab) -> Text { tab.texts(css(".race .ruler small")).join("") }
+
+pub fn drone() -> List<Pitch> { Speaker.drone.calls.last()?.args.pitches else [] }
+
 pub fn keys_down(tab: BrowserTab) -> List<Text> { tab.texts(css(".key.down b")) }
