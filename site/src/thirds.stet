@@ -2,7 +2,7 @@
 // played. Nothing here runs in the page.
 import ./court { Court }
 import ./memory { Heard, weight_of }
-import ./notes { Note, moved, note_of }
+import ./notes { Interval, Note, moved, note_of }
 import ./speaker { drone_pitches }
 
 spec fn is_among(recent: [Heard], note: Note) -> Bool {
@@ -24,6 +24,18 @@ pub proof fn mode_is_named(court: Court, candidate: Note) {
   spec case = court.cases[candidate]
   claim if court.memory.shares()[moved(candidate, case.mode.third())] > 0 {
     case.heard_mode() == case.mode
+  }
+}
+
+// The only third that has a share of the weight never counts against its candidate, and leaves no
+// doubt between major and minor.
+pub proof fn lone_third_is_trusted(court: Court, candidate: Note, third: Interval) {
+  require third is 3 | 4
+
+  spec shares = court.memory.shares()
+  claim if shares[moved(candidate, third)] > 0 and shares[moved(candidate, 7 - third)] == 0 {
+    court.points_from(candidate, moved(candidate, third)) > 0
+      and court.cases[candidate].heard_mode()?.third() == third
   }
 }
 
