@@ -19,10 +19,11 @@ test "the drone never contradicts the only third that was played" {
   tab = open_page()
 
   // The melodic minor scale has E♭ and no E, and the dominant seventh chord has E and no E♭.
-  play(tab, each("a s e f g h j k", "a:4 d g u:4 k:4"))
+  (typed, third) = each(("a s e f g h j k", 63), ("a:4 d g u:4 k:4", 64))
+  play(tab, typed)
   settle()
-  expect headline(tab) == "C rules" and drone() == [48, 55, 60]
-  expect tab.is_visible("torn between major and minor")
+  expect drone() == [48, 55, 60, third]
+  expect Speaker.drone.calls.all(call => call.args.pitches.all(pitch => drone().has(pitch)))
 }
 
 test "each key sounds and stops once" {

@@ -16,7 +16,18 @@ pub type Case {
   pub readonly points: Points,
 }
   claim @shares.size == 12 and @points == total_vote(@mode, @shares)
-  claim every other: Mode { total_vote(other, @shares) <= @points }
+  claim is_eligible(@mode, @shares)
+  claim every other: Mode {
+    if is_eligible(other, @shares) { total_vote(other, @shares) <= @points }
+  }
+
+// A lone third settles whether the music is major or minor, however the other notes would vote.
+fn is_eligible(mode: Mode, shares: [Share]) -> Bool {
+  require shares.size == 12
+
+  has_lone_third = (shares[3] > 0) != (shares[4] > 0)
+  not has_lone_third or shares[mode.third()] > 0
+}
 
 pub spec fn total_vote(mode: Mode, shares: [Share]) -> Int {
   require shares.size == 12
@@ -34,13 +45,15 @@ fn points_in(mode: Mode, shares: [Share]) -> Points {
   points
 }
 
-// A candidate is judged in whichever mode suits it best.
+// A candidate is judged in whichever eligible mode suits it best.
 pub fn Case.new(shares: [Share]) -> Case {
   require shares.size == 12
   claim result.shares == shares
 
-  var mode = Mode.major, points = points_in(:major, shares)
+  var mode = if is_eligible(:major, shares) { Mode.major } else { Mode.minor }
+  var points = points_in(mode, shares)
   for other in Mode.all {
+    if not is_eligible(other, shares) { continue }
     other_points = points_in(other, shares)
     if other_points > points {
       mode = other
@@ -51,9 +64,10 @@ pub fn Case.new(shares: [Share]) -> Case {
   Case { shares, mode, points }
 }
 
-// Until the best mode's own third has been heard, it would only be a guess to call the music major
-// or minor. The other notes can choose a mode even against the only third that was played.
+// Until a third has been heard, it would only be a guess to call the music major or minor.
 pub fn Case.heard_mode(self) -> Mode? {
+  claim (result is none) == (@shares[3] == 0 and @shares[4] == 0)
+
   if @shares[@mode.third()] > 0 { @mode } else { none }
 }
 

@@ -27,10 +27,33 @@ test "a rarer mode is chosen only once its own note is heard" {
   expect cases([0, 0, 25, 0, 0, 1, 0, 50, 0, 0, 0, 24])[g].heard_mode() == Mode.mixolydian
 }
 
-test "the votes add up to the points, and no other mode has more" (shares: [Share; 12]) {
+test "a lone third chooses the modes, and a percent of the other brings back all six" {
+  lone = Case([40, 0, 0, 0, 1, 0, 0, 0, 30, 0, 28, 0])
+  expect lone.mode == :mixolydian and lone.points == 360 + 6 - 180
+  both = Case([40, 0, 0, 1, 1, 0, 0, 0, 30, 0, 28, 0])
+  expect both.mode == :minor and both.points == 360 + 6 - 6 + 90 + 84
+  neither = Case([40, 0, 0, 0, 0, 0, 0, 0, 30, 0, 28, 0])
+  expect neither.mode == :minor and neither.points == 360 + 90 + 84
+}
+
+test "the votes add up to the points, and no other mode that the thirds allow has more" (
+  drawn: [Share; 12],
+  has_minor_third: Bool,
+  has_major_third: Bool,
+) {
+  var shares = drawn
+  shares[3] = if has_minor_third { max(drawn[3], 1) } else { 0 }
+  shares[4] = if has_major_third { max(drawn[4], 1) } else { 0 }
+  allowed: List<Mode> = match (has_minor_third, has_major_third) {
+    (true, false) => [:minor, :dorian, :phrygian]
+    (false, true) => [:major, :mixolydian, :lydian]
+    else => Mode.all
+  }
+
   case = Case(shares)
   expect List.filled_by(12, step => case.points_from(step)).sum() == case.points
-  for mode in Mode.all {
+  expect allowed.has(case.mode)
+  for mode in allowed {
     expect List.filled_by(12, step => shares[step] * mode.vote(step)).sum() <= case.points
   }
 }

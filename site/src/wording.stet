@@ -15,7 +15,6 @@ pub fn title(note: Note, mode: Mode?) -> Text {
 pub fn character(case: Case) -> Text {
   if case.shares[0] == 0 and case.points > 0 { return "held up by its supporters alone" }
   if case.heard_mode() is some(mode) { return mode.mood }
-  if case.shares[3] > 0 or case.shares[4] > 0 { return "torn between major and minor" }
   "major or minor? Play its third to say"
 }
 
