@@ -24,8 +24,14 @@ pub fn open_page() -> BrowserTab {
 }
 
 // Plays computer keys, as in "a d g:4". Each lasts a quarter of a second, or so many of those.
+// "|" is a silence that's long enough to end a phrase.
 pub fn play(tab: BrowserTab, typed: Str) {
   for word in typed.words() {
+    if word == "|" {
+      wait(850ms)
+      continue
+    }
+
     (key, beats) = word.cut(':')
     tab.key_down(key)
     wait(250ms * ((beats else "1").to_int() else panic("a length is a number")))
