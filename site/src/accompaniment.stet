@@ -8,9 +8,7 @@ var is_drone_on = true
 var volume = 80
 
 live pitches: List<Pitch> = match session.court.ruler() {
-  some(ruler) if @is_drone_on => {
-    speaker.drone_pitches(ruler, session.court.cases[ruler].heard_mode())
-  }
+  some(ruler) if @is_drone_on => speaker.drone_pitches(ruler, session.court.mode())
   else => []
 }
 

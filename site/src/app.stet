@@ -50,9 +50,9 @@ view Page() {
 view Proclamation() {
   <hgroup class="proclamation" aria-live="polite">
     if session.court.ruler() is some(ruler) {
-      case = session.court.cases[ruler]
-      <h2>"{wording.title(ruler, case.heard_mode())} rules"</h2>
-      <p>{wording.character(case)}</p>
+      mode = session.court.mode()
+      <h2>"{wording.title(ruler, mode)} rules"</h2>
+      <p>{wording.character(session.court.cases[ruler], mode)}</p>
     } else {
       <h2>"The throne is empty"</h2>
       <p>"Play anything, and see which note feels like home"</p>

@@ -45,6 +45,9 @@ pub fn Court.new() -> Court {
 
 pub fn Court.ruler(self) -> Note? { @throne.ruler }
 
+// The mode that's named for the ruler.
+pub fn Court.mode(self) -> Mode? { @cases[try @ruler()].heard_mode() }
+
 pub fn Court.points(self) -> List<Points> { @cases.map(case => case.points) }
 
 // What each percent of the voter's share counts for, in the candidate's best mode.

@@ -9,7 +9,7 @@ spec fn is_among(recent: [Heard], note: Note) -> Bool {
   any heard in recent { note_of(heard.pitch) == note }
 }
 
-// A mode is named only if its own third is one of the recent notes.
+// A candidate's mode is named only if its own third is one of the recent notes.
 pub proof fn named_third_was_played(court: Court, candidate: Note) {
   claim if court.cases[candidate].heard_mode() is some(mode) {
     is_among(court.memory.recent, moved(candidate, mode.third()))
@@ -19,7 +19,21 @@ pub proof fn named_third_was_played(court: Court, candidate: Note) {
   only_played_notes_weigh(court.memory.recent, court.memory.recent.size, third)
 }
 
-// Nor is the best mode ever kept back, once its third has a percent of the weight.
+// That goes for the ruler's named mode too, and it has one whenever either third has a share.
+pub proof fn rulers_third_was_played(court: Court, ruler: Note) {
+  require court.ruler() == ruler
+
+  spec shares = court.memory.shares()
+  claim (court.mode() is none) == (shares[moved(ruler, 3)] == 0 and shares[moved(ruler, 4)] == 0)
+  claim if court.mode() is some(mode) { is_among(court.memory.recent, moved(ruler, mode.third())) }
+
+  if court.mode() is some(mode) {
+    spec third = moved(ruler, mode.third())
+    only_played_notes_weigh(court.memory.recent, court.memory.recent.size, third)
+  }
+}
+
+// The table of votes is given a candidate's best mode once its third has a percent of the weight.
 pub proof fn mode_is_named(court: Court, candidate: Note) {
   spec case = court.cases[candidate]
   claim if court.memory.shares()[moved(candidate, case.mode.third())] > 0 {
@@ -41,12 +55,13 @@ pub proof fn lone_third_is_trusted(court: Court, candidate: Note, third: Interva
 
 // The drone has the ruler and its fifth, and nothing else that isn't one of the recent notes.
 pub proof fn drone_follows_the_player(court: Court, ruler: Note) {
-  claim every pitch in drone_pitches(ruler, court.cases[ruler].heard_mode()) {
+  require court.ruler() == ruler
+  claim every pitch in drone_pitches(ruler, court.mode()) {
     note = note_of(pitch)
     note == ruler or note == moved(ruler, 7) or is_among(court.memory.recent, note)
   }
 
-  named_third_was_played(court, ruler)
+  rulers_third_was_played(court, ruler)
 }
 
 proof fn only_played_notes_weigh(recent: [Heard], count: Int, note: Note) {

@@ -12,9 +12,9 @@ pub fn title(note: Note, mode: Mode?) -> Text {
 }
 
 // What's worth saying about a ruler.
-pub fn character(case: Case) -> Text {
+pub fn character(case: Case, mode: Mode?) -> Text {
   if case.shares[0] == 0 and case.points > 0 { return "held up by its supporters alone" }
-  if case.heard_mode() is some(mode) { return mode.mood }
+  if mode is some(known) { return known.mood }
   "major or minor? Play its third to say"
 }
 
