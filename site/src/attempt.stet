@@ -79,7 +79,7 @@ fn Attempt.weigh_up(self) -> Verdict {
   if @goal is :crown_unplayed(heir) and @played.has(heir) { return :played_the_heir }
   if @goal.is_met(@court(), @played) { return :won }
 
-  // The last note still has to end its phrase, and a challenger may still be on its way.
+  // The last note still has to end its phrase, and a challenger or a mode may be on its way.
   if @used() == @allowed and @court().is_settled() { :fell_short } else { :open }
 }
 

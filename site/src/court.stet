@@ -2,6 +2,7 @@
 import ./evidence { Case, Points }
 import ./memory { Memory }
 import ./modes { Mode }
+import ./naming { Naming }
 import ./notes { Note }
 import ./performance { Event }
 import ./throne { Throne }
@@ -13,12 +14,22 @@ pub type Court {
   pub readonly memory: Memory,
   pub readonly cases: List<Case>,
   pub readonly throne: Throne,
+  pub readonly naming: Naming,
   pub readonly reigns: List<Reign>,
   pub readonly notes_played: Int,
 }
   claim @cases.size == 12 and @cases == evidence.cases(@memory.shares())
   claim if @throne.bid is some(bid) {
     throne.is_leading(@cases.map(case => case.points), @throne.ruler, bid.note)
+  }
+  // A ruler is unchallenged only while no note is leading.
+  claim if @throne.ruler is not none and @throne.bid is none {
+    throne.leader(@cases.map(case => case.points), @throne.ruler) is none
+  }
+  claim if @throne.ruler is some(ruler) {
+    @naming.follows(@cases[ruler])
+  } else {
+    @naming == Naming(none)
   }
   // Nobody in the line of rulers was crowned with less than the margin.
   claim every reign in @reigns { reign.lead >= throne.margin }
@@ -38,6 +49,7 @@ pub fn Court.new() -> Court {
     memory,
     cases: evidence.cases(memory.shares()),
     throne: Throne(),
+    naming: Naming(none),
     reigns: [],
     notes_played: 0,
   }
@@ -45,8 +57,8 @@ pub fn Court.new() -> Court {
 
 pub fn Court.ruler(self) -> Note? { @throne.ruler }
 
-// The mode that's named for the ruler.
-pub fn Court.mode(self) -> Mode? { @cases[try @ruler()].heard_mode() }
+// The mode that's named for the ruler. Its points come from its best mode, which may be another.
+pub fn Court.mode(self) -> Mode? { @naming.mode }
 
 pub fn Court.points(self) -> List<Points> { @cases.map(case => case.points) }
 
@@ -87,11 +99,16 @@ pub fn Court.after(self, event: Event) -> Court {
   claim result.throne == @throne.after(result.points(), event is :tick)
   claim result.notes_played == @notes_played + (if event is :press(_) { 1 } else { 0 })
 
+  claim if @ruler() is some(ruler) and result.ruler() == ruler {
+    result.naming == @naming.after(result.cases[ruler], event is :tick)
+  }
+
   // The line of rulers gains an entry at each coronation, and changes at no other time.
   claim if result.ruler() != @ruler() and result.ruler() is some(heir) {
     lead = result.points()[heir] - result.points()[opponent(result.points(), @ruler(), heir)]
     mode = result.cases[heir].heard_mode()
     result.reigns == @reigns + [Reign { note: heir, mode, lead, notes_played: result.notes_played }]
+      and result.mode() == mode
   } else {
     result.reigns == @reigns
   }
@@ -103,13 +120,19 @@ pub fn Court.after(self, event: Event) -> Court {
   notes_played =
     @notes_played.checked_add(if event is :press(_) { 1 } else { 0 }) else count_is_full()
 
+  naming = match throne.ruler {
+    some(ruler) if @ruler() == ruler => @naming.after(cases[ruler], event is :tick)
+    some(heir) => Naming(cases[heir].heard_mode())
+    none => Naming(none)
+  }
+
   var reigns = copy @reigns
   if throne.ruler != @ruler() and throne.ruler is some(note) {
     lead = points[note] - points[opponent(points, @ruler(), note)]
     reigns.push(Reign { note, mode: cases[note].heard_mode(), lead, notes_played })
   }
 
-  Court { memory, cases, throne, reigns, notes_played }
+  Court { memory, cases, throne, naming, reigns, notes_played }
 }
 
 // No list of events is long enough to get here, so a Hearing and `judge` never do.
@@ -117,7 +140,10 @@ fn count_is_full() -> never { panic("too many notes have been played to count") 
 
 // Whether nothing more will happen until another note is played.
 pub fn Court.is_settled(self) -> Bool {
-  not @memory.is_sounding() and not @memory.is_in_phrase() and @throne.bid is none
+  not @memory.is_sounding()
+    and not @memory.is_in_phrase()
+    and @throne.bid is none
+    and @naming.bid is none
 }
 
 // The note that `note` has to lead by the margin.

@@ -2,6 +2,7 @@
 // one of these, so all that's proved of a history is true of it.
 import ./court { Court, is_judgment }
 import ./memory
+import ./naming
 import ./performance { Event }
 import ./throne
 
@@ -32,7 +33,7 @@ pub fn Hearing.hear(edit self, event: Event) {
   @events.push(event)
 }
 
-// Lets time pass until the phrase has ended, and any challenger has been crowned.
+// Lets time pass until the phrase has ended, and no challenger or mode is waiting.
 pub fn Hearing.settle(edit self) {
   require not @court.memory.is_sounding()
   claim never panics
@@ -44,15 +45,32 @@ pub fn Hearing.settle(edit self) {
     invariant not @court.memory.is_sounding()
     decreases longest_wait(@court)
 
+    spec before = @court
     @hear(:tick)
+    proof silence_shortens_the_wait(before, @court)
   }
 }
 
-// The end of a phrase changes the points, so a new challenger may set out then.
+// The end of a phrase changes the points, so a new challenger or a new mode may set out then.
 spec fn longest_wait(now: Court) -> Int {
   if now.memory.is_in_phrase() {
-    return memory.rest_ticks - now.memory.quiet_ticks + 1 + throne.hold_ticks
+    return memory.rest_ticks - now.memory.quiet_ticks + 1 + throne.hold_ticks + naming.hold_ticks
   }
 
-  if now.throne.bid is some(bid) { throne.hold_ticks - bid.ticks } else { 0 }
+  for_throne = if now.throne.bid is some(bid) { throne.hold_ticks - bid.ticks } else { 0 }
+  for_mode = if now.naming.bid is some(bid) { naming.hold_ticks - bid.ticks } else { 0 }
+  for_throne + for_mode
+}
+
+proof fn silence_shortens_the_wait(now: Court, next: Court) {
+  require not now.memory.is_sounding() and not now.is_settled()
+  require now.after(:tick) returns _ and next == now.after(:tick)
+  claim not next.memory.is_sounding() and 0 <= longest_wait(next) < longest_wait(now)
+
+  // Once the phrase has ended, silence changes no case, so nothing new sets out.
+  if not now.memory.is_in_phrase() {
+    prove next.memory.recent == now.memory.recent
+    prove next.memory.shares() == now.memory.shares()
+    prove next.cases == now.cases
+  }
 }

@@ -19,6 +19,7 @@ task recount {
   }
 }
 
+// The votes are those of the best mode, so that's the one to name, whatever the headline says.
 fn heading(now: Court, candidate: Note) -> Text {
   case = now.cases[candidate]
   "{wording.title(candidate, case.heard_mode())}: {wording.number(case.points)}"

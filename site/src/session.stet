@@ -131,7 +131,7 @@ pub fn start_over() {
 pub fn replay(semitones: Int) {
   play_freely()
 
-  // A bid that's under way is seen through first, so that the two lines of rulers end together.
+  // A challenger or a mode that's waiting is seen through first, so that the two end alike.
   @own.settle()
 
   @scene = :echo(Echo { semitones, hearing: Hearing() })

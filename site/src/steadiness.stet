@@ -39,6 +39,9 @@ pub proof fn modes_earn_their_name(events: [Event], courts: [Court], at: Int, ru
   } else {
     courts[at].mode() == case.mode
   }
+
+  wait_keeps_time(events, courts, at - 1)
+  if must_wait(courts, at) { third_stays_in_the_case(events, courts, at) }
 }
 
 // However the player stabs at the keys, the mode can't flicker. Once it's named it lasts for half a
@@ -49,7 +52,32 @@ pub proof fn modes_last(events: [Event], courts: [Court], named_at: Int, at: Int
   require every later in named_at + 1..=at { must_wait(courts, later) }
 
   spec elapsed = events[named_at..at].count(event => event is :tick)
-  claim if elapsed * tick_ms < 500 { courts[at].mode() == courts[named_at].mode() }
+  claim if elapsed * tick_ms < 500 {
+    courts[at].mode() == courts[named_at].mode()
+      and (courts[at].naming.bid?.ticks else 0) <= elapsed
+  }
 
-  if at > named_at { modes_last(events, courts, named_at, at - 1) }
+  if at > named_at {
+    modes_last(events, courts, named_at, at - 1)
+    third_stays_in_the_case(events, courts, at)
+  }
+}
+
+proof fn wait_keeps_time(events: [Event], courts: [Court], at: Int) {
+  require is_history(events, courts) and 0 <= at <= events.size
+  claim if courts[at].naming.bid is some(bid) {
+    bid.ticks * tick_ms == ms_as_best(events, courts, at, bid.mode)
+  }
+
+  if at > 0 { wait_keeps_time(events, courts, at - 1) }
+}
+
+// A case counts its shares from its own note, and the memory counts them from C.
+proof fn third_stays_in_the_case(events: [Event], courts: [Court], at: Int) {
+  require is_history(events, courts) and must_wait(courts, at)
+  claim courts[at].ruler() is some(ruler)
+    and courts[at - 1].mode() is some(named)
+    and courts[at].cases[ruler].shares[named.third()] > 0
+    and courts[at].naming
+      == courts[at - 1].naming.after(courts[at].cases[ruler], events[at - 1] is :tick)
 }

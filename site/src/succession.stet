@@ -35,8 +35,8 @@ pub proof fn rulers_earn_the_throne(events: [Event], courts: [Court], at: Int, n
   bid_keeps_time(events, courts, at - 1, note)
 }
 
-// However the player stabs at the keys, the ruler can't flicker, though its mode can. Nobody is
-// crowned until the set time has passed since the last coronation.
+// However the player stabs at the keys, the ruler can't flicker. Nobody is crowned until the set
+// time has passed since the last coronation.
 pub proof fn reigns_last(events: [Event], courts: [Court], crowned_at: Int, at: Int) {
   require is_history(events, courts) and 0 < crowned_at <= at <= events.size
   require courts[crowned_at].ruler() != courts[crowned_at - 1].ruler()

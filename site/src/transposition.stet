@@ -35,7 +35,7 @@ pub proof fn line_moves_with_the_music(
 }
 
 // At every moment of a transposed performance, the ruler is the original's, moved by the same
-// number of semitones. Its case is the same too, and that includes its mode.
+// number of semitones. Its case is the same too, and so is its named mode.
 pub proof fn rulers_move_with_the_music(
   events: [Event],
   courts: [Court],
@@ -47,6 +47,7 @@ pub proof fn rulers_move_with_the_music(
   require is_history(events, courts) and is_history(other_events, other_courts)
   require is_transposition(events, other_events, semitones) and 0 <= at <= events.size
   claim is_moved_note(courts[at].ruler(), other_courts[at].ruler(), semitones)
+  claim other_courts[at].mode() == courts[at].mode()
   claim is_moved_court(courts[at], other_courts[at], semitones)
 
   if at > 0 {
@@ -116,6 +117,7 @@ spec fn is_moved_line(from: [Reign], to: [Reign], semitones: Int) -> Bool {
 spec fn is_moved_court(from: Court, to: Court, semitones: Int) -> Bool {
   is_moved_memory(from.memory, to.memory, semitones)
     and is_moved_throne(from.throne, to.throne, semitones)
+    and from.naming == to.naming
     and is_moved_line(from.reigns, to.reigns, semitones)
     and from.notes_played == to.notes_played
     and every note: Note { to.cases[moved(note, semitones)] == from.cases[note] }
