@@ -37,6 +37,14 @@ test "the verdict waits for a challenger that's on its way" {
   expect verdict(:blow, "E4:4 |") == :fell_short
 }
 
+test "the verdict waits for a mode that's on its way, and it wins only once it's named" {
+  // Dorian becomes the best as the phrase ends, 30 ticks after the last note.
+  puzzle = Puzzle { challenge: :mood }
+  events = notation.perform("D4:6 F4:2 A4:2 D4:6 B♭4 B4")
+  expect verdict_on(puzzle, events + List.filled(49, Event.tick)) == :open
+  expect verdict_on(puzzle, events + List.filled(50, Event.tick)) == :won
+}
+
 test "one note too many loses, unless the challenge was already won" {
   expect verdict(:blow, "A4:2 A4:6 | | |") == :too_many_notes
   expect verdict(:blow, "A4:6 | | | C4:6 C4:6 | | |") == :won

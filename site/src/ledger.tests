@@ -1,6 +1,6 @@
 import test_tabs { BrowserTab, css, wait }
 import ./notes
-import ./playing { Ear, open_page, play, settle }
+import ./playing { Ear, headline, open_page, play, ruler_points, settle }
 import ./speaker { Speaker }
 
 with test_tabs, Speaker = Ear {}
@@ -21,6 +21,19 @@ test "the votes for the ruler and its nearest rival add up to their points" {
     "C♯ 7% flat 2nd ×−6 −42 flat 6th ×3 +21",
     "E 5% major 3rd ×6 +30 leading ×2 +10",
   ]
+}
+
+test "the table names the mode whose votes it shows, while the headline still has another" {
+  set_time_limit(120s)
+  tab = open_page()
+  play(tab, "a:2 d g d a:4 | a:2 e")
+  tab.click("Show the votes")
+
+  // Minor has been the best for 0.45 seconds.
+  wait(1200ms)
+  expect headline(tab) == "C major rules"
+  expect tab.texts(css(".ledger th"))[2] == "C minor: {ruler_points(tab)}"
+  expect tab.is_visible("minor 3rd ×6") and tab.is_visible("major 3rd ×−6")
 }
 
 // Every note's points in the race, written as in "C: 740".

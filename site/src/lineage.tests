@@ -30,6 +30,18 @@ test "a replay in another key moves every ruler, even one whose bid was still un
   expect headline(tab) == "A minor rules" and echoed_line(tab).is_empty()
 }
 
+test "a replay sees a mode's wait through" {
+  tab = open_page()
+  play(tab, "a:2 d g d a:4 | a:2 e")
+  wait(each(0ms, 1s))
+  expect headline(tab) == "C major rules"
+  tab.click("Replay 3 semitones higher")
+  wait(6s)
+  expect headline(tab) == "E♭ minor rules"
+  tab.click("Back to my key")
+  expect headline(tab) == "C minor rules"
+}
+
 test "playing during a replay goes back to one's own performance" {
   tab = open_page()
   play(tab, "a:2 d g a:2")

@@ -16,4 +16,6 @@ test "Scarborough Fair turns Dorian at its raised sixth" {
   sixth = events.find(:release(71)) else panic("the tune has a B")
   expect court.judge(events[..sixth - 20]).cases[2].heard_mode() == :minor
   expect court.judge(events[..sixth]).cases[2].heard_mode() == :dorian
+  expect court.judge(events[..sixth]).mode() == :minor
+  expect court.judge(events[..sixth + 20]).mode() == :dorian
 }
