@@ -1,5 +1,6 @@
 // The court's rules, in a player's words.
 import ./memory
+import ./naming
 import ./throne
 import ./wording
 
@@ -24,6 +25,12 @@ pub view Primer() {
         "A challenger has to be in first place, {throne.margin} points ahead of the ruler, "
         "for {wording.seconds(throne.hold_ticks)} seconds without a break. "
         "For an empty throne, it needs that lead over every note."
+      </dd>
+      <dt>"Mode"</dt>
+      <dd>
+        "If you've played just one of a note's two thirds, that settles major or minor. "
+        "While the ruler's third is still heard, a new mode has to fit best "
+        "for {wording.seconds(naming.hold_ticks)} seconds without a break."
       </dd>
       <dt>"Your ear"</dt>
       <dd>"All this is an estimate. If the drone sounds wrong to you, you may well be right."</dd>
