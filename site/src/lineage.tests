@@ -73,3 +73,14 @@ test "the line says when each ruler was crowned and by what lead, with no mouse 
   settle()
   expect tab.is_visible("note 2, lead 200")
 }
+
+test "the Transpose slider keeps its place through a visit to the challenges" {
+  tab = open_page()
+  tab.type("Transpose", "-5")
+  for button in ["Challenges", "Free play", "Greensleeves", "Start over"] {
+    tab.click(button)
+    wait(1s)
+  }
+
+  expect tab.value("Transpose") == "-5" and tab.is_visible("Replay 5 semitones lower")
+}
