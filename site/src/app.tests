@@ -1,4 +1,4 @@
-import test_tabs { css, wait }
+import test_tabs { BrowserTab, css, wait }
 import ./speaker { Speaker }
 import ./playing { Ear, headline, open_page, play, settle }
 
@@ -64,6 +64,34 @@ test "no screen keeps a fact in a title, which only a mouse can read" {
     settle()
     expect tab.texts(css("body [title], svg title")).is_empty()
   }
+}
+
+fn settings(tab: BrowserTab) -> (Text, Text, Bool, Bool) {
+  (
+    tab.value("Transpose"),
+    tab.value("Volume"),
+    tab.is_checked("Drone"),
+    tab.is_visible("Show the votes"),
+  )
+}
+
+test "no way of leaving a screen and coming back changes a setting" {
+  ways: List<List<Text>> = [
+    ["Start over"],
+    ["Greensleeves", "Greensleeves"],
+    ["Replay 7 semitones higher", "Back to my key"],
+    ["Challenges", "Free play"],
+    ["Challenges", "The Ghost", "Another key", "Show me", "Try again", "Free play"],
+  ]
+
+  tab = open_page()
+  play(tab, "a")
+  tab.type("Transpose", "7")
+  tab.type("Volume", "35")
+  tab.click("Drone")
+  for button in ways[each(0..ways.size)] { tab.click(button) }
+
+  expect settings(tab) == ("7", "35", false, true)
 }
 
 test "nothing that's done at random breaks the page" {
