@@ -4,6 +4,9 @@ import ./notes
 import ./session { Echo }
 import ./wording
 
+// The slider's place is kept here, since its view goes while a challenge is showing.
+var semitones = 3
+
 live echo: Echo? = if session.scene is :echo(echo) { echo } else { none }
 
 pub view Lineage() {
@@ -46,8 +49,6 @@ view Ruler(reign: Reign) {
 }
 
 view Replay() {
-  var semitones = 3
-
   <div class="replay">
     <input type="range" aria-label="Transpose" min="-12" max="12" value={edit @semitones}/>
     <button
