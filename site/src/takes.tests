@@ -69,3 +69,103 @@ test "bringing a performance back stops a tune or a replay, and rings no bell" {
   expect tab.attribute("Happy Birthday", "aria-pressed") == "false"
   expect Speaker.release.calls.size == Speaker.press.calls.size and Speaker.ring.calls.size == 1
 }
+
+table Letter | note: Str {
+  s          | "D"
+  g          | "G"
+  h          | "A"
+}
+
+type Step = tap(Letter) | listen | start_over | bring_back | replay | play_in_a_challenge
+type Steps = List<Step> where it.size <= 12
+
+// Each performance is just the names of its notes.
+data Model { notes: List<Text> = [], is_mine: Bool = false, aside: List<Text>? = none }
+
+fn take_step(tab: BrowserTab, model: Model, step: Step) -> Model {
+  mine: List<Text>? = if model.is_mine { model.notes } else { none }
+  match step {
+    :tap(letter) => {
+      play(tab, letter.name)
+      return Model { ..model, notes: model.notes + ["{letter.note}"], is_mine: true }
+    }
+    :listen => {
+      tab.click("Greensleeves")
+      return Model { notes: ["E"], aside: if model.is_mine { mine } else { model.aside } }
+    }
+    :start_over => {
+      tab.click("Start over")
+      return Model { aside: if model.is_mine { mine } else { model.aside } }
+    }
+    :bring_back => if model.aside is some(notes) {
+      tab.click(bring_back)
+      return Model { notes, is_mine: true, aside: mine }
+    }
+    :replay => if not model.notes.is_empty() { tab.click("Replay 3 semitones higher") }
+    :play_in_a_challenge => {
+      tab.click("Challenges")
+      play(tab, "u")
+      tab.click("Free play")
+    }
+  }
+
+  model
+}
+
+test "whatever is played or clicked, the player's last performance can be brought back" (
+  steps: Steps,
+) {
+  set_time_limit(300s)
+  tab = open_page()
+  tab.set_frame_rate(4)
+  var model = Model {}
+  for step in steps + [Step.bring_back, Step.bring_back] {
+    model = take_step(tab, model, step)
+    expect tab.is_visible(bring_back) == (model.aside is not none)
+    if not tab.is_visible("Back to my key") { expect recent(tab) == model.notes }
+  }
+}
+
+// The headline, the race, the line of rulers and the drone, as a silence and more notes go by.
+fn going_on(tab: BrowserTab) -> List<(List<Text>, List<Int>)> {
+  var moments = List<(List<Text>, List<Int>)>()
+  for typed in ["", "", "", "", "d", "h:3", "", "", "", "", "", "", "", ""] {
+    play(tab, typed)
+    wait(150ms)
+    moments.push((tab.texts(css(".proclamation, .race, .recent, .line")), drone()))
+  }
+
+  moments
+}
+
+test "a performance that's brought back goes on as if its keys had only been let go" {
+  set_time_limit(120s)
+
+  // It's left in the middle of a phrase, of a challenger's bid, or of a mode's wait.
+  (typed, held, time) = each(
+    ("a:2 d g d a:4", "g", 250ms),
+    ("a:2 d g d a:4 | h:4", "d", 250ms),
+    ("a:2 d g d a:4 | a:2", "e", 750ms),
+  )
+
+  var outcomes = List<List<(List<Text>, List<Int>)>>()
+  for button in ["", "Start over", "Greensleeves"] {
+    tab = open_page()
+    play(tab, typed)
+    tab.key_down(held)
+    wait(time)
+    if button != "" { tab.click(button) }
+    tab.key_up(held)
+    if button != "" {
+      play(tab, "| t:4 | | |")
+      tab.key_down("w")
+      wait(100ms)
+      tab.click(bring_back)
+    }
+
+    outcomes.push(going_on(tab))
+    tab.close()
+  }
+
+  expect outcomes[1] == outcomes[0] and outcomes[2] == outcomes[0]
+}
