@@ -8,7 +8,7 @@ import ./throne
 
 pub type Hearing { pub readonly events: List<Event>, pub readonly court: Court }
   claim is_judgment(@events, @court)
-  claim @court.notes_played <= @events.size
+  claim 0 <= @court.notes_played <= @events.size
 
 pub fn Hearing.new() -> Hearing {
   claim never panics
@@ -38,7 +38,7 @@ pub fn Hearing.settle(edit self) {
   require not @court.memory.is_sounding()
   claim never panics
   claim terminates
-  claim @court.is_settled()
+  claim @court.is_settled() and @court.notes_played == old @court.notes_played
   claim @events == old @events + List.filled(@events.size - old @events.size, Event.tick)
 
   while not @court.is_settled() {

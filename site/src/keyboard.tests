@@ -1,6 +1,6 @@
 import test_tabs { BrowserTab, css, wait }
 import ./speaker { Speaker }
-import ./playing { Ear, keys_down, open_page }
+import ./playing { Ear, keys_down, open_page, play }
 
 with test_tabs, Speaker = Ear {}
 
@@ -122,6 +122,7 @@ test "after any interruption, only a new press strikes a key or stops the page's
     ("Free play", "Start over"),
     ("Free play", "Greensleeves"),
     ("Free play", "Replay 3 semitones higher"),
+    ("Free play", "Bring back my performance"),
     ("Free play", "Challenges"),
     ("Challenges", "Try again"),
     ("Challenges", "Show me"),
@@ -131,6 +132,8 @@ test "after any interruption, only a new press strikes a key or stops the page's
   )
 
   tab = open_page()
+  play(tab, "a")
+  tab.click("Start over")
   tab.click(activity)
   hold(tab, holder)
   wait(100ms)

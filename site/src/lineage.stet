@@ -16,6 +16,9 @@ pub view Lineage() {
     <h3>"The line of rulers"</h3>
     <button class="ghost small" on.click={session.start_over()}>"Start over"</button>
   </header>
+  if session.can_bring_back {
+    <button class="small" on.click={session.bring_back()}>"Bring back my performance"</button>
+  }
   if @reigns.is_empty() {
     <p class="hint">"Nobody has been crowned yet."</p>
   } else {

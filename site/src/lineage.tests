@@ -83,4 +83,5 @@ test "the Transpose slider keeps its place through a visit to the challenges" {
   }
 
   expect tab.value("Transpose") == "-5" and tab.is_visible("Replay 5 semitones lower")
+  expect not tab.is_visible("Bring back my performance")
 }

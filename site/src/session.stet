@@ -7,6 +7,7 @@ import ./notes { Pitch }
 import ./performance { Event }
 import ./progress
 import ./speaker { Speaker }
+import ./takes { Takes }
 import ./tunes { Tune }
 
 // A coronation rings the new ruler's note, in the octave that starts here.
@@ -23,11 +24,12 @@ pub data Trial { puzzle: Puzzle, attempt: Attempt, is_demonstration: Bool = fals
 
 pub type Scene = free | echo(Echo) | trial(Trial)
 
-// The player's own performance and its court are kept while another scene is showing.
-var own = Hearing()
+// The player's own performances are kept while another scene is showing.
+var own = Takes()
 pub var scene = Scene.free
 
-pub live own_court: Court = @own.court
+pub live own_court: Court = @own.current.court
+pub live can_bring_back = @own.aside is not none
 
 // The court that's on show.
 pub live court: Court = match @scene {
@@ -55,7 +57,7 @@ var chosen_tune: Tune? = none
 pub live is_playing_back = not @script.is_empty()
 pub live tune: Tune? = if @is_playing_back and @scene is :free { @chosen_tune } else { none }
 
-fn happen(event: Event) {
+fn happen(event: Event, is_by_player: Bool = false) {
   match event {
     :press(pitch) => Speaker.press(pitch)
     :release(pitch) => Speaker.release(pitch)
@@ -65,7 +67,7 @@ fn happen(event: Event) {
   last_ruler = @court.ruler()
   had_won = @victory is not none
   match edit @scene {
-    :free => @own.hear(event)
+    :free => @own.hear(event, is_by_player)
     :echo(echo) => echo.hearing.hear(event)
     :trial(trial) => trial.attempt.hear(event)
   }
@@ -80,7 +82,7 @@ pub fn put_down(finger: Finger, pitch: Pitch) {
   give_way()
   lift(finger)
   @fingers[finger] = pitch
-  if not @sounding.has(pitch) { happen(:press(pitch)) }
+  if not @sounding.has(pitch) { happen(:press(pitch), is_by_player: true) }
 }
 
 // A finger that has been lifted, even by an interruption, plays nothing until it's put down again.
@@ -125,7 +127,12 @@ pub fn play_freely() {
 
 pub fn start_over() {
   play_freely()
-  @own = Hearing()
+  @own.start_over()
+}
+
+pub fn bring_back() {
+  play_freely()
+  @own.bring_back()
 }
 
 pub fn replay(semitones: Int) {
@@ -135,7 +142,7 @@ pub fn replay(semitones: Int) {
   @own.settle()
 
   @scene = :echo(Echo { semitones, hearing: Hearing() })
-  start_playback(performance.transposed(@own.events, semitones))
+  start_playback(performance.transposed(@own.current.events, semitones))
 }
 
 pub fn play_tune(tune: Tune) {
