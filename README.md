@@ -45,8 +45,10 @@ A performance is a list of presses, releases and ticks of 25 ms. These are prove
 - **Rule 1.** The throne's type has room for one ruler, and no event empties it.
 - **Rule 2,** in both directions: a note is crowned exactly when it has led by 30 points for 1.5 seconds of ticks. No reign is shorter than that, and a new ruler always has more points than any other note. The line of rulers gains an entry at each coronation, and at no other time (`succession.stet`, `throne.stet`, `court.stet`).
 - **Rule 3's arithmetic.** Each figure in the table of votes is a note's share times its vote, and each column adds up to the points that decide the throne. The table's candidates are the ruler, or else the front runner, and the strongest other note. The throne room is given the same figures, and the challenger's clock belongs to the note that's leading (`tally.stet`, `tableau.stet`, `contest.stet`). The proofs stop at the values that the views are given.
-- **Rule 4,** at every moment and for any number of semitones. The ruler's mode and points are unchanged too. So is the line of past rulers, apart from its notes: each has the same mode and lead, and is crowned at the same place in the melody (`transposition.stet`).
-- **Modes.** A mode is named only if its own third is one of the recent notes. The chord that's worked out for the drone has the ruler, its fifth, and no other note that wasn't played (`thirds.stet`).
+- **Rule 4,** at every moment and for any number of semitones. The ruler's named mode and points are unchanged too. So is the line of past rulers, apart from its notes: each has the same mode and lead, and is crowned at the same place in the melody (`transposition.stet`).
+- **Rule 5's thirds.** A mode is named only if its own third is one of the recent notes, and the ruler has a named mode whenever either third has 1%. A lone third counts for its candidate, whose best mode has that third. The chord that's worked out for the drone has the ruler, its fifth, and no other note that wasn't played (`thirds.stet`, `evidence.stet`).
+- **Rule 5's wait,** in both directions: while the ruler and the named mode's third stay, the mode changes exactly when another has been the best for 0.5 seconds of ticks, so none is named for less than that. Otherwise the ruler takes its best mode at once, or none (`steadiness.stet`).
+- **Rule 6's keeping.** A performance that's marked as having a note of yours is set aside whole, and comes back identical, with no key down. One without that mark never takes its place, and bringing one back keeps the other by the same rule (`takes.stet`). Telling your notes from a tune's is only tested.
 - **Phrases.** The newest note is marked last exactly when no key has been down for 0.75 seconds, however long ago a held key was struck. A note is marked first exactly when it begins the performance or follows such a silence (`phrasing.stet`).
 - **Challenges.** One is won only with the right note on the throne, in the right mode if it asks for one, and within the notes allowed. If that note had to be unplayed, it wasn't struck in the opening or the attempt (`attempt.stet`).
 
@@ -55,11 +57,12 @@ These are only tested:
 - That each note's weight is as described, against a plain model, and that the votes give sensible answers for scales and known tunes. The proofs hold whatever those numbers are.
 - That each challenge asks for what its words say, counts its opening's notes rightly, and can be won in all twelve keys.
 - Turning keys and time into events. That includes letting go of every key at an interruption, the clock's pace, its stopping in a hidden tab, and that it can rest once the court has settled, since ticks would change nothing.
+- That the buttons set aside and bring back the right performance, against a plain model, and that the page then goes on as one that was never interrupted does.
 - That a replay is given the transposed recording, and plays all of it, however the playing was interrupted.
-- All that the views draw, including that the table of votes keeps within 0.4 seconds of the race, that every recent note can be scrolled to, and the saved wins.
+- All that the views draw, including that the headline and the drone go by the named mode and the table by the best one, that the settings keep their places, that the table of votes keeps within 0.4 seconds of the race, that every recent note can be scrolled to, and the saved wins.
 - The sound. `site/test/sound.mjs` plays the built page in Chromium and measures its output: each key's pitch and fading, the drone's chord with nothing left of the last ruler's, the bell, the volume, each way of silencing it, and that all the keys at once don't clip. It renders to a buffer, so no test has a real sound card, or judges the tone.
 
-These are checked as the page runs: that no key is down when a replay waits for the court to settle, which is then proved to end, and some indexes and sums outside the court, which `stet check -v` lists.
+These are checked as the page runs: that no key is down when a replay waits for the court to settle, which is then proved to end, or when a performance is set aside or brought back, and some indexes and sums outside the court, which `stet check -v` lists.
 
 ## The code
 
@@ -67,10 +70,10 @@ It's all in `site/src`, apart from the test of the sound in `site/test`.
 
 | Part | Files |
 |-|-|
-| The judgment | `notes`, `modes`, `performance`, `memory`, `evidence`, `throne`, `court`, `hearing` |
-| Its proofs | `succession`, `transposition`, `phrasing`, `thirds` |
+| The judgment | `notes`, `modes`, `performance`, `memory`, `evidence`, `throne`, `naming`, `court`, `hearing` |
+| Its proofs | `succession`, `transposition`, `phrasing`, `thirds`, `steadiness` |
 | Things to play | `notation`, `tunes`, `challenges`, `attempt` |
-| State | `session`, `progress` |
+| State | `session`, `takes`, `progress` |
 | Sound | `speaker`, `synth`, `accompaniment` |
 | What to show | `keys`, `tableau`, `contest`, `tally`, `wording` |
 | Views | `app`, `keyboard`, `throne_room`, `courtier`, `recent_notes`, `race`, `ledger`, `free_play`, `lineage`, `trials`, `primer` |
