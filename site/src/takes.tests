@@ -70,6 +70,15 @@ test "bringing a performance back stops a tune or a replay, and rings no bell" {
   expect Speaker.release.calls.size == Speaker.press.calls.size and Speaker.ring.calls.size == 1
 }
 
+test "the keys still play once the button has gone from under the focus" {
+  tab = open_page()
+  play(tab, "s")
+  tab.click("Greensleeves")
+  tab.press_in(bring_back, "enter")
+  play(tab, "g")
+  expect not tab.is_visible(bring_back) and recent(tab) == ["D", "G"]
+}
+
 table Letter | note: Str {
   s          | "D"
   g          | "G"
