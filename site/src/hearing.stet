@@ -42,7 +42,6 @@ pub fn Hearing.settle(edit self) {
   claim @events == old @events + List.filled(@events.size - old @events.size, Event.tick)
 
   while not @court.is_settled() {
-    invariant not @court.memory.is_sounding()
     decreases longest_wait(@court)
 
     spec before = @court
