@@ -4,6 +4,7 @@ Play freely while twelve notes compete for a throne. The page weighs your recent
 
 - **Play** with the mouse, with your fingers, or with the computer's keys from `a` to `;`, which go by their places on a QWERTY keyboard.
 - **Listen** to one of four tunes, and take over whenever you like. A tune starts a new performance, as Start over does, and you can bring your own back.
+- **Look back** at any note or coronation, see why a ruler fell, listen from there, or play another ending.
 - **Replay** your performance in another key, and compare the two lines of rulers.
 - **Try the seven challenges,** in any key. They ask you to depose the ruler in a few notes, or to crown a note that nobody has played. Your wins are all that the browser keeps.
 
@@ -19,10 +20,13 @@ It's written in Stet, whose pages are experimental. It has been tried only in Ch
 
 1. **At most one note holds the throne.** Once it's filled, it stays filled for the rest of the performance.
 2. **A challenger takes over only after leading by 30 points for 1.5 seconds without a break.** To lead, it has to be alone in first place and 30 ahead of the ruler. For an empty throne, it has to be 30 ahead of every note. A tie is never broken, since that would favor some notes over others.
-3. **The evidence is shown:** what each recent note weighs, every candidate's points, the challenger's lead and time, each vote for the ruler and its nearest rival, and the note and lead at which each past ruler was crowned. The table of votes is counted every 0.4 seconds, so that it can be read, and may be that far behind the rest.
+3. **The evidence is shown:** what each recent note weighs, every candidate's points, the challenger's lead and time, each vote for the ruler and its nearest rival, and the note and lead at which each past ruler was crowned. The table of votes is counted every 0.4 seconds, so that it can be read, and may be that far behind the rest. A past moment's is counted at once.
 4. **Transposing a whole performance moves every ruler by exactly the same number of semitones,** and leaves the named mode the same at every moment.
 5. **A mode is never named or sounded without its own third among the recent notes.** While that third keeps 1% of the weight, the ruler's mode gives way only to one that has been its best for 0.5 seconds without a break.
 6. **A performance that's brought back goes on just as if you had only let go of the keys.**
+7. **A past moment shows exactly what the court held then,** whatever you played afterwards and however you got there. A coronation's list adds up to its lead.
+8. **Looking back and listening never change the performance,** or the one that's set aside.
+9. **Playing on from a moment goes just as if you had let go of the keys then,** and never played the rest.
 
 The points come from the last 24 notes. A note starts as if it had lasted a tenth of a second, gains weight for up to 1.5 seconds, and loses a tenth of it to each later note. A phrase ends after 0.75 seconds of silence, which means with no key down. Its first note counts one and a half times, and its last counts double. Each note then votes by its share of the weight, and each candidate is judged in the best of six modes. If just one of its two thirds has at least 1% of the weight, only the three modes with that third count. The votes are in `modes.stet`, and were tuned by hand, so the answer is an estimate. Silence fades nothing, which leaves time to study the evidence.
 
@@ -30,12 +34,18 @@ The headline, the words under it, the drone's third and a challenge that asks fo
 
 A tune or Start over sets the old performance aside, in place of any earlier one, if you struck at least one of its notes yourself. "Bring back my performance" stops whatever is playing, lets go of every key, and restores it with its evidence, drone and line of rulers. The one that it replaces is set aside by the same rule, and the button goes if that leaves nothing aside. No time passes for a performance while it's aside, and a visit to the challenges disturbs neither. The Transpose slider keeps its place until a reload.
 
+**Looking back** is for Free play, once it has a note. A note's moment is just before the next was struck, and the last note's is the performance as you left it. A ruler in the line goes to the very moment of its coronation. That, or a pause, counts as the latest note struck by then, so "Previous note" and "Next note" go to the notes on either side. Looking back stops any tune or replay, lets go of every key, and is in the performance's own key. The moment stays on show, with its drone but no key or bell, and the line stays whole and marks who ruled then. A note that was held then still sings in the throne room, though its key is up. No time passes for the performance until "Back to now" or a key returns to it. Start over, a tune, a replay, "Bring back my performance" and Challenges all return to now first. Even in a half-hour performance, any moment appears within a quarter of a second.
+
+**Why a ruler fell** is listed under the line while the moment of a coronation is held, however you got there. Each note has its points for the new ruler minus its points for the fallen one. The largest comes first, ties go by the interval up from the new ruler, and zeros are left out. The first ruler is compared with its rival in the table of votes.
+
+**"Listen from here"** sounds the keys that were down and plays on, with the evidence, drone, bell and slider following. "Pause" or another moment stops it, and it ends still looking back, at the last note. **"Play on from here"** cuts the performance at the moment on show, lets go of its keys, and makes that now. The uncut one is set aside by the usual rule, and the cut one is yours only if you struck a note that's still in it, or once you strike another. Neither button works at the last note's moment.
+
 In a challenge, a note more than you're allowed loses, and the opening's notes count as played. A win that the page demonstrates isn't yours. Leaving the tab lets go of every key, and so does starting anything new, until it's pressed again. A hidden tab is silent, and its clock stops. If the computer stalls, that counts for a quarter of a second at most. Each of the twelve notes has one name, so G♯ is always written A♭.
 
 ## Limits
 
 - A reload keeps only your wins. Both performances are lost.
-- A replay shortens long rests. A silence is recorded only until its phrase has ended and no challenger or mode is waiting, so a long rest may come back as 0.75 seconds. The rulers and their modes are the same either way.
+- A replay shortens long rests, and so does listening from a past moment. A silence is recorded only until its phrase has ended and no challenger or mode is waiting, so a long rest may come back as 0.75 seconds. The rulers and their modes are the same either way.
 
 ## What's proved, and what's tested
 
