@@ -33,10 +33,10 @@ test "one note is crowned a second and a half after it's struck, with no mode" {
 
 test "silence crowns nobody" { expect judge(List.filled(200, Event.tick)).reigns.is_empty() }
 
-type Stroke = down(key: u8, ticks: u8) | up(key: u8, ticks: u8) | tap(key: u8, ticks: u8)
+pub type Stroke = down(key: u8, ticks: u8) | up(key: u8, ticks: u8) | tap(key: u8, ticks: u8)
 
 // Any playing at all, with chords, and keys let go that were never pressed.
-fn improvise(strokes: [Stroke]) -> List<Event> {
+pub fn improvise(strokes: [Stroke]) -> List<Event> {
   var events = List<Event>()
   for stroke in strokes {
     (:down(key, ticks) | :up(key, ticks) | :tap(key, ticks)) = stroke

@@ -6,9 +6,27 @@ import ./naming
 import ./performance { Event }
 import ./throne
 
-pub type Hearing { pub readonly events: List<Event>, pub readonly court: Court }
+// Judging half an hour afresh would take seconds, so a court is kept every so many events.
+const milestone_gap = 200
+
+// `before` is the court that the last event was put to.
+pub type Hearing {
+  pub readonly events: List<Event>,
+  pub readonly court: Court,
+  pub readonly before: Court,
+  milestones: List<Court>,
+}
   claim is_judgment(@events, @court)
   claim 0 <= @court.notes_played <= @events.size
+  claim if @events.last() is some(last) {
+    is_judgment(@events[..@events.size - 1], @before)
+      and @before.after(last) returns _
+      and @court == @before.after(last)
+  } else {
+    @before == @court
+  }
+  claim @milestones.size == (@events.size + milestone_gap - 1) / milestone_gap
+  claim every i, court in @milestones { is_judgment(@events[..i * milestone_gap], court) }
 
 pub fn Hearing.new() -> Hearing {
   claim never panics
@@ -17,7 +35,7 @@ pub fn Hearing.new() -> Hearing {
 
   opening = Court()
   proof court.judgment_begins(opening)
-  Hearing { events: [], court: opening }
+  Hearing { events: [], court: opening, before: opening, milestones: [] }
 }
 
 // Whatever has been played, and whatever comes next, the court hears it.
@@ -25,12 +43,73 @@ pub fn Hearing.hear(edit self, event: Event) {
   claim never panics
   claim terminates
   claim @events == old @events + [event]
-  claim @court == (old @court).after(event)
+  claim @court == (old @court).after(event) and @before == old @court
 
   next = @court.after(event)
   proof court.judgment_goes_on(@events, @court, event)
-  @court = next
+  if @events.size % milestone_gap == 0 { @milestones.push(@court) }
+  @before = replace(edit @court, next)
   @events.push(event)
+}
+
+// The hearing as it was after its first `count` events.
+pub fn Hearing.until(self, count: Int) -> Hearing {
+  require 0 < count <= @events.size
+  claim never panics
+  claim terminates
+  claim result.events == @events[..count]
+
+  milestone = (count - 1) / milestone_gap
+  (before, start) = (@milestones[milestone], milestone * milestone_gap)
+  proof court.judgment_goes_on(@events[..start], before, @events[start])
+  var past = Hearing {
+    events: @events[..start + 1],
+    court: before.after(@events[start]),
+    before,
+    milestones: @milestones[..milestone + 1],
+  }
+
+  for at in start + 1..count {
+    invariant past.events == @events[..at]
+
+    past.hear(@events[at])
+  }
+
+  past
+}
+
+// A note's moment is just before the next was struck, and the last note's is the end. They count
+// from 1.
+pub fn Hearing.until_note(self, note: Int) -> Hearing {
+  require 1 <= note <= @court.notes_played
+  spec count = result.events.size
+  claim count <= @events.size and result.events == @events[..count]
+  claim result.court.notes_played == note
+  claim count == @events.size or @events[count] is :press(_)
+
+  var struck = 0
+  for at, event in @events {
+    if event is not :press(_) { continue }
+    if struck == note { return @until(at) }
+    struck += 1
+  }
+
+  self
+}
+
+// The very moment at which the ruler at this position in the line was crowned.
+pub fn Hearing.until_coronation(self, position: Int) -> Hearing {
+  require 0 <= position < @court.reigns.size
+  claim result.events.size <= @events.size and result.events == @events[..result.events.size]
+  claim result.before.reigns == @court.reigns[..position]
+  claim result.court.reigns == @court.reigns[..position + 1]
+
+  milestone = @milestones.find_last_where(court => court.reigns.size <= position)
+    else panic("the first milestone has no ruler")
+  var past = @until(milestone * milestone_gap + 1)
+  while past.court.reigns.size <= position { past.hear(@events[past.events.size]) }
+
+  past
 }
 
 // Lets time pass until the phrase has ended, and no challenger or mode is waiting.
