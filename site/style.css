@@ -71,6 +71,7 @@ h1, h2, h3 { margin: 0; font-family: var(--font-heading); }
 .proclamation p { margin: 0; color: var(--faint); }
 
 .room {
+  position: relative;
   overflow: hidden;
   border: 1px solid var(--line);
   border-radius: 14px 14px 0 0;

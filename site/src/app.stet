@@ -5,6 +5,7 @@ import ./free_play { Tunes }
 import ./keyboard { Keyboard }
 import ./ledger { Ledger }
 import ./lineage { Lineage }
+import ./look_back { LookBack, LookingBack }
 import ./primer { Primer }
 import ./progress
 import ./race { Race }
@@ -31,10 +32,12 @@ view Page() {
         <div class="hall">
           <div class="room">
             <Proclamation/>
+            <LookingBack/>
             <ThroneRoom/>
           </div>
           <RecentNotes/>
           <Keyboard/>
+          if session.scene is not :trial(_) { <LookBack/> }
         </div>
         <Ledger/>
       </div>

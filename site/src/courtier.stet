@@ -9,7 +9,7 @@ import ./wording
 const drawn_radius = 24.0
 
 pub view Courtier(figure: Figure, beam: F64) {
-  live is_singing = session.sounding.any(pitch => notes.note_of(pitch) == figure.note)
+  live is_singing = session.court.memory.keys_down.any(pitch => notes.note_of(pitch) == figure.note)
 
   <g
     class="courtier note-{figure.note} is-{figure.part.name}"

@@ -19,6 +19,14 @@ task recount {
   }
 }
 
+// A past moment stands still, so there's nothing to wait for.
+task count_held_moment {
+  run while session.is_held
+  restart on session.court
+
+  @counted = session.court
+}
+
 // The votes are those of the best mode, so that's the one to name, whatever the headline says.
 fn heading(now: Court, candidate: Note) -> Text {
   case = now.cases[candidate]

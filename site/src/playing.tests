@@ -41,6 +41,23 @@ pub fn play(tab: BrowserTab, typed: Str) {
 
 pub fn settle() { wait(3s) }
 
+// It ends with G major on the throne, after 13 notes.
+pub fn play_the_passage(tab: BrowserTab) {
+  play(tab, "a:2 d g d a:4 | s:2 t h l:2 j:2 g:4 t g:4")
+  settle()
+}
+
+pub fn go_to_note(tab: BrowserTab, note: Int) { tab.type("Look back", "{note}") }
+
+pub fn looking_back(tab: BrowserTab) -> Text { tab.texts(css(".looking-back")).join("") }
+
+pub fn points(tab: BrowserTab, note: Str) -> Text {
+  position = tab.texts(css(".race li b")).find(note) else panic("every note is in the race")
+  tab.texts(css(".race li small"))[position]
+}
+
+pub fn line_of_rulers(tab: BrowserTab) -> List<Text> { tab.texts(css(".own b, .own small")) }
+
 pub fn headline(tab: BrowserTab) -> Text { tab.texts(css(".proclamation h2")).join("") }
 
 pub fn ruler_points(tab: BrowserTab) -> Text { tab.texts(css(".race .ruler small")).join("") }

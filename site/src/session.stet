@@ -22,7 +22,8 @@ pub data Echo { semitones: Int, hearing: Hearing }
 // In a demonstration the page plays the answer too, so a win doesn't count.
 pub data Trial { puzzle: Puzzle, attempt: Attempt, is_demonstration: Bool = false }
 
-pub type Scene = free | echo(Echo) | trial(Trial)
+// `past` has a copy of the player's own performance, up to the moment that's being looked back at.
+pub type Scene = free | past(Hearing) | echo(Echo) | trial(Trial)
 
 // The player's own performances are kept while another scene is showing.
 var own = Takes()
@@ -34,6 +35,7 @@ pub live can_bring_back = @own.aside is not none
 // The court that's on show.
 pub live court: Court = match @scene {
   :free => @own_court
+  :past(past) => past.court
   :echo(echo) => echo.hearing.court
   :trial(trial) => trial.attempt.court()
 }
@@ -45,7 +47,12 @@ live victory: Challenge? = match @scene {
   else => none
 }
 
-pub live sounding: List<Pitch> = @court.memory.keys_down
+pub live is_looking_back = @scene is :past(_)
+
+// While a past moment is held, time stands still and no key sounds.
+pub live is_held = @is_looking_back
+
+pub live sounding: List<Pitch> = if @is_held { [] } else { @court.memory.keys_down }
 
 // The fingers that are down, and their keys. One that has slid off the keyboard has none.
 var fingers = Map<Finger, Pitch?>()
@@ -68,6 +75,7 @@ fn happen(event: Event, is_by_player: Bool = false) {
   had_won = @victory is not none
   match edit @scene {
     :free => @own.hear(event, is_by_player)
+    :past(past) => past.hear(event)
     :echo(echo) => echo.hearing.hear(event)
     :trial(trial) => trial.attempt.hear(event)
   }
@@ -100,7 +108,7 @@ pub fn slide(finger: Finger, to: Pitch?) {
 fn give_way() {
   match @scene {
     :free => if @is_playing_back { stop_playback() }
-    :echo(_) => play_freely()
+    :past(_) | :echo(_) => play_freely()
     :trial(trial) => if @is_playing_back or trial.is_demonstration { try_again(copy trial.puzzle) }
   }
 }
@@ -133,6 +141,11 @@ pub fn start_over() {
 pub fn bring_back() {
   play_freely()
   @own.bring_back()
+}
+
+pub fn look_at_note(note: Int) {
+  stop_playback()
+  @scene = :past(@own.current.until_note(note))
 }
 
 pub fn replay(semitones: Int) {
@@ -210,7 +223,7 @@ const longest_frame_ms = 250.0
 
 // The clock stops once the court has settled, since ticks would change nothing.
 task keep_time {
-  run while @is_tab_visible and (@is_playing_back or not @court.is_settled())
+  run while @is_tab_visible and not @is_held and (@is_playing_back or not @court.is_settled())
 
   var last_frame = await Window.next_frame(), owed_ms = 0.0
   loop {

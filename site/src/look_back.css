@@ -1,0 +1,34 @@
+/* Its height never changes, so that nothing moves from under a finger. */
+.look-back {
+  display: grid;
+  grid-template: 2rem 2rem / auto minmax(0, 1fr);
+  gap: 0.2rem 0.4rem;
+  align-items: center;
+  margin: 0.4rem 0 0;
+  padding: 0.2rem 0.75rem 0.4rem;
+  border: 1px solid var(--line);
+  border-radius: 14px;
+  background: var(--wall);
+}
+
+p { margin: 0; }
+.look-back > .hint { grid-area: 1 / 1 / -1 / -1; text-align: center; }
+
+label { display: flex; grid-column: 1 / -1; gap: 0.6rem; align-items: center; font-size: 0.88rem; white-space: nowrap; }
+input { flex: 1; width: 100%; min-width: 0; }
+.steps, .actions { display: flex; gap: 0.3rem; align-items: center; }
+.actions { justify-content: flex-end; }
+
+.looking-back {
+  position: absolute;
+  top: 1.15rem;
+  left: 1rem;
+  padding: 0.1rem 0.6rem;
+  border-radius: 1rem;
+  background: var(--gold);
+  color: #1b1230;
+  font-size: 0.85rem;
+  font-weight: 600;
+  font-variant-numeric: tabular-nums;
+  white-space: nowrap;
+}

@@ -1,0 +1,57 @@
+// The controls for going back over the performance.
+import icons { Icon }
+import ./session
+
+live last_note = session.own_court.notes_played
+live note = if session.is_looking_back { session.court.notes_played } else { @last_note }
+live place = "note {@note} of {@last_note}"
+
+// This stands beside the headline.
+pub view LookingBack() {
+  if session.is_looking_back { <p class="looking-back">"Looking back: {@place}"</p> }
+}
+
+pub view LookBack() {
+  <section class="look-back" aria-label="Your performance">
+    if @last_note == 0 {
+      <p class="hint">"Once there's a note, you can look back over the performance here."</p>
+    } else {
+      <Steps/>
+      <Actions/>
+    }
+  </section>
+}
+
+view Steps() {
+  <label>
+    "Look back"
+    <input
+      type="range"
+      min="1"
+      max={@last_note}
+      value={@note}
+      aria-valuetext={@place}
+      on.input={session.look_at_note(value)}
+    />
+  </label>
+  <div class="steps">
+    <button class="small" disabled={@note == 1} on.click={session.look_at_note(@note - 1)}>
+      <Icon name={icons.chevron_left}/>
+      <span>"Previous note"</span>
+    </button>
+    <button class="small" disabled={@note == @last_note} on.click={session.look_at_note(@note + 1)}>
+      <span>"Next note"</span>
+      <Icon name={icons.chevron_right}/>
+    </button>
+  </div>
+}
+
+view Actions() {
+  <div class="actions">
+    if session.is_looking_back {
+      <button class="small primary" on.click={session.play_freely()}>"Back to now"</button>
+    } else {
+      <p class="hint">"Go back to any note, or choose a ruler in the line."</p>
+    }
+  </div>
+}
