@@ -1,5 +1,5 @@
 /* A reversed column stays scrolled to its end, where the newest ruler is. */
-.line { display: flex; flex-direction: column-reverse; max-height: 10rem; overflow-y: auto; }
+.line { display: flex; flex-direction: column-reverse; max-height: 10rem; margin: -0.5rem -0.3rem -0.3rem; padding: 0.5rem 0.3rem 0.3rem; overflow-y: auto; }
 
 ol { display: flex; flex-wrap: wrap; gap: 0.45rem 0.25rem; margin: 0; padding: 0; list-style: none; }
 li { display: grid; gap: 2px; margin: 0; }
@@ -20,7 +20,32 @@ li:not(:last-child) > div::after { content: "›"; color: var(--faint); }
 .ruler small { color: inherit; font-size: 0.66rem; line-height: 1.25; }
 
 .own .ruler { background: var(--tint); color: #1b1230; }
+.own button { display: flex; flex: 1; padding: 0; border-radius: 6px; cursor: pointer; }
+.own button:hover { filter: brightness(1.12); }
+
+/* While one looks back, the ruler of the time has a crown and the others are hollow. */
+.line:has([aria-current="true"]) .own [aria-current="false"] .ruler { background: none; color: var(--tint); }
+.own [aria-current="true"] .ruler { position: relative; border-color: var(--parchment); }
+
+.own [aria-current="true"] .ruler::before {
+  content: "";
+  position: absolute;
+  top: -0.5rem;
+  left: 0.3rem;
+  width: 0.95rem;
+  height: 0.6rem;
+  background: var(--gold);
+  clip-path: var(--crown);
+}
+
 .echoed .ruler { color: var(--tint, var(--faint)); }
+
+.why { display: grid; gap: 0.25rem; }
+.why h4 { margin: 0; color: var(--gold); font: 700 0.95rem var(--font-heading); }
+.why ol { gap: 0.25rem; }
+.why li { display: block; padding: 0.05rem 0.35rem; border-radius: 6px; background: var(--muted); font-size: 0.82rem; white-space: nowrap; }
+.why b { color: var(--tint); font-family: var(--font-heading); }
+.why .against { color: var(--alarm); }
 
 .replay { display: grid; grid-template-columns: minmax(0, 1fr) 13rem; gap: 0.75rem; align-items: center; }
 .replay input { width: 100%; min-width: 0; }

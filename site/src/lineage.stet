@@ -1,6 +1,7 @@
-// The line of rulers, and the replay that shows it moving with the music.
+// The line of rulers, why each was crowned, and the replay that shows it moving with the music.
 import ./court { Reign }
 import ./notes
+import ./reasons { Coronation }
 import ./session { Echo }
 import ./wording
 
@@ -8,6 +9,18 @@ import ./wording
 var semitones = 3
 
 live echo: Echo? = if session.scene is :echo(echo) { echo } else { none }
+
+// The position of the one that ruled at the moment that's being looked back at.
+live marked: Int? = if session.is_looking_back and session.court.ruler() is not none {
+  session.court.reigns.size - 1
+} else {
+  none
+}
+
+live coronation: Coronation? = match session.scene {
+  :past(past) if session.is_held => reasons.of(past)
+  else => none
+}
 
 pub view Lineage() {
   live reigns = session.own_court.reigns
@@ -26,7 +39,15 @@ pub view Lineage() {
       <ol aria-label="Rulers">
         for position, reign in @reigns key position {
           <li>
-            <div class="own"><Ruler reign={reign}/></div>
+            <div class="own">
+              <button
+                class="plain"
+                aria-current={@marked == position}
+                on.click={session.look_at_coronation(position)}
+              >
+                <Ruler reign={reign}/>
+              </button>
+            </div>
             if @echo is some(replay) {
               <div class="echoed">
                 if replay.hearing.court.reigns.get(position) is some(moved) {
@@ -41,6 +62,7 @@ pub view Lineage() {
       </ol>
     </div>
   }
+  if @coronation is some(shown) { <Why shown={shown}/> }
   <Replay/>
 }
 
@@ -49,6 +71,29 @@ view Ruler(reign: Reign) {
     <b>{wording.title(reign.note, reign.mode)}</b>
     <small>"note {reign.notes_played}, lead {reign.lead}"</small>
   </span>
+}
+
+view Why(shown: Coronation) {
+  (heir, loser) = (notes.name(shown.heir), notes.name(shown.loser))
+
+  <div class="why">
+    <h4 id="why-title">
+      if shown.was_throne_empty {
+        "Why {heir} beat {loser} to the throne"
+      } else {
+        "Why {heir} took the throne from {loser}"
+      }
+    </h4>
+    <ol aria-labelledby="why-title">
+      for reason in shown.reasons {
+        <li class="note-{reason.note}" class.against={reason.points < 0}>
+          <b>{notes.name(reason.note)}</b>
+          " {wording.signed(reason.points)}"
+        </li>
+      }
+    </ol>
+    <p class="hint">"Each note's points for {heir}, minus its points for {loser}."</p>
+  </div>
 }
 
 view Replay() {

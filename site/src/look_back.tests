@@ -1,7 +1,7 @@
 import test_tabs { BrowserTab, css, wait }
 import ./playing {
-  Ear, drone, go_to_note, headline, keys_down, line_of_rulers, looking_back, open_page, play,
-  play_the_passage, points, ruler_points, settle,
+  Ear, drone, go_to_note, headline, keys_down, line_of_rulers, looking_back, marked_rulers,
+  open_page, play, play_the_passage, points, ruler_points, settle,
 }
 import ./speaker { Speaker }
 
@@ -24,6 +24,7 @@ test "each note's moment is shown as it was, and stays so" {
     expect looking_back(tab) == "Looking back: note 12 of 13" and headline(tab) == "C Lydian rules"
     expect points(tab, "C") == "529" and points(tab, "G") == "579" and held(tab) == "0.1 of 1.5 s"
     expect line_of_rulers(tab) == passage_line and drone() == [48, 55, 60, 64]
+    expect marked_rulers(tab) == ["C major"]
     wait(5s)
   }
 
@@ -35,6 +36,7 @@ test "each note's moment is shown as it was, and stays so" {
   tab.click("Next note")
   expect headline(tab) == "C Lydian rules" and ruler_points(tab) == "620"
   expect tab.value("Look back") == "8" and line_of_rulers(tab) == passage_line
+  expect marked_rulers(tab) == ["C major"]
   expect Speaker.press.calls.size == 13 and Speaker.ring.calls.size == 2
 }
 
@@ -42,7 +44,9 @@ test "striking a key returns to now, and adds its note" {
   tab = open_page()
   play_the_passage(tab)
   go_to_note(tab, 4)
-  expect headline(tab) == "The throne is empty" and drone().is_empty()
+  expect headline(tab) == "The throne is empty"
+    and drone().is_empty()
+    and marked_rulers(tab).is_empty()
   expect points(tab, "C") == "727" and held(tab) == "1.2 of 1.5 s"
 
   play(tab, "d:6")

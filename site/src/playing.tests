@@ -49,6 +49,8 @@ pub fn play_the_passage(tab: BrowserTab) {
 
 pub fn go_to_note(tab: BrowserTab, note: Int) { tab.type("Look back", "{note}") }
 
+pub fn click_ruler(tab: BrowserTab, title: Str) { tab.click(css(".own b", text: title)) }
+
 pub fn looking_back(tab: BrowserTab) -> Text { tab.texts(css(".looking-back")).join("") }
 
 pub fn points(tab: BrowserTab, note: Str) -> Text {
@@ -57,6 +59,8 @@ pub fn points(tab: BrowserTab, note: Str) -> Text {
 }
 
 pub fn line_of_rulers(tab: BrowserTab) -> List<Text> { tab.texts(css(".own b, .own small")) }
+
+pub fn marked_rulers(tab: BrowserTab) -> List<Text> { tab.texts(css(".own [aria-current=true] b")) }
 
 pub fn headline(tab: BrowserTab) -> Text { tab.texts(css(".proclamation h2")).join("") }
 

@@ -148,6 +148,11 @@ pub fn look_at_note(note: Int) {
   @scene = :past(@own.current.until_note(note))
 }
 
+pub fn look_at_coronation(position: Int) {
+  stop_playback()
+  @scene = :past(@own.current.until_coronation(position))
+}
+
 pub fn replay(semitones: Int) {
   play_freely()
 
