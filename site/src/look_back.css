@@ -18,6 +18,7 @@ label { display: flex; grid-column: 1 / -1; gap: 0.6rem; align-items: center; fo
 input { flex: 1; width: 100%; min-width: 0; }
 .steps, .actions { display: flex; gap: 0.3rem; align-items: center; }
 .actions { justify-content: flex-end; }
+.listen { min-width: 7.5rem; }
 
 .looking-back {
   position: absolute;

@@ -49,6 +49,13 @@ view Steps() {
 view Actions() {
   <div class="actions">
     if session.is_looking_back {
+      <button
+        class="small listen"
+        disabled={not session.can_go_on}
+        on.click={if session.is_listening { session.stop_playback() } else { session.listen_from_here() }}
+      >
+        if session.is_listening { "Pause" } else { "Listen from here" }
+      </button>
       <button class="small primary" on.click={session.play_freely()}>"Back to now"</button>
     } else {
       <p class="hint">"Go back to any note, or choose a ruler in the line."</p>

@@ -66,6 +66,18 @@ pub fn headline(tab: BrowserTab) -> Text { tab.texts(css(".proclamation h2")).jo
 
 pub fn ruler_points(tab: BrowserTab) -> Text { tab.texts(css(".race .ruler small")).join("") }
 
+// All the words and figures of the headline, the throne room, the race and the recent notes.
+pub fn evidence(tab: BrowserTab) -> List<Text> {
+  tab.texts(css(".proclamation, .room svg, .singing, .race, .recent"))
+    + [tab.name_of(css(".room svg"))]
+}
+
 pub fn drone() -> List<Pitch> { Speaker.drone.calls.last()?.args.pitches else [] }
+
+pub fn pressed() -> List<Pitch> { Speaker.press.calls.map(call => call.args.pitch) }
+
+pub fn is_every_key_released() -> Bool {
+  pressed().sorted() == Speaker.release.calls.map(call => call.args.pitch).sorted()
+}
 
 pub fn keys_down(tab: BrowserTab) -> List<Text> { tab.texts(css(".key.down b")) }

@@ -50,7 +50,16 @@ live victory: Challenge? = match @scene {
 pub live is_looking_back = @scene is :past(_)
 
 // While a past moment is held, time stands still and no key sounds.
-pub live is_held = @is_looking_back
+pub live is_held = @is_looking_back and not @is_playing_back
+pub live is_listening = @is_looking_back and @is_playing_back
+
+// The moment on show, as a count of events, unless it's the end of the performance.
+live earlier_moment: Int? = match @scene {
+  :past(past) if past.events.size < @own.current.events.size => past.events.size
+  else => none
+}
+
+pub live can_go_on = @earlier_moment is not none
 
 pub live sounding: List<Pitch> = if @is_held { [] } else { @court.memory.keys_down }
 
@@ -122,10 +131,14 @@ pub fn lift_all() {
   for finger in @fingers.keys() { lift(finger) }
 }
 
-fn stop_playback() {
+// A past moment has to stay as it was, so its keys only fall silent.
+pub fn stop_playback() {
+  for pitch in copy @sounding {
+    if @is_looking_back { Speaker.release(pitch) } else { happen(:release(pitch)) }
+  }
+
   @script = []
   @fingers = Map()
-  for pitch in copy @sounding { happen(:release(pitch)) }
 }
 
 pub fn play_freely() {
@@ -151,6 +164,14 @@ pub fn look_at_note(note: Int) {
 pub fn look_at_coronation(position: Int) {
   stop_playback()
   @scene = :past(@own.current.until_coronation(position))
+}
+
+pub fn listen_from_here() {
+  moment = @earlier_moment else return
+  stop_playback()
+  for pitch in @court.memory.keys_down { Speaker.press(pitch) }
+
+  start_playback(@own.current.events[moment..])
 }
 
 pub fn replay(semitones: Int) {
@@ -201,6 +222,8 @@ fn play_due_events() {
 }
 
 fn tick() {
+  // Listening may reach the end partway through a frame.
+  if @is_held { return }
   _ = @script.pop()
   happen(:tick)
   play_due_events()
