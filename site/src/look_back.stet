@@ -56,6 +56,9 @@ view Actions() {
       >
         if session.is_listening { "Pause" } else { "Listen from here" }
       </button>
+      <button class="small" disabled={not session.can_go_on} on.click={session.play_on_from_here()}>
+        "Play on from here"
+      </button>
       <button class="small primary" on.click={session.play_freely()}>"Back to now"</button>
     } else {
       <p class="hint">"Go back to any note, or choose a ruler in the line."</p>

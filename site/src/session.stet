@@ -29,7 +29,7 @@ pub type Scene = free | past(Hearing) | echo(Echo) | trial(Trial)
 var own = Takes()
 pub var scene = Scene.free
 
-pub live own_court: Court = @own.current.court
+pub live own_court: Court = @own.current.hearing.court
 pub live can_bring_back = @own.aside is not none
 
 // The court that's on show.
@@ -55,7 +55,7 @@ pub live is_listening = @is_looking_back and @is_playing_back
 
 // The moment on show, as a count of events, unless it's the end of the performance.
 live earlier_moment: Int? = match @scene {
-  :past(past) if past.events.size < @own.current.events.size => past.events.size
+  :past(past) if past.events.size < @own.current.hearing.events.size => past.events.size
   else => none
 }
 
@@ -158,12 +158,12 @@ pub fn bring_back() {
 
 pub fn look_at_note(note: Int) {
   stop_playback()
-  @scene = :past(@own.current.until_note(note))
+  @scene = :past(@own.current.hearing.until_note(note))
 }
 
 pub fn look_at_coronation(position: Int) {
   stop_playback()
-  @scene = :past(@own.current.until_coronation(position))
+  @scene = :past(@own.current.hearing.until_coronation(position))
 }
 
 pub fn listen_from_here() {
@@ -171,7 +171,13 @@ pub fn listen_from_here() {
   stop_playback()
   for pitch in @court.memory.keys_down { Speaker.press(pitch) }
 
-  start_playback(@own.current.events[moment..])
+  start_playback(@own.current.hearing.events[moment..])
+}
+
+pub fn play_on_from_here() {
+  moment = @earlier_moment else return
+  play_freely()
+  @own.cut(moment)
 }
 
 pub fn replay(semitones: Int) {
@@ -181,7 +187,7 @@ pub fn replay(semitones: Int) {
   @own.settle()
 
   @scene = :echo(Echo { semitones, hearing: Hearing() })
-  start_playback(performance.transposed(@own.current.events, semitones))
+  start_playback(performance.transposed(@own.current.hearing.events, semitones))
 }
 
 pub fn play_tune(tune: Tune) {

@@ -2,70 +2,108 @@
 import ./hearing { Hearing }
 import ./performance { Event }
 
-// `is_players` says whether the player struck any note of the current performance, and didn't only
-// listen to it.
-pub type Takes {
-  pub readonly current: Hearing,
-  pub readonly is_players: Bool,
-  pub readonly aside: Hearing?,
-}
-  claim if @is_players { @current.court.notes_played > 0 }
-  // What comes back is never empty, and has no key stuck down.
-  claim if @aside is some(kept) {
-    kept.court.notes_played > 0 and not kept.court.memory.is_sounding()
+// `first_own` is where among its events the player first struck a note, and didn't only listen.
+pub type Take { pub readonly hearing: Hearing, pub readonly first_own: Int? }
+  claim if @first_own is some(at) {
+    0 <= at < @hearing.events.size and @hearing.events[at] is :press(_)
   }
+  claim if @is_players() { @hearing.court.notes_played > 0 }
 
-pub fn Takes.new() -> Takes { Takes { current: Hearing(), is_players: false, aside: none } }
+fn Take.new() -> Take { Take { hearing: Hearing(), first_own: none } }
+
+fn Take.is_players(self) -> Bool { @first_own is not none }
+
+fn Take.is_sounding(self) -> Bool { @hearing.court.memory.is_sounding() }
+
+fn Take.hear(edit self, event: Event, is_by_player: Bool) {
+  at = @hearing.events.size
+  @hearing.hear(event)
+  if is_by_player and event is :press(_) and not @is_players() { @first_own = at }
+}
+
+pub type Takes { pub readonly current: Take, pub readonly aside: Take? }
+  // What comes back has a note of the player's, and no key stuck down.
+  claim if @aside is some(kept) { kept.is_players() and not kept.is_sounding() }
+
+pub fn Takes.new() -> Takes { Takes { current: Take(), aside: none } }
 
 pub fn Takes.hear(edit self, event: Event, is_by_player: Bool) {
   claim never panics
   claim terminates
-  claim @current.events == old @current.events + [event]
-  claim @is_players == (old @is_players or (is_by_player and event is :press(_)))
+  claim @current.hearing.events == old @current.hearing.events + [event]
+  claim @current.first_own
+    == if is_by_player and event is :press(_) {
+      old @current.first_own else old @current.hearing.events.size
+    } else {
+      old @current.first_own
+    }
+
   claim identical(@aside, old @aside)
 
-  @current.hear(event)
-  if is_by_player and event is :press(_) { @is_players = true }
+  @current.hear(event, is_by_player)
 }
 
 pub fn Takes.settle(edit self) {
-  require not @current.court.memory.is_sounding()
-  claim @is_players == old @is_players and identical(@aside, old @aside)
+  require not @current.is_sounding()
+  claim @current.first_own == old @current.first_own and identical(@aside, old @aside)
 
-  @current.settle()
+  @current.hearing.settle()
+}
+
+// The player's notes are kept whole, and nothing that's only been listened to pushes them out.
+spec fn is_set_aside(before: Takes, aside: Take?) -> Bool {
+  if before.current.is_players() {
+    aside is some(kept) and identical(kept, before.current)
+  } else {
+    identical(aside, before.aside)
+  }
+}
+
+fn Takes.change_to(edit self, take next: Take) {
+  require not @current.is_sounding()
+
+  last = replace(edit @current, next)
+  if last.is_players() { @aside = last }
 }
 
 pub fn Takes.start_over(edit self) {
-  require not @current.court.memory.is_sounding()
-  claim @current.events.is_empty() and not @is_players
+  require not @current.is_sounding()
+  claim @current.hearing.events.is_empty() and not @current.is_players()
+  claim is_set_aside(old self, @aside)
 
-  // The player's notes are kept whole, and nothing that's only been listened to pushes them out.
-  claim if old @is_players {
-    @aside is some(kept) and identical(kept, old @current)
-  } else {
-    identical(@aside, old @aside)
-  }
-
-  if @is_players { @aside = @current }
-  @current = Hearing()
-  @is_players = false
+  @change_to(Take())
 }
 
 pub fn Takes.bring_back(edit self) {
-  require not @current.court.memory.is_sounding()
+  require not @current.is_sounding()
   claim if old @aside is some(kept) {
-    identical(@current, kept) and @is_players and (@aside is not none) == old @is_players
+    identical(@current, kept) and (@aside is not none) == old @current.is_players()
   } else {
     identical(self, old self)
   }
 
   // Bringing one performance back never costs the player the other.
-  claim if old @is_players and old @aside is not none {
-    @aside is some(kept) and identical(kept, old @current)
-  }
+  claim if old @current.is_players() and old @aside is not none { is_set_aside(old self, @aside) }
 
   kept = @aside.take() else return
-  if @is_players { @aside = @current }
-  @current = kept
-  @is_players = true
+  @change_to(kept)
+}
+
+// Keeps the first `count` events, and lets go of the keys that were down then.
+pub fn Takes.cut(edit self, count: Int) {
+  require not @current.is_sounding() and 0 < count <= @current.hearing.events.size
+  spec whole = old @current.hearing
+  spec letting_go = whole.until(count).court.memory.keys_down.map(pitch => Event.release(pitch))
+  claim @current.hearing.events == whole.events[..count] + letting_go
+  claim not @current.is_sounding() and is_set_aside(old self, @aside)
+
+  // It's the player's only if one of her notes is still in it.
+  claim @current.first_own
+    == if old @current.first_own is some(at) and at < count { some(at) } else { none }
+
+  var hearing = @current.hearing.until(count)
+  for pitch in copy hearing.court.memory.keys_down { hearing.hear(:release(pitch)) }
+
+  first_own = if @current.first_own is some(at) and at < count { some(at) } else { none }
+  @change_to(Take { hearing, first_own })
 }
