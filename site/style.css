@@ -71,6 +71,7 @@ h1, h2, h3 { margin: 0; font-family: var(--font-heading); }
 .proclamation p { margin: 0; color: var(--faint); }
 
 .room {
+  container: room / inline-size;
   position: relative;
   overflow: hidden;
   border: 1px solid var(--line);
@@ -135,5 +136,23 @@ main { display: grid; grid-template-columns: minmax(0, 1fr) 24.5rem; gap: 1rem; 
   .race { order: 2; }
   .ledger { order: 3; }
   .primer { order: 4; margin-bottom: 0.5rem; }
-  html { scroll-padding-bottom: 11rem; }
+  html { scroll-padding-bottom: calc(clamp(7.5rem, 17vh, 11rem) + 0.5rem); }
+}
+
+@media (max-width: 30rem) {
+  .masthead { column-gap: 0.4rem; }
+  .masthead h1 { font-size: 1.05rem; }
+  .tile { padding-block: 0.2rem; }
+  .activities [role="tabpanel"] { gap: 0.35rem; }
+  .proclamation p { font-size: min(1em, 3.8vw); }
+
+  /* The headline makes room for the note that's being looked back at. */
+  .room:has(.looking-back) h2 { padding-left: max(0rem, 26.9rem - 100vw); font-size: min(1.4rem, 6vw); line-height: 1.61rem; }
+}
+
+/* A phone on its side has little height, so the headline takes one line. */
+@media (max-width: 60rem) and (max-height: 30rem) {
+  .masthead { padding: 0.25rem 0.1rem; }
+  .proclamation { display: flex; gap: 0.75rem; align-items: baseline; justify-content: center; }
+  html { scroll-padding-bottom: 6.5rem; }
 }

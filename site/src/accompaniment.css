@@ -2,7 +2,8 @@
 .volume { display: flex; align-items: center; gap: 0.4rem; color: var(--faint); }
 .volume input { width: 6rem; }
 
-/* A phone has buttons of its own for the volume. */
 @media (max-width: 30rem) {
-  .volume { display: none; }
+  .drone-switch { gap: 0.3rem; font-size: 0.8rem; }
+  .volume { gap: 0.2rem; }
+  .volume input { width: 4rem; min-width: 0; }
 }

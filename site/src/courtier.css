@@ -19,7 +19,7 @@ text { text-anchor: middle; text-rendering: geometricPrecision; }
 .crown { fill: #ffd96b; stroke: #7a5410; stroke-width: 1.2; stroke-linejoin: round; }
 .jewel { fill: #c22a55; }
 
-@media (max-width: 40rem) {
+@media (max-width: 40rem), (max-height: 30rem) {
   .points { font-size: 22px; transform: translateY(5px); }
   .role { display: none; }
 }

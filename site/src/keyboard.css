@@ -63,6 +63,12 @@
   .keyboard { position: sticky; bottom: 0; z-index: 5; order: 5; margin-inline: -0.5rem; border-top: 4px solid #6e1734; background: var(--night); }
 }
 
+@media (max-width: 60rem) and (max-height: 30rem) {
+  .keyboard { height: 5.75rem; }
+  .key { padding-bottom: 0.45rem; }
+  .key.home::before { height: 0.6rem; margin-bottom: 0; }
+}
+
 @media (hover: none) {
   .key small { display: none; }
 }

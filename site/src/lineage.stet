@@ -22,6 +22,12 @@ live coronation: Coronation? = match session.scene {
   else => none
 }
 
+// On a phone, the reasons would be behind the keyboard.
+fn explain(position: Int) {
+  session.look_at_coronation(position)
+  Window.scroll_into_view("reasons")
+}
+
 pub view Lineage() {
   live reigns = session.own_court.reigns
 
@@ -43,7 +49,7 @@ pub view Lineage() {
               <button
                 class="plain"
                 aria-current={@marked == position}
-                on.click={session.look_at_coronation(position)}
+                on.click={explain(position)}
               >
                 <Ruler reign={reign}/>
               </button>
@@ -84,7 +90,7 @@ view Why(shown: Coronation) {
         "Why {heir} took the throne from {loser}"
       }
     </h4>
-    <ol aria-labelledby="why-title">
+    <ol id="reasons" aria-labelledby="why-title">
       for reason in shown.reasons {
         <li class="note-{reason.note}" class.against={reason.points < 0}>
           <b>{notes.name(reason.note)}</b>

@@ -33,3 +33,22 @@ input { flex: 1; width: 100%; min-width: 0; }
   font-variant-numeric: tabular-nums;
   white-space: nowrap;
 }
+
+@container room (max-width: 50rem) {
+  .looking-back { top: 0.4rem; left: 0.4rem; padding: 0.1rem 0.35rem; border-radius: 7px; font-size: 0.68rem; line-height: 1.15; }
+  .looking-back span { display: block; }
+}
+
+@media (max-width: 60rem) and (max-height: 30rem) {
+  .looking-back { top: 2.4rem; }
+}
+
+/* Where there's little room, the steps are arrows beside the slider. */
+@media (max-width: 44rem), (60rem < width < 68rem) {
+  .look-back { grid-template-columns: minmax(0, 1fr) auto; margin-top: 0.3rem; padding: 0.15rem 0.45rem 0.25rem; }
+  label { grid-column: 1; padding-left: 0.2rem; }
+  .steps span { position: absolute; width: 1px; height: 1px; overflow: hidden; clip-path: inset(50%); }
+  .actions { grid-column: 1 / -1; justify-content: center; }
+  .actions button { flex: auto; padding-inline: 0.2rem; font-size: min(0.8125rem, 3.7vw); white-space: nowrap; }
+  .actions .listen { flex: 0 0 36%; min-width: 0; }
+}

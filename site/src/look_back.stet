@@ -8,7 +8,9 @@ live place = "note {@note} of {@last_note}"
 
 // This stands beside the headline.
 pub view LookingBack() {
-  if session.is_looking_back { <p class="looking-back">"Looking back: {@place}"</p> }
+  if session.is_looking_back {
+    <p class="looking-back">"Looking back: " <span>{@place}</span></p>
+  }
 }
 
 pub view LookBack() {
@@ -52,7 +54,9 @@ view Actions() {
       <button
         class="small listen"
         disabled={not session.can_go_on}
-        on.click={if session.is_listening { session.stop_playback() } else { session.listen_from_here() }}
+        on.click={
+          if session.is_listening { session.stop_playback() } else { session.listen_from_here() }
+        }
       >
         if session.is_listening { "Pause" } else { "Listen from here" }
       </button>

@@ -1,4 +1,4 @@
-svg { display: block; width: 100%; height: auto; max-height: max(15rem, 100dvh - 22rem); overflow: visible; }
+svg { display: block; width: 100%; height: auto; max-height: max(15rem, 100dvh - 27rem); overflow: visible; }
 
 .window path { fill: #2a2454; stroke: var(--line); stroke-width: 5; }
 .window.lit path { fill: oklch(46% 0.1 var(--hue)); transition: fill 1s; }
@@ -12,6 +12,15 @@ svg { display: block; width: 100%; height: auto; max-height: max(15rem, 100dvh -
 .gilt { fill: #c9962e; }
 .velvet { fill: #6e1734; }
 .cushion { fill: #a52a4c; }
+
+/* In one column the keyboard is at the foot of the window, and the whole room fits above it. */
+@media (max-width: 60rem) {
+  svg { max-height: max(15rem, 100dvh - 22rem); }
+}
+
+@media (max-width: 60rem) and (max-height: 30rem) {
+  svg { max-height: calc(100dvh - 10.5rem); }
+}
 
 @media (prefers-reduced-motion: no-preference) {
   .contested .throne { animation: wobble 0.22s ease-in-out infinite alternate; }

@@ -1,0 +1,66 @@
+import test_tabs { BrowserTab, css }
+import ./playing { Ear, click_ruler, go_to_note, open_page, play, play_the_passage, settle }
+import ./speaker { Speaker }
+
+with test_tabs, Speaker = Ear {}
+
+// Whether there's a match, and each is whole in the window and clear of the keyboard.
+fn is_in_view(tab: BrowserTab, selector: Str, size: (Int, Int)) -> Bool {
+  (boxes, keyboard) = (tab.bounding_boxes(css(selector)), tab.bounding_box(css(".keyboard")))
+  not boxes.is_empty() and boxes.all(box => {
+    (right, bottom) = (box.x + box.width, box.y + box.height)
+    0.0 <= box.x < right <= F64(size.0)
+      and 0.0 <= box.y < bottom <= F64(size.1)
+      and (bottom <= keyboard.y
+        or keyboard.y + keyboard.height <= box.y
+        or keyboard.x + keyboard.width <= box.x)
+  })
+}
+
+fn open_at(size: (Int, Int)) -> BrowserTab {
+  tab = open_page()
+  tab.set_reduced_motion(true)
+  tab.resize(size.0, size.1)
+  tab.scroll_by(css("html"), 0.0, -5000.0)
+  tab
+}
+
+test "the throne, the controls for looking back and a coronation's list are in view together" {
+  set_time_limit(120s)
+  size = each((1280, 800), (390, 800))
+  tab = open_at(size)
+  tab.set_frame_rate(4)
+  (keyboard, activities) =
+    (tab.bounding_box(css(".keyboard")), tab.bounding_box(css(".activities")))
+  play_the_passage(tab)
+  go_to_note(tab, 8)
+  for part in [".throne", ".looking-back", ".look-back :is(input, button)", ".own button"] {
+    expect is_in_view(tab, part, size)
+  }
+
+  // Nothing has moved from under a finger.
+  expect tab.bounding_box(css(".keyboard")) == keyboard
+  expect tab.bounding_box(css(".activities")).y == activities.y
+  expect not tab.overflows_horizontally(css("html"))
+
+  click_ruler(tab, "G major")
+  for part in [".throne", ".look-back :is(input, button)", ".own button", ".why :is(h4, li)"] {
+    expect is_in_view(tab, part, size)
+  }
+}
+
+test "on a phone held either way, the keyboard hides neither the supporters nor the volume" {
+  set_time_limit(120s)
+  tab = open_at((844, 390))
+  tab.set_frame_rate(4)
+  play(tab, "a:2 d g a:2")
+  settle()
+  for size in [(844, 390), (667, 375), (932, 430), (568, 320), (390, 800), (320, 568)] {
+    tab.resize(size.0, size.1)
+    for part in [".throne", ".is-supporter .head", ".is-supporter .points", ".volume input"] {
+      expect is_in_view(tab, part, size)
+    }
+
+    expect not tab.overflows_horizontally(css("html"))
+  }
+}
