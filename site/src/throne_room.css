@@ -32,6 +32,11 @@ svg { display: block; width: 100%; height: auto; max-height: max(15rem, 100dvh -
   .dais { transition: none; }
 }
 
+/* A past moment appears at once, and stands still. */
+.held :global(*) { transition: none !important; }
+.held :is(.throne, .waiting) { animation-play-state: paused; }
+.held .fanfare { visibility: hidden; }
+
 @keyframes wobble {
   from { transform: rotate(-1.3deg); }
   to { transform: rotate(1.3deg); }

@@ -6,6 +6,7 @@
   const longestSeconds = 60
   const frameMs = 25
 
+  const realFrame = window.requestAnimationFrame.bind(window)
   let nowMs = 0
   let frames = new Map()
   let lastFrameId = 0
@@ -52,6 +53,12 @@
     else rendering = context.startRendering()
   }
 
+  function runFrame() {
+    const due = frames
+    frames = new Map()
+    for (const callback of due.values()) callback(nowMs)
+  }
+
   const pause = ms => new Promise(resolve => setTimeout(resolve, ms))
 
   window.studio = {
@@ -67,14 +74,21 @@
           await reached
         }
 
-        if (isHidden) continue
-        const due = frames
-        frames = new Map()
-        for (const callback of due.values()) callback(nowMs)
+        if (!isHidden) runFrame()
       }
 
       await pause(0)
     },
+
+    // One long frame, for a page that has no sound to render. A timer would take longer.
+    async skip(ms) {
+      nowMs += ms
+      runFrame()
+      await new Promise(resolve => scheduler.postTask(resolve))
+    },
+
+    // Waits until the browser has really drawn the page.
+    painted: () => new Promise(resolve => realFrame(() => setTimeout(resolve))),
 
     // The page's own timer, which it sets as it's hidden, runs before this longer one.
     async setHidden(hidden) {

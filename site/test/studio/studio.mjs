@@ -57,21 +57,29 @@ export async function openStudio(site) {
   const profile = mkdtempSync(join(tmpdir(), "studio-"))
   const chromium = launch(profile)
 
+  // Runs `steps` on a fresh page.
+  async function visit(steps) {
+    const { targetId } = await chromium.send("Target.createTarget", { url: "about:blank" })
+    const session = await chromium.send("Target.attachToTarget", { targetId, flatten: true })
+    const page = new Page((method, params) => chromium.send(method, params, session.sessionId))
+    try {
+      await page.open(`http://127.0.0.1:${server.address().port}/`)
+      return await steps(page)
+    } finally {
+      await chromium.send("Target.closeTarget", { targetId })
+    }
+  }
+
   return {
-    // Runs `steps` on a fresh page. The clips that they took have their samples once this returns.
-    async record(steps) {
-      const { targetId } = await chromium.send("Target.createTarget", { url: "about:blank" })
-      const session = await chromium.send("Target.attachToTarget", { targetId, flatten: true })
-      const page = new Page((method, params) => chromium.send(method, params, session.sessionId))
-      try {
-        await page.open(`http://127.0.0.1:${server.address().port}/`)
+    visit,
+
+    // The clips that `steps` took have their samples once this returns.
+    record: steps =>
+      visit(async page => {
         const clips = await steps(page)
         await page.finish()
         return clips
-      } finally {
-        await chromium.send("Target.closeTarget", { targetId })
-      }
-    },
+      }),
 
     async close() {
       chromium.send("Browser.close")
@@ -114,6 +122,9 @@ class Page {
     const code = key === ";" ? "Semicolon" : `Key${key.toUpperCase()}`
     return this.#send("Input.dispatchKeyEvent", { type, key, code })
   }
+
+  // Calls a function inside the page, where it has nothing but its arguments.
+  run = (code, ...values) => this.#evaluate(`(${code})(...${JSON.stringify(values)})`)
 
   keyDown = key => this.#key("keyDown", key)
   keyUp = key => this.#key("keyUp", key)
