@@ -1,4 +1,4 @@
-import test_tabs { BrowserTab, css }
+import test_tabs { BrowserTab, css, wait }
 import ./playing { Ear, click_ruler, go_to_note, open_page, play, play_the_passage, settle }
 import ./speaker { Speaker }
 
@@ -63,4 +63,31 @@ test "on a phone held either way, the keyboard hides neither the supporters nor 
 
     expect not tab.overflows_horizontally(css("html"))
   }
+}
+
+fn is_in_the_line(tab: BrowserTab, selector: Str) -> Bool {
+  (frame, ruler) = (tab.bounding_box(css(".line")), tab.bounding_box(css(selector)))
+  frame.y <= ruler.y and ruler.y + ruler.height <= frame.y + frame.height
+}
+
+test "a long line keeps the marked ruler in view, without moving the page" {
+  set_time_limit(120s)
+  tab = open_at((320, 800))
+  tab.set_frame_rate(4)
+
+  // Going round the chords of C, E and A♭ crowns more rulers than the line has room for.
+  play(tab, "d g a:6 a:6 y j d:6 d:6 a e y:6 y:6 ".repeat(4))
+  expect not is_in_the_line(tab, ".line li:first-child")
+
+  controls = tab.bounding_box(css(".look-back"))
+  for note in [4, 24, 48, 8] {
+    go_to_note(tab, note)
+    wait(250ms)
+    expect is_in_the_line(tab, ".own [aria-current=true]")
+    expect tab.bounding_box(css(".look-back")) == controls
+  }
+
+  tab.click("Back to now")
+  wait(250ms)
+  expect is_in_the_line(tab, ".line li:last-child")
 }

@@ -1,4 +1,5 @@
 // The line of rulers, why each was crowned, and the replay that shows it moving with the music.
+import page
 import ./court { Reign }
 import ./notes
 import ./reasons { Coronation }
@@ -22,6 +23,29 @@ live coronation: Coronation? = match session.scene {
   else => none
 }
 
+// So many rulers fit in the line's box at any width.
+const short_line = 6
+
+// A longer line scrolls to the marked ruler, and back to the newest at the return to now. Only the
+// line may move, and not the page, since a finger may be on the slider.
+task follow_mark {
+  run while session.own_court.reigns.size > short_line
+  restart on @marked, session.is_looking_back
+
+  await next_draw()
+  (some(frame), some(line)) = (page.rect("#line"), page.rect("#line ol")) else return
+  mark = page.rect("#line [aria-current=true]")
+  if mark is some(box) and frame.y <= box.y <= frame.y + frame.height - box.height { return }
+
+  // The line is scrolled from its end, and a moment with no ruler is before its start.
+  from_end = match mark {
+    some(box) => line.y + line.height - box.y - (frame.height + box.height) / 2.0
+    none => if session.is_looking_back { line.height } else { 0.0 }
+  }
+
+  Window.scroll("line", 0, (-from_end).to_int() else panic("a distance is a number"))
+}
+
 // On a phone, the reasons would be behind the keyboard.
 fn explain(position: Int) {
   session.look_at_coronation(position)
@@ -41,7 +65,7 @@ pub view Lineage() {
   if @reigns.is_empty() {
     <p class="hint">"Nobody has been crowned yet."</p>
   } else {
-    <div class="line">
+    <div id="line" class="line">
       <ol aria-label="Rulers">
         for position, reign in @reigns key position {
           <li>

@@ -135,3 +135,27 @@ test "whatever is started while looking back starts from now" {
 
   expect recent(tab) == ["C", "E", "G"]
 }
+
+test "the slider follows the arrow keys and new notes, and the piano is heard wherever the focus is" {
+  set_time_limit(120s)
+  tab = open_page()
+
+  // This takes the test to Chromium, where a disabled button might swallow the keys.
+  tab.click("Show the votes")
+  play(tab, "a d g")
+  tab.press_in("Look back", "left")
+  expect looking_back(tab) == "Looking back: note 2 of 3"
+  play(tab, "s")
+  expect looking_back(tab) == "" and tab.value("Look back") == "4"
+
+  for button in ["Previous note", "Listen from here", "Play on from here", "Back to now"] {
+    go_to_note(tab, 2)
+    tab.press_in(button, "enter")
+    wait(2s)
+    play(tab, "h")
+    expect looking_back(tab) == "" and tab.value("Look back") == "{recent(tab).size}"
+    expect recent(tab).last() == "A"
+  }
+
+  expect recent(tab) == ["C", "E", "A", "A"]
+}
