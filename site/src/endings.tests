@@ -1,7 +1,7 @@
 import test_tabs { css, wait }
 import ./playing {
-  Ear, click_ruler, go_to_note, headline, is_every_key_released, keys_down, line_of_rulers,
-  looking_back, open_page, play, play_the_passage, pressed, ruler_points, settle,
+  Ear, click_ruler, go_to_note, going_on, headline, is_every_key_released, keys_down,
+  line_of_rulers, looking_back, open_page, play, play_the_passage, pressed, ruler_points, settle,
 }
 import ./speaker { Speaker }
 
@@ -93,4 +93,29 @@ test "there's no going on from the last note's moment, but there is from a coron
   expect tab.is_disabled(play_on) and tab.is_disabled("Listen from here")
   click_ruler(tab, "G major")
   expect tab.is_enabled(play_on) and tab.is_enabled("Listen from here")
+}
+
+test "playing on goes as if the keys had been let go then, and the rest never played" {
+  set_time_limit(120s)
+
+  // A key is down at the cut, in the middle of a challenger's bid or of a mode's wait.
+  (typed, held, time) = each(("h:4", "d", 250ms), ("a:2", "e", 750ms))
+  var outcomes = List<List<(List<Text>, List<Int>)>>()
+  for is_cut in [false, true] {
+    tab = open_page()
+    play(tab, "a:2 d g d a:4 | {typed}")
+    tab.key_down(held)
+    wait(time)
+    if is_cut {
+      play(tab, "t:8 w")
+      go_to_note(tab, 7)
+      tab.click(play_on)
+    }
+
+    tab.key_up(held)
+    outcomes.push(going_on(tab))
+    tab.close()
+  }
+
+  expect outcomes[1] == outcomes[0]
 }

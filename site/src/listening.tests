@@ -87,3 +87,61 @@ test "listening stops at the very end on a slow screen, though a challenger is s
   tab.click("Back to now")
   expect evidence(tab) == left
 }
+
+type Place = Int where 1 <= it <= 4
+type Quarters = Int where 0 <= it <= 6
+type Step = go_to(Place) | previous | next | ruler | listen(Quarters) | pause
+type Steps = List<Step> where it.size <= 6
+
+fn click_if_able(tab: BrowserTab, button: Str) {
+  if tab.is_visible(button) and tab.is_enabled(button) { tab.click(button) }
+}
+
+fn take_step(tab: BrowserTab, step: Step) {
+  match step {
+    :go_to(note) => go_to_note(tab, note)
+    :previous => click_if_able(tab, "Previous note")
+    :next => click_if_able(tab, "Next note")
+    :ruler => tab.click(css(".own button"))
+    :listen(quarters) => {
+      click_if_able(tab, listen)
+      wait(250ms * quarters)
+    }
+    :pause => click_if_able(tab, "Pause")
+  }
+}
+
+test "no looking or listening changes a moment, the performance or the one set aside" (
+  steps: Steps,
+  note: Place,
+) {
+  set_time_limit(300s)
+  tab = open_page()
+  tab.set_frame_rate(4)
+  play(tab, "u")
+  aside = evidence(tab)
+  tab.click("Start over")
+
+  // The keys overlap, and the performance is left in the middle of a phrase.
+  var seen = List<List<Text>>()
+  tab.key_down("a")
+  wait(250ms)
+  for typed in ["d", "g:6", "t"] {
+    seen.push(evidence(tab))
+    play(tab, typed)
+  }
+
+  tab.key_up("a")
+  seen.push(evidence(tab))
+  go_to_note(tab, 2)
+  for step in steps { take_step(tab, step) }
+
+  // A slider that's left where it is chooses nothing.
+  go_to_note(tab, note % 4 + 1)
+  go_to_note(tab, note)
+  expect evidence(tab) == seen[note - 1] and is_every_key_released()
+  tab.click("Back to now")
+  expect evidence(tab) == seen[3]
+  tab.click("Bring back my performance")
+  expect evidence(tab) == aside
+}

@@ -81,3 +81,15 @@ pub fn is_every_key_released() -> Bool {
 }
 
 pub fn keys_down(tab: BrowserTab) -> List<Text> { tab.texts(css(".key.down b")) }
+
+// The headline, the race, the line of rulers and the drone, as a silence and more notes go by.
+pub fn going_on(tab: BrowserTab) -> List<(List<Text>, List<Int>)> {
+  var moments = List<(List<Text>, List<Int>)>()
+  for typed in ["", "", "", "", "d", "h:3", "", "", "", "", "", "", "", ""] {
+    play(tab, typed)
+    wait(150ms)
+    moments.push((tab.texts(css(".proclamation, .race, .recent, .line")), drone()))
+  }
+
+  moments
+}

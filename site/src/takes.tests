@@ -1,5 +1,5 @@
 import test_tabs { BrowserTab, css, wait }
-import ./playing { Ear, drone, headline, keys_down, open_page, play, ruler_points, settle }
+import ./playing { Ear, drone, going_on, headline, keys_down, open_page, play, ruler_points, settle }
 import ./speaker { Speaker }
 
 with test_tabs, Speaker = Ear {}
@@ -133,18 +133,6 @@ test "whatever is played or clicked, the player's last performance can be brough
     expect tab.is_visible(bring_back) == (model.aside is not none)
     if not tab.is_visible("Back to my key") { expect recent(tab) == model.notes }
   }
-}
-
-// The headline, the race, the line of rulers and the drone, as a silence and more notes go by.
-fn going_on(tab: BrowserTab) -> List<(List<Text>, List<Int>)> {
-  var moments = List<(List<Text>, List<Int>)>()
-  for typed in ["", "", "", "", "d", "h:3", "", "", "", "", "", "", "", ""] {
-    play(tab, typed)
-    wait(150ms)
-    moments.push((tab.texts(css(".proclamation, .race, .recent, .line")), drone()))
-  }
-
-  moments
 }
 
 test "a performance that's brought back goes on as if its keys had only been let go" {
