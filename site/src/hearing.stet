@@ -1,6 +1,7 @@
 // A performance so far, and the court that has heard it. Every court that the page shows is kept in
 // one of these, so all that's proved of a history is true of it.
 import ./court { Court, is_judgment }
+import ./hindsight { notes_in }
 import ./memory
 import ./naming
 import ./performance { Event }
@@ -27,6 +28,7 @@ pub type Hearing {
   }
   claim @milestones.size == (@events.size + milestone_gap - 1) / milestone_gap
   claim every i, court in @milestones { is_judgment(@events[..i * milestone_gap], court) }
+  claim (@milestones.first() else @court).reigns.is_empty()
 
 pub fn Hearing.new() -> Hearing {
   claim never panics
@@ -61,10 +63,12 @@ pub fn Hearing.until(self, count: Int) -> Hearing {
 
   milestone = (count - 1) / milestone_gap
   (before, start) = (@milestones[milestone], milestone * milestone_gap)
+  proof hindsight.notes_are_counted(@events[..start], before)
+  next = before.after(@events[start])
   proof court.judgment_goes_on(@events[..start], before, @events[start])
   var past = Hearing {
     events: @events[..start + 1],
-    court: before.after(@events[start]),
+    court: next,
     before,
     milestones: @milestones[..milestone + 1],
   }
@@ -83,23 +87,33 @@ pub fn Hearing.until(self, count: Int) -> Hearing {
 pub fn Hearing.until_note(self, note: Int) -> Hearing {
   require 1 <= note <= @court.notes_played
   spec count = result.events.size
+  claim never panics
   claim count <= @events.size and result.events == @events[..count]
   claim result.court.notes_played == note
   claim count == @events.size or @events[count] is :press(_)
 
   var struck = 0
   for at, event in @events {
+    invariant struck == notes_in(@events[..at]) and struck <= note
+
     if event is not :press(_) { continue }
-    if struck == note { return @until(at) }
+    if struck == note {
+      past = @until(at)
+      proof hindsight.notes_are_counted(past.events, past.court)
+      return past
+    }
+
     struck += 1
   }
 
+  proof hindsight.notes_are_counted(@events, @court)
   self
 }
 
 // The very moment at which the ruler at this position in the line was crowned.
 pub fn Hearing.until_coronation(self, position: Int) -> Hearing {
   require 0 <= position < @court.reigns.size
+  claim never panics
   claim result.events.size <= @events.size and result.events == @events[..result.events.size]
   claim result.before.reigns == @court.reigns[..position]
   claim result.court.reigns == @court.reigns[..position + 1]
@@ -107,9 +121,35 @@ pub fn Hearing.until_coronation(self, position: Int) -> Hearing {
   milestone = @milestones.find_last_where(court => court.reigns.size <= position)
     else panic("the first milestone has no ruler")
   var past = @until(milestone * milestone_gap + 1)
-  while past.court.reigns.size <= position { past.hear(@events[past.events.size]) }
+  proof hindsight.judgment_is_unique(
+    @events[..milestone * milestone_gap],
+    @milestones[milestone],
+    past.before,
+  )
+  while past.court.reigns.size <= position {
+    invariant 0 < past.events.size <= @events.size and past.events == @events[..past.events.size]
+    invariant past.before.reigns.size <= position
 
+    proof hindsight.past_leads_here(@events, @court, past.events.size, past.court)
+    past.hear(@events[past.events.size])
+  }
+
+  proof hindsight.past_leads_here(@events, @court, past.events.size, past.court)
   past
+}
+
+// Releases every key that's down.
+pub fn Hearing.let_go(edit self) {
+  claim @events == old @events + (old @court.memory.keys_down).map(pitch => Event.release(pitch))
+  claim not @court.memory.is_sounding()
+
+  keys = copy @court.memory.keys_down
+  for at, pitch in keys {
+    invariant @events == old @events + keys[..at].map(key => Event.release(key))
+    invariant every key in @court.memory.keys_down { keys[at..].has(key) }
+
+    @hear(:release(pitch))
+  }
 }
 
 // Lets time pass until the phrase has ended, and no challenger or mode is waiting.

@@ -70,11 +70,7 @@ pub view Lineage() {
         for position, reign in @reigns key position {
           <li>
             <div class="own">
-              <button
-                class="plain"
-                aria-current={@marked == position}
-                on.click={explain(position)}
-              >
+              <button class="plain" aria-current={@marked == position} on.click={explain(position)}>
                 <Ruler reign={reign}/>
               </button>
             </div>

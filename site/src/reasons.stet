@@ -26,7 +26,7 @@ pub fn of(past: Hearing) -> Coronation? {
     shown.was_throne_empty == (past.before.ruler() is none)
       and shown.reasons == between(now, shown.heir, shown.loser)
       and if shown.was_throne_empty {
-        tally.candidates(now) == (shown.heir, shown.loser)
+        tally.candidates(now) is none or tally.candidates(now) == (shown.heir, shown.loser)
       } else {
         past.before.ruler() == shown.loser
       }
@@ -40,6 +40,7 @@ pub fn of(past: Hearing) -> Coronation? {
 }
 
 fn between(now: Court, heir: Note, loser: Note) -> List<Reason> {
+  claim never panics
   claim result.sum(reason => reason.points) == now.points()[heir] - now.points()[loser]
   claim every reason in result {
     reason.points != 0

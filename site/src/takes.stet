@@ -1,5 +1,6 @@
 // The performance that free play is adding to, and the one that has been set aside.
 import ./hearing { Hearing }
+import ./hindsight
 import ./performance { Event }
 
 // `first_own` is where among its events the player first struck a note, and didn't only listen.
@@ -102,8 +103,8 @@ pub fn Takes.cut(edit self, count: Int) {
     == if old @current.first_own is some(at) and at < count { some(at) } else { none }
 
   var hearing = @current.hearing.until(count)
-  for pitch in copy hearing.court.memory.keys_down { hearing.hear(:release(pitch)) }
-
+  hearing.let_go()
+  proof hindsight.notes_are_counted(hearing.events, hearing.court)
   first_own = if @current.first_own is some(at) and at < count { some(at) } else { none }
   @change_to(Take { hearing, first_own })
 }

@@ -1,5 +1,7 @@
 import test_tabs { BrowserTab, css, wait }
-import ./playing { Ear, drone, going_on, headline, keys_down, open_page, play, ruler_points, settle }
+import ./playing {
+  Ear, drone, going_on, headline, keys_down, open_page, play, ruler_points, settle,
+}
 import ./speaker { Speaker }
 
 with test_tabs, Speaker = Ear {}

@@ -26,6 +26,11 @@ pub fn candidates(now: Court) -> (Note, Note)? {
       }
   }
 
+  // If two tie, it's the one that a first ruler's lead is measured from.
+  claim if result is some((first, second)) and now.ruler() is not none {
+    second == court.best_except(now.points(), first)
+  }
+
   standing = try contest.of(now)
   if now.ruler() is some(ruler) {
     (ruler, standing.contender)
@@ -41,6 +46,11 @@ pub fn testimonies(now: Court, first: Note, second: Note) -> List<Testimony> {
   // Each column adds up to the points that decide the throne.
   claim result.sum(row => row.first) == now.points()[first]
   claim result.sum(row => row.second) == now.points()[second]
+
+  // No note that has a share is left out.
+  claim every note: Note {
+    now.memory.shares()[note] == 0 or result.any(row => row.note == note)
+  }
 
   // Each figure is the note's real share, times its vote in the candidate's mode.
   claim every row in result {
