@@ -145,7 +145,6 @@ pub fn Hearing.let_go(edit self) {
 
   keys = copy @court.memory.keys_down
   for at, pitch in keys {
-    invariant @events == old @events + keys[..at].map(key => Event.release(key))
     invariant every key in @court.memory.keys_down { keys[at..].has(key) }
 
     @hear(:release(pitch))

@@ -9,6 +9,7 @@ pub proof fn moments_are_exact(then: Hearing, past: Hearing) {
   require past.events == then.events
   claim identical(past.court, then.court) and past.before == then.before
 
+  // The same events have only one judgment, and so have all but the last of them.
   judgment_is_unique(then.events, then.court, past.court)
   if not then.events.is_empty() {
     judgment_is_unique(then.events[..then.events.size - 1], then.before, past.before)
