@@ -24,7 +24,7 @@ li:not(:last-child) > div::after { content: "›"; color: var(--faint); }
 .own button:hover { filter: brightness(1.12); }
 
 /* While one looks back, the ruler of the time has a crown and the others are hollow. */
-.line:has([aria-current="true"]) .own [aria-current="false"] .ruler { background: none; color: var(--tint); }
+.past button:not([aria-current]) .ruler { background: none; color: var(--tint); }
 .own [aria-current="true"] .ruler { position: relative; border-color: var(--parchment); }
 
 .own [aria-current="true"] .ruler::before {

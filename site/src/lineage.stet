@@ -65,12 +65,16 @@ pub view Lineage() {
   if @reigns.is_empty() {
     <p class="hint">"Nobody has been crowned yet."</p>
   } else {
-    <div id="line" class="line">
+    <div id="line" class="line" class.past={session.is_looking_back}>
       <ol aria-label="Rulers">
         for position, reign in @reigns key position {
           <li>
             <div class="own">
-              <button class="plain" aria-current={@marked == position} on.click={explain(position)}>
+              <button
+                class="plain"
+                aria-current={if @marked == position { "true" } else { none }}
+                on.click={explain(position)}
+              >
                 <Ruler reign={reign}/>
               </button>
             </div>
