@@ -12,7 +12,7 @@ It's written in Stet, whose pages are experimental. It has been tried only in Ch
 
     stet run --watch       # serves it at http://127.0.0.1:8080
     stet test              # runs the tests, some of them in Chromium
-    stet test --scripts    # also listens to it, with node and `chromium` on the PATH
+    stet test --scripts    # also listens to it and times it, with node and `chromium` on the PATH
     stet prove             # proves the claims
     stet release           # writes the site to site/dist
 
@@ -34,7 +34,7 @@ The headline, the words under it, the drone's third and a challenge that asks fo
 
 A tune or Start over sets the old performance aside, in place of any earlier one, if you struck at least one of its notes yourself. "Bring back my performance" stops whatever is playing, lets go of every key, and restores it with its evidence, drone and line of rulers. The one that it replaces is set aside by the same rule, and the button goes if that leaves nothing aside. No time passes for a performance while it's aside, and a visit to the challenges disturbs neither. The Transpose slider keeps its place until a reload.
 
-**Looking back** is for Free play, once it has a note. A note's moment is just before the next was struck, and the last note's is the performance as you left it. A ruler in the line goes to the very moment of its coronation. That, or a pause, counts as the latest note struck by then, so "Previous note" and "Next note" go to the notes on either side. Looking back stops any tune or replay, lets go of every key, and is in the performance's own key. The moment stays on show, with its drone but no key or bell, and the line stays whole and marks who ruled then. A note that was held then still sings in the throne room, though its key is up. No time passes for the performance until "Back to now" or a key returns to it. Start over, a tune, a replay, "Bring back my performance" and Challenges all return to now first. Even in a half-hour performance, any moment appears within a quarter of a second.
+**Looking back** is for Free play, once it has a note. A note's moment is just before the next was struck, and the last note's is the performance as you left it. A ruler in the line goes to the very moment of its coronation. That, or a pause, counts as the latest note struck by then, so "Previous note" and "Next note" go to the notes on either side. Looking back stops any tune or replay, lets go of every key, and is in the performance's own key. The moment stays on show, with its drone but no key or bell, and the line stays whole and marks who ruled then. A long line scrolls to that mark. A note that was held then still sings in the throne room, though its key is up. No time passes for the performance until "Back to now" or a key returns to it. Start over, a tune, a replay, "Bring back my performance" and Challenges all return to now first. Even in a half-hour performance, any moment appears within a quarter of a second.
 
 **Why a ruler fell** is listed under the line while the moment of a coronation is held, however you got there. Each note has its points for the new ruler minus its points for the fallen one. The largest comes first, ties go by the interval up from the new ruler, and zeros are left out. The first ruler is compared with its rival in the table of votes.
 
@@ -51,7 +51,7 @@ In a challenge, a note more than you're allowed loses, and the opening's notes c
 
 A performance is a list of presses, releases and ticks of 25 ms. These are proved of every performance:
 
-- **The court hears every event.** It never panics or loops forever, though memory could run out. Free play, a replay and a challenge each keep their court in a `Hearing`, which is proved to hold the judgment of the events it was given. So is the answer of `judge`, and all that follows is true of each (`hearing.stet`, `court.stet`).
+- **The court hears every event.** It never panics or loops forever, though memory could run out. Free play, a past moment, a replay and a challenge each keep their court in a `Hearing`, which is proved to hold the judgment of the events it was given. So is the answer of `judge`, and all that follows is true of each (`hearing.stet`, `court.stet`).
 - **Rule 1.** The throne's type has room for one ruler, and no event empties it.
 - **Rule 2,** in both directions: a note is crowned exactly when it has led by 30 points for 1.5 seconds of ticks. No reign is shorter than that, and a new ruler always has more points than any other note. The line of rulers gains an entry at each coronation, and at no other time (`succession.stet`, `throne.stet`, `court.stet`).
 - **Rule 3's arithmetic.** Each figure in the table of votes is a note's share times its vote, and each column adds up to the points that decide the throne. The table's candidates are the ruler, or else the front runner, and the strongest other note. The throne room is given the same figures, and the challenger's clock belongs to the note that's leading (`tally.stet`, `tableau.stet`, `contest.stet`). The proofs stop at the values that the views are given.
@@ -59,6 +59,9 @@ A performance is a list of presses, releases and ticks of 25 ms. These are prove
 - **Rule 5's thirds.** A mode is named only if its own third is one of the recent notes, and the ruler has a named mode whenever either third has 1%. A lone third counts for its candidate, whose best mode has that third. The chord that's worked out for the drone has the ruler, its fifth, and no other note that wasn't played (`thirds.stet`, `evidence.stet`).
 - **Rule 5's wait,** in both directions: while the ruler and the named mode's third stay, the mode changes exactly when another has been the best for 0.5 seconds of ticks, so none is named for less than that. Otherwise the ruler takes its best mode at once, or none (`steadiness.stet`).
 - **Rule 6's keeping.** A performance that's marked as having a note of yours is set aside whole, and comes back identical, with no key down. One without that mark never takes its place, and bringing one back keeps the other by the same rule (`takes.stet`). Telling your notes from a tune's is only tested.
+- **Rule 7's moments.** A moment is the performance's own events up to some point, and the same events always give the same court, whatever came later and however they were reached. A note's moment has just that many notes, and ends at the next press or at the end. A coronation's ends at the very event that added that ruler to the line (`hearing.stet`, `hindsight.stet`). That the controls ask for the right moment, and that listening feeds it the right events, are only tested.
+- **Rule 7's list.** There's one exactly at a coronation. It compares the new ruler with the fallen one, or the first with its rival in the table of votes. Each figure is that note's points for the one minus its points for the other, only zeros are left out, the order is as described, and the figures add up to the lead in the line (`reasons.stet`). This takes the library's sort on trust.
+- **Rule 9's cut.** What's left is the events up to the moment, and then a release for each key that was down, so its court is that of a performance that was played so. The uncut one is set aside by the usual rule, and the cut one keeps its mark only if your first note is still in it (`takes.stet`).
 - **Phrases.** The newest note is marked last exactly when no key has been down for 0.75 seconds, however long ago a held key was struck. A note is marked first exactly when it begins the performance or follows such a silence (`phrasing.stet`).
 - **Challenges.** One is won only with the right note on the throne, in the right mode if it asks for one, and within the notes allowed. If that note had to be unplayed, it wasn't struck in the opening or the attempt (`attempt.stet`).
 
@@ -68,24 +71,28 @@ These are only tested:
 - That each challenge asks for what its words say, counts its opening's notes rightly, and can be won in all twelve keys.
 - Turning keys and time into events. That includes letting go of every key at an interruption, the clock's pace, its stopping in a hidden tab, and that it can rest once the court has settled, since ticks would change nothing.
 - That the buttons set aside and bring back the right performance, against a plain model, and that the page then goes on as one that was never interrupted does.
+- Rule 8. Looking back works on a copy, and generated runs of looking, listening and pausing leave each moment, the performance and the one set aside as they were.
+- That the page goes on after "Play on from here" as one on which the rest was never played, and that listening sounds the right keys and bells and leaves none sounding.
+- The quarter of a second. `site/test/half_hour.mjs` plays 7,200 notes and over 400 coronations into the built page, and times eight moments, taking the best of three tries. Each takes about a tenth of a second.
+- That the throne and the controls for looking back are in view together at 1280×800 and 390×800, and that a phone held either way shows the supporters and the volume.
 - That a replay is given the transposed recording, and plays all of it, however the playing was interrupted.
 - All that the views draw, including that the headline and the drone go by the named mode and the table by the best one, that the settings keep their places, that the table of votes keeps within 0.4 seconds of the race, that every recent note can be scrolled to, and the saved wins.
 - The sound. `site/test/sound.mjs` plays the built page in Chromium and measures its output: each key's pitch and fading, the drone's chord with nothing left of the last ruler's, the bell, the volume, each way of silencing it, and that all the keys at once don't clip. It renders to a buffer, so no test has a real sound card, or judges the tone.
 
-These are checked as the page runs: that no key is down when a replay waits for the court to settle, which is then proved to end, or when a performance is set aside or brought back, and some indexes and sums outside the court, which `stet check -v` lists.
+These are checked as the page runs: that no key is down when a replay waits for the court to settle, which is then proved to end, or when a performance is set aside, brought back or cut, that a moment that's asked for is in the performance, and some indexes and sums outside the court, which `stet check -v` lists.
 
 ## The code
 
-It's all in `site/src`, apart from the test of the sound in `site/test`.
+It's all in `site/src`, apart from the tests of the built page in `site/test`.
 
 | Part | Files |
 |-|-|
 | The judgment | `notes`, `modes`, `performance`, `memory`, `evidence`, `throne`, `naming`, `court`, `hearing` |
-| Its proofs | `succession`, `transposition`, `phrasing`, `thirds`, `steadiness` |
+| Its proofs | `succession`, `transposition`, `phrasing`, `thirds`, `steadiness`, `hindsight` |
 | Things to play | `notation`, `tunes`, `challenges`, `attempt` |
 | State | `session`, `takes`, `progress` |
 | Sound | `speaker`, `synth`, `accompaniment` |
-| What to show | `keys`, `tableau`, `contest`, `tally`, `wording` |
-| Views | `app`, `keyboard`, `throne_room`, `courtier`, `recent_notes`, `race`, `ledger`, `free_play`, `lineage`, `trials`, `primer` |
+| What to show | `keys`, `tableau`, `contest`, `tally`, `reasons`, `wording` |
+| Views | `app`, `keyboard`, `throne_room`, `courtier`, `recent_notes`, `race`, `ledger`, `free_play`, `lineage`, `look_back`, `trials`, `primer` |
 
-It uses Stet's look, tabs, icons and data table. It leaves out `widgets/shortcuts`, which runs a command at a press, because a piano also needs to hear each key come up. It leaves out `widgets/tooltips`, since a tip on each past ruler would make each a stop for the Tab key. It leaves out `sound`, which makes samples one by one, because the browser's oscillators are enough.
+It uses Stet's look, tabs, icons and data table. It leaves out `widgets/shortcuts`, which runs a command at a press, because a piano also needs to hear each key come up. It leaves out `widgets/tooltips`, since a past ruler's facts are written on it, and `widgets/list_keys`, since each is a plain button that Tab reaches. It leaves out `widgets/range_slider`, which has two thumbs, and `extra/undo`, which would keep a whole copy for every step, where looking back needs any moment of half an hour. It leaves out `sound`, which makes samples one by one, because the browser's oscillators are enough.
