@@ -3,6 +3,7 @@
 Play freely while twelve notes compete for a throne. The page weighs your recent notes to estimate which one feels like home, and in which mode. That note sits on a throne that its supporters hold up, and sounds as a drone until your melody crowns another.
 
 - **Play** with the mouse, with your fingers, or with the computer's keys from `a` to `;`, which go by their places on a QWERTY keyboard.
+- **See the ruler's scale** numbered on the keys, and hear it played.
 - **Listen** to one of four tunes, and take over whenever you like. A tune starts a new performance, as Start over does, and you can bring your own back.
 - **Look back** at any note or coronation, see why a ruler fell, listen from there, or play another ending.
 - **Replay** your performance in another key, and compare the two lines of rulers.
@@ -16,6 +17,10 @@ It's written in Stet, whose pages are experimental. It has been tried only in Ch
     stet prove             # proves the claims
     stet release           # writes the site to site/dist
 
+## An open question
+
+What is the scale of a ruler that has no mode yet, as in "C rules"? Any of the six would sound a third that nobody played, against rule 5. So it has only the two steps that they all share, 1 and 5, as its drone does. "Hear the scale" plays those and the octave.
+
 ## The rules
 
 1. **At most one note holds the throne.** Once it's filled, it stays filled for the rest of the performance.
@@ -27,10 +32,16 @@ It's written in Stet, whose pages are experimental. It has been tried only in Ch
 7. **A past moment shows exactly what the court held then,** whatever you played afterwards and however you got there. A coronation's list adds up to its lead.
 8. **Looking back and listening never change the performance,** or the one that's set aside.
 9. **Playing on from a moment goes just as if you had let go of the keys then,** and never played the rest.
+10. **The scale that you hear is the one that's numbered on the keys.**
+11. **To the court, the scale is silence.** Its notes never vote, join your performance or count in a challenge.
 
 The points come from the last 24 notes. A note starts as if it had lasted a tenth of a second, gains weight for up to 1.5 seconds, and loses a tenth of it to each later note. A phrase ends after 0.75 seconds of silence, which means with no key down. Its first note counts one and a half times, and its last counts double. Each note then votes by its share of the weight, and each candidate is judged in the best of six modes. If just one of its two thirds has at least 1% of the weight, only the three modes with that third count. The votes are in `modes.stet`, and were tuned by hand, so the answer is an estimate. Silence fades nothing, which leaves time to study the evidence.
 
-The headline, the words under it, the drone's third and a challenge that asks for a mode all go by the ruler's named mode. A new mode needs no margin. Its wait runs in silence too, and a replay or a challenge's verdict sees it through. There's no wait at a coronation, while no mode is named, or when the named mode's third has fallen below 1%: the ruler then takes its best mode at once, or none if it has neither third. The wait changes no points, so the table of votes names the best mode, whose votes it shows, even while the headline has another. It names none for a candidate that has neither third.
+The headline, the words under it, the drone's third, the scale and a challenge that asks for a mode all go by the ruler's named mode. A new mode needs no margin. Its wait runs in silence too, and a replay or a challenge's verdict sees it through. There's no wait at a coronation, while no mode is named, or when the named mode's third has fallen below 1%: the ruler then takes its best mode at once, or none if it has neither third. The wait changes no points, so the table of votes names the best mode, whose votes it shows, even while the headline has another. It names none for a candidate that has neither third.
+
+**The ruler's scale** is numbered on the keys in every octave, from 1 for the ruler to 7. The numbers follow the ruler on show, in Free play, a replay, a past moment or a challenge, and an empty throne has none. Minor is the natural minor, though its leading note also votes for it.
+
+**"Hear the scale"** plays it upwards, from the ruler's lowest key to the octave above, over the drone if that's switched on. Each note lasts 0.4 seconds, and lights its key as in a replay. The court's time passes as in any silence, and a held past moment stays on show. The button is disabled while the throne is empty, a key is held, or the page is playing anything else. A second click stops the scale. So does striking a key, which then plays as usual, or choosing another moment, starting anything new, or any change in the numbers. In a hidden tab it waits, as a tune does.
 
 A tune or Start over sets the old performance aside, in place of any earlier one, if you struck at least one of its notes yourself. "Bring back my performance" stops whatever is playing, lets go of every key, and restores it with its evidence, drone and line of rulers. The one that it replaces is set aside by the same rule, and the button goes if that leaves nothing aside. No time passes for a performance while it's aside, and a visit to the challenges disturbs neither. The Transpose slider keeps its place until a reload.
 
