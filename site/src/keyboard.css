@@ -1,4 +1,5 @@
 .keyboard {
+  --step-size: 1.25rem;
   position: relative;
   height: clamp(7.5rem, 17vh, 11rem);
   touch-action: none;
@@ -16,7 +17,7 @@
   justify-content: flex-end;
   gap: 0.1rem;
   min-width: 0;
-  padding: 0 0 0.55rem;
+  padding: 0 0 0.45rem;
   border: 1px solid var(--night);
   border-top: 0;
   border-radius: 0 0 8px 8px;
@@ -50,9 +51,26 @@
   opacity: 0.65;
 }
 
+/* The row is as high with a number as without, so that no name or crown moves. */
+.marks { display: flex; flex: none; gap: 0.2rem; align-items: center; justify-content: center; width: 100%; height: var(--step-size); }
+
+.step {
+  flex: none;
+  width: var(--step-size);
+  border-radius: 50%;
+  background: #2a1f3d;
+  color: #fbf5e8;
+  font: 700 calc(var(--step-size) * 0.8) / var(--step-size) var(--font-sans);
+  text-align: center;
+}
+
+.black .step { background: #fbf5e8; color: #1b1230; }
+.home .step { background: var(--gold); color: #1b1230; }
+
+/* On a phone it still fits between two black keys. */
 .key.home::before {
   content: "";
-  width: 1.1rem;
+  width: min(1.1rem, 3.3vw);
   height: 0.85rem;
   margin-bottom: 0.15rem;
   background: #c98f12;
@@ -64,8 +82,9 @@
 }
 
 @media (max-width: 60rem) and (max-height: 30rem) {
-  .keyboard { height: 5.75rem; }
-  .key { padding-bottom: 0.45rem; }
+  .keyboard { --step-size: 1.1rem; height: 5.75rem; }
+  .key { gap: 0; padding-bottom: 0.4rem; }
+  .key b { line-height: 1.1; }
   .key.home::before { height: 0.6rem; margin-bottom: 0; }
 }
 
@@ -75,4 +94,14 @@
 
 @media (max-width: 40rem) {
   .key.black b { font-size: 0.72rem; }
+  .keyboard { --step-size: 1.1rem; }
+  .marks { gap: 1px; }
+  .key small { width: 0.9rem; }
+}
+
+/* A black key is too narrow for two marks side by side. */
+@media (max-width: 33rem) {
+  .key.black { gap: 0; }
+  .black .step { position: absolute; top: 0.15rem; }
+  .key.black.home::before { height: 0.6rem; margin-bottom: 0; }
 }

@@ -48,6 +48,7 @@ pub view Keyboard() {
 
 view PianoKey(piano_key: Key) {
   live note = notes.note_of(piano_key.pitch)
+  live step = session.ruling_scale?.step(piano_key.pitch)
 
   <button
     class="key plain note-{@note}"
@@ -58,9 +59,13 @@ view PianoKey(piano_key: Key) {
     style.width="{piano_key.width}%"
     style.height="{if piano_key.is_black { keys.black_height } else { 100.0 }}%"
     aria-label="{notes.name(@note)}{piano_key.pitch / 12 - 1}"
+    aria-description={@step.map(step => "step {step}")}
     on.click={if event.click_count == 0 { strike(piano_key.pitch) }}
   >
     <b>{notes.name(@note)}</b>
-    <small>{piano_key.letter}</small>
+    <span class="marks">
+      <small>{piano_key.letter}</small>
+      if @step is some(step) { <span class="step">"{step}"</span> }
+    </span>
   </button>
 }

@@ -1,5 +1,7 @@
-import test_tabs { BrowserTab, css, wait }
-import ./playing { Ear, click_ruler, go_to_note, open_page, play, play_the_passage, settle }
+import test_tabs { BoundingBox, BrowserTab, css, wait }
+import ./playing {
+  Ear, click_ruler, go_to_note, headline, open_page, play, play_the_passage, settle,
+}
 import ./speaker { Speaker }
 
 with test_tabs, Speaker = Ear {}
@@ -62,6 +64,43 @@ test "on a phone held either way, the keyboard hides neither the supporters nor 
     }
 
     expect not tab.overflows_horizontally(css("html"))
+  }
+}
+
+// The shortest crown, which stands on a key's name.
+const crown_height = 9.6
+
+fn are_apart(a: BoundingBox, b: BoundingBox) -> Bool {
+  a.x + a.width <= b.x or b.x + b.width <= a.x or a.y + a.height <= b.y or b.y + b.height <= a.y
+}
+
+fn is_inside(a: BoundingBox, b: BoundingBox) -> Bool {
+  b.x <= a.x <= b.x + b.width - a.width and b.y <= a.y <= b.y + b.height - a.height
+}
+
+test "each number is whole on its own key, and hides no name, letter or crown" {
+  set_time_limit(120s)
+  (typed, title) = each(("u:4 s f y u:4", "B♭ Mixolydian"), ("s:4 f h j h f s:4", "D Dorian"))
+  tab = open_at((1280, 800))
+  tab.set_frame_rate(4)
+  play(tab, typed)
+  settle()
+  expect headline(tab) == "{title} rules"
+  for size in [(1280, 800), (390, 800), (844, 390), (360, 640), (568, 320)] {
+    tab.resize(size.0, size.1)
+    (home, name) = (tab.bounding_boxes(css(".home"))[0], tab.bounding_boxes(css(".home b"))[0])
+    crown = BoundingBox { ..name, y: name.y - crown_height, height: crown_height }
+    expect is_inside(crown, home)
+
+    marks = tab.bounding_boxes(css(".key :is(b, small)")) + [crown]
+    black_keys = tab.bounding_boxes(css(".key.black"))
+    numbered = tab.bounding_boxes(css(".key:has(.step)"))
+    expect numbered.size == 10
+    for at, number in tab.bounding_boxes(css(".key .step")) {
+      expect number.height >= 17.0 and is_inside(number, numbered[at])
+      expect marks.all(mark => are_apart(number, mark))
+      expect black_keys.all(black => black == numbered[at] or are_apart(number, black))
+    }
   }
 }
 

@@ -41,6 +41,12 @@ pub fn play(tab: BrowserTab, typed: Str) {
 
 pub fn settle() { wait(3s) }
 
+// It ends with C major on the throne, after 5 notes.
+pub fn play_the_opening(tab: BrowserTab) {
+  play(tab, "a:2 d g d a:4")
+  settle()
+}
+
 // It ends with G major on the throne, after 13 notes.
 pub fn play_the_passage(tab: BrowserTab) {
   play(tab, "a:2 d g d a:4 | s:2 t h l:2 j:2 g:4 t g:4")
@@ -81,6 +87,12 @@ pub fn is_every_key_released() -> Bool {
 }
 
 pub fn keys_down(tab: BrowserTab) -> List<Text> { tab.texts(css(".key.down b")) }
+
+// Each key that has a number, from the left, as its name and then its step.
+pub fn numbered_keys(tab: BrowserTab) -> Text {
+  (names, steps) = (tab.texts(css(".key:has(.step) b")), tab.texts(css(".key .step")))
+  List.filled_by(names.size, at => "{names[at]}{steps[at]}").join(" ")
+}
 
 // The headline, the race, the line of rulers and the drone, as a silence and more notes go by.
 pub fn going_on(tab: BrowserTab) -> List<(List<Text>, List<Int>)> {

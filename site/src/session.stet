@@ -6,6 +6,7 @@ import ./hearing { Hearing }
 import ./notes { Pitch }
 import ./performance { Event }
 import ./progress
+import ./scale { Scale }
 import ./speaker { Speaker }
 import ./takes { Takes }
 import ./tunes { Tune }
@@ -39,6 +40,9 @@ pub live court: Court = match @scene {
   :echo(echo) => echo.hearing.court
   :trial(trial) => trial.attempt.court()
 }
+
+// The scale that's numbered on the keys.
+pub live ruling_scale: Scale? = scale.of(@court)
 
 // The challenge on show, if the player has won it.
 live victory: Challenge? = match @scene {
