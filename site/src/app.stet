@@ -2,6 +2,7 @@ import widgets/tabs
 import ./accompaniment { SoundControls }
 import ./challenges { Puzzle }
 import ./free_play { Tunes }
+import ./hear_scale { HearScale }
 import ./keyboard { Keyboard }
 import ./ledger { Ledger }
 import ./lineage { Lineage }
@@ -33,6 +34,7 @@ view Page() {
           <div class="room">
             <Proclamation/>
             <LookingBack/>
+            <HearScale/>
             <ThroneRoom/>
           </div>
           <RecentNotes/>

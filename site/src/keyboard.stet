@@ -3,6 +3,11 @@ import ./keys { Key }
 import ./notes { Pitch }
 import ./session
 
+live lit: List<Pitch> = match session.recited_pitch {
+  some(pitch) => [keys.nearest(pitch)]
+  none => session.sounding.map(keys.nearest)
+}
+
 pub fn key_down(event: KeyEvent) {
   // A Mac doesn't report keys that are let go while Command is down.
   if event.meta { session.lift_all() }
@@ -53,7 +58,7 @@ view PianoKey(piano_key: Key) {
   <button
     class="key plain note-{@note}"
     class.black={piano_key.is_black}
-    class.down={session.sounding.any(pitch => keys.nearest(pitch) == piano_key.pitch)}
+    class.down={@lit.has(piano_key.pitch)}
     class.home={session.court.ruler() == @note}
     style.left="{piano_key.left}%"
     style.width="{piano_key.width}%"

@@ -5,7 +5,7 @@ import ./notes { Pitch }
 // position, and `letter` is what's printed there on a QWERTY keyboard.
 pub data Key { key pitch: Pitch, is_black: Bool, left: F64, width: F64, code: Text, letter: Text }
 
-const lowest = 60
+pub const lowest = 60
 const letters = "A W S E D F T G Y H U J K O L P ;"
 const white_width = 10.0
 const black_width = 6.4

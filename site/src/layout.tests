@@ -104,6 +104,28 @@ test "each number is whole on its own key, and hides no name, letter or crown" {
   }
 }
 
+test "the scale's button is in view with the throne and the keyboard, and covers nobody" {
+  set_time_limit(120s)
+  tab = open_at((1280, 800))
+  tab.set_frame_rate(4)
+  play_the_passage(tab)
+  for place in ["Free play", "Previous note", "Challenges"] {
+    tab.click(place)
+    settle()
+    for size in [(390, 800), (844, 390), (1280, 800)] {
+      tab.resize(size.0, size.1)
+      tab.scroll_by(css("html"), 0.0, -5000.0)
+      expect is_in_view(tab, ".hear-scale, .throne", size)
+      (button, keyboard) =
+        (tab.bounding_box(css(".hear-scale")), tab.bounding_box(css(".keyboard")))
+      expect keyboard.y + keyboard.height <= F64(size.1)
+      for other in tab.bounding_boxes(css(".throne, .head, .looking-back")) {
+        expect are_apart(button, other)
+      }
+    }
+  }
+}
+
 fn is_in_the_line(tab: BrowserTab, selector: Str) -> Bool {
   (frame, ruler) = (tab.bounding_box(css(".line")), tab.bounding_box(css(selector)))
   frame.y <= ruler.y and ruler.y + ruler.height <= frame.y + frame.height

@@ -74,8 +74,8 @@ pub fn ruler_points(tab: BrowserTab) -> Text { tab.texts(css(".race .ruler small
 
 // All the words and figures of the headline, the throne room, the race and the recent notes.
 pub fn evidence(tab: BrowserTab) -> List<Text> {
-  tab.texts(css(".proclamation, .room svg, .singing, .race, .recent"))
-    + [tab.name_of(css(".room svg"))]
+  tab.texts(css(".proclamation, .room > svg, .singing, .race, .recent"))
+    + [tab.name_of(css(".room > svg"))]
 }
 
 pub fn drone() -> List<Pitch> { Speaker.drone.calls.last()?.args.pitches else [] }

@@ -1,5 +1,6 @@
-// The ruler's scale, and the step that each key has in it.
+// The ruler's scale, the step that each key has in it, and how it's played.
 import ./court { Court }
+import ./keys
 import ./modes { Mode }
 import ./notes { Interval, Note, Pitch }
 
@@ -32,4 +33,26 @@ pub fn Scale.step(self, pitch: Pitch) -> Step? {
   interval = notes.interval(@ruler, notes.note_of(pitch))
   mode = @mode else return shared_step(interval)
   (try intervals(mode).find(interval)) + 1
+}
+
+// The numbered pitches, from the ruler's lowest key to the octave above.
+pub fn Scale.pitches(self) -> List<Pitch> {
+  home = keys.lowest + @ruler
+  List.filled_by(13, semitones => home + semitones).filter(pitch => @step(pitch) is not none)
+}
+
+// Each note lasts 0.4 seconds.
+const note_ticks = 16
+
+// A scale that the page is playing, and how long it has been going.
+pub type Recital { pub readonly scale: Scale, ticks: Int }
+
+pub fn Recital.new(scale: Scale) -> Recital { Recital { scale, ticks: 0 } }
+
+pub fn Recital.pitch(self) -> Pitch { @scale.pitches()[@ticks / note_ticks] }
+
+// There's none once the last note has had its time.
+pub fn Recital.after_tick(self) -> Recital? {
+  if @ticks + 1 == @scale.pitches().size * note_ticks { return none }
+  Recital { ..self, ticks: @ticks + 1 }
 }

@@ -6,7 +6,7 @@ import ./hearing { Hearing }
 import ./notes { Pitch }
 import ./performance { Event }
 import ./progress
-import ./scale { Scale }
+import ./scale { Recital, Scale }
 import ./speaker { Speaker }
 import ./takes { Takes }
 import ./tunes { Tune }
@@ -77,6 +77,30 @@ var chosen_tune: Tune? = none
 pub live is_playing_back = not @script.is_empty()
 pub live tune: Tune? = if @is_playing_back and @scene is :free { @chosen_tune } else { none }
 
+// The scale is kept apart from the script, since no court may hear it.
+var recital: Recital? = none
+
+pub live recited_pitch: Pitch? = @recital?.pitch()
+pub live is_reciting = @recital is not none
+pub live can_recite = @ruling_scale is not none and @sounding.is_empty() and not @is_playing_back
+
+// Every change to the recital comes through here, so that no note of it is left sounding.
+fn change_recital(next: Recital?) {
+  last = @recited_pitch
+  @recital = next
+  if @recited_pitch == last { return }
+  if last is some(pitch) { Speaker.release(pitch) }
+  if @recited_pitch is some(pitch) { Speaker.press(pitch) }
+}
+
+pub fn toggle_recital() {
+  if @is_reciting {
+    change_recital(none)
+  } else if @can_recite {
+    change_recital(@ruling_scale.map(shown => Recital(shown)))
+  }
+}
+
 fn happen(event: Event, is_by_player: Bool = false) {
   match event {
     :press(pitch) => Speaker.press(pitch)
@@ -93,6 +117,7 @@ fn happen(event: Event, is_by_player: Bool = false) {
     :trial(trial) => trial.attempt.hear(event)
   }
 
+  if @recital is some(playing) and @ruling_scale != playing.scale { change_recital(none) }
   if @court.ruler() != last_ruler and @court.ruler() is some(ruler) { Speaker.ring(bell_c + ruler) }
   if not had_won and @victory is some(challenge) { progress.record_win(challenge) }
 }
@@ -119,6 +144,7 @@ pub fn slide(finger: Finger, to: Pitch?) {
 
 // The page stops playing as soon as the player starts, and no half-played opening is left behind.
 fn give_way() {
+  change_recital(none)
   match @scene {
     :free => if @is_playing_back { stop_playback() }
     :past(_) | :echo(_) => play_freely()
@@ -137,6 +163,7 @@ pub fn lift_all() {
 
 // A past moment has to stay as it was, so its keys only fall silent.
 pub fn stop_playback() {
+  change_recital(none)
   for pitch in copy @sounding {
     if @is_looking_back { Speaker.release(pitch) } else { happen(:release(pitch)) }
   }
@@ -259,10 +286,7 @@ task follow_tab {
 // A computer that stalls or sleeps gives no frames, so a long gap counts as a short one.
 const longest_frame_ms = 250.0
 
-// The clock stops once the court has settled, since ticks would change nothing.
-task keep_time {
-  run while @is_tab_visible and not @is_held and (@is_playing_back or not @court.is_settled())
-
+fn keep_pace(on_tick: fn()) {
   var last_frame = await Window.next_frame(), owed_ms = 0.0
   loop {
     now = await Window.next_frame()
@@ -270,7 +294,21 @@ task keep_time {
     last_frame = now
     while owed_ms >= F64(performance.tick_ms) {
       owed_ms -= F64(performance.tick_ms)
-      tick()
+      on_tick()
     }
   }
+}
+
+// The clock stops once the court has settled, since ticks would change nothing.
+task keep_time {
+  run while @is_tab_visible and not @is_held and (@is_playing_back or not @court.is_settled())
+
+  await keep_pace(() => tick())
+}
+
+// The scale has a clock of its own, so that the court's starts and stops just as in a silence.
+task keep_recital_time {
+  run while @is_tab_visible and @is_reciting
+
+  await keep_pace(() => change_recital(@recital?.after_tick()))
 }

@@ -18,7 +18,7 @@ test "a dominant seventh chord is Mixolydian, and its third holds up the throne"
   )
 
   expect ruler_points(tab) == "677" and drone() == [48, 55, 60, 64]
-  expect tab.name_of(css(".room svg")) == "On the throne: C. Holding it up: E, G."
+  expect tab.name_of(css(".room > svg")) == "On the throne: C. Holding it up: E, G."
 }
 
 test "the melodic minor scale is minor" {

@@ -4,7 +4,7 @@ import ./speaker { Speaker }
 
 with test_tabs, Speaker = Ear {}
 
-fn description(tab: BrowserTab) -> Text { tab.name_of(css(".room svg")) }
+fn description(tab: BrowserTab) -> Text { tab.name_of(css(".room > svg")) }
 
 test "the room shows who supports the ruler, who is against it, and by how much" {
   tab = open_page()

@@ -1,0 +1,134 @@
+import test_tabs { BrowserTab, css, wait }
+import ./playing {
+  Ear, drone, evidence, go_to_note, headline, is_every_key_released, keys_down, line_of_rulers,
+  looking_back, numbered_keys, open_page, play, play_the_opening, play_the_passage, points, pressed,
+  settle,
+}
+import ./speaker { Speaker }
+
+with test_tabs, Speaker = Ear {}
+
+const button = "Hear the scale"
+const c_major: List<Int> = [60, 62, 64, 65, 67, 69, 71, 72]
+
+fn is_playing(tab: BrowserTab) -> Bool { tab.attribute(button, "aria-pressed") == "true" }
+
+// Waits for the whole scale, and gives its pitches and the keys that they lit.
+fn hear_it(tab: BrowserTab) -> (List<Int>, Text) {
+  earlier = pressed().size
+  var lit = List<Text>()
+  tab.click(button)
+  wait(200ms)
+  for _ in 0..8 {
+    if is_playing(tab) { lit.push(tab.name_of(css(".key.down"))) }
+    wait(400ms)
+  }
+
+  expect not is_playing(tab) and keys_down(tab).is_empty() and is_every_key_released()
+  (pressed()[earlier..], lit.join(" "))
+}
+
+test "the scale plays over the drone, and leaves the performance as it was" {
+  tab = open_page()
+  expect tab.is_disabled(button)
+  play_the_opening(tab)
+  drones = Speaker.drone.calls.size
+  expect hear_it(tab) == (c_major, "C4 D4 E4 F4 G4 A4 B4 C5")
+  expect Speaker.drone.calls.size == drones and drone() == [48, 55, 60, 64]
+  expect points(tab, "C") == "823" and tab.count(css(".recent li")) == 5
+  tab.click("Replay 3 semitones higher")
+  wait(6s)
+  expect pressed()[13..] == [63, 67, 70, 67, 63]
+}
+
+test "each note lasts 0.4 seconds" {
+  tab = open_page()
+  play_the_opening(tab)
+  tab.click(button)
+  for count in 1..=8 {
+    wait(375ms)
+    expect pressed()[5..] == c_major[..count] and Speaker.release.calls.size == 4 + count
+    wait(25ms)
+    expect Speaker.release.calls.size == 5 + count
+  }
+
+  expect not is_playing(tab)
+}
+
+test "a note that's above the keyboard lights its key an octave down" {
+  tab = open_page()
+  play_the_passage(tab)
+  expect hear_it(tab) == ([67, 69, 71, 72, 74, 76, 78, 79], "G4 A4 B4 C5 D5 E5 F♯4 G4")
+}
+
+test "a ruler with no mode is played with no third" {
+  tab = open_page()
+  play(tab, "s:4")
+  settle()
+  expect headline(tab) == "D rules" and hear_it(tab) == ([62, 69, 74], "D4 A4 D5")
+}
+
+test "a past moment has its own scale, and stays on show" {
+  tab = open_page()
+  play_the_passage(tab)
+  go_to_note(tab, 8)
+  moment = evidence(tab)
+  expect hear_it(tab).0 == [60, 62, 64, 66, 67, 69, 71, 72]
+  expect looking_back(tab) == "Looking back: note 8 of 13" and points(tab, "C") == "620"
+  expect evidence(tab) == moment
+  go_to_note(tab, 4)
+  expect tab.is_disabled(button)
+}
+
+test "a replay's scale can be heard once it has ended" {
+  tab = open_page()
+  play_the_passage(tab)
+  tab.click("Replay 3 semitones higher")
+  while tab.has_text(css(".outcome"), "Replaying") {
+    expect tab.is_disabled(button)
+    wait(100ms)
+  }
+
+  expect hear_it(tab).0 == [70, 72, 74, 75, 77, 79, 81, 82]
+  expect tab.has_text(css(".outcome"), "Every ruler came out 3 semitones higher.")
+}
+
+test "a key stops the scale, and plays as usual" {
+  tab = open_page()
+  play_the_opening(tab)
+  tab.click(button)
+  wait(1s)
+  play(tab, "h:4 k ; h:4")
+  settle()
+  expect pressed()[5..] == [60, 62, 64, 69, 72, 76, 69] and is_every_key_released()
+  expect headline(tab) == "A minor rules" and points(tab, "A") == "751"
+  expect line_of_rulers(tab).last() == "note 9, lead 139"
+}
+
+test "a coronation stops the scale" {
+  tab = open_page()
+  play(tab, "a:2 d g d a:4 | s:2 t h l:2 j:2 g:4 t g")
+  tab.click(button)
+  while headline(tab) != "G major rules" {
+    expect is_playing(tab)
+    wait(25ms)
+  }
+
+  expect not is_playing(tab) and is_every_key_released()
+  settle()
+  expect pressed()[13..] == [60, 62, 64] and line_of_rulers(tab).last() == "note 13, lead 73"
+  expect numbered_keys(tab).contains("G1") and points(tab, "G") == "627"
+}
+
+test "the scale uses no note of a challenge" {
+  tab = open_page()
+  tab.click("Challenges")
+  tab.click("A Single Blow")
+  wait(2500ms)
+  expect headline(tab) == "C major rules" and tab.is_disabled(button)
+  wait(1s)
+  expect hear_it(tab).0 == c_major and tab.count(css(".spent")) == 0
+  play(tab, "h:6")
+  settle()
+  expect tab.is_visible("You won, with 1 note!")
+}
