@@ -1,4 +1,4 @@
-import test_tabs { BrowserTab, css, wait }
+import test_tabs { BrowserTab, becomes_true, css, wait }
 import ./playing {
   Ear, drone, evidence, go_to_note, headline, is_every_key_released, keys_down, line_of_rulers,
   looking_back, numbered_keys, open_page, play, play_the_opening, play_the_passage, points, pressed,
@@ -131,4 +131,159 @@ test "the scale uses no note of a challenge" {
   play(tab, "h:6")
   settle()
   expect tab.is_visible("You won, with 1 note!")
+}
+
+test "a change of mode stops the scale" {
+  tab = open_page()
+  play(tab, "a:2 d g d a:4 | s:2 t")
+  expect headline(tab) == "C major rules"
+  tab.click(button)
+  settle()
+  expect headline(tab) == "C Lydian rules" and pressed()[7..] == [60] and is_every_key_released()
+}
+
+test "the button is disabled while a key is held, or the page plays anything else" {
+  way = each("a key", "Greensleeves", "Listen from here", "Show me")
+  tab = open_page()
+  play_the_passage(tab)
+  if way == "Listen from here" { go_to_note(tab, 5) }
+  if way == "Show me" {
+    tab.click("Challenges")
+    wait(4s)
+  }
+
+  expect tab.is_enabled(button)
+  if way == "a key" { tab.key_down("g") } else { tab.click(way) }
+  expect becomes_true(20s, () => numbered_keys(tab) != "")
+  expect tab.is_disabled(button)
+}
+
+test "whatever stops the scale leaves nothing of it sounding" {
+  set_time_limit(120s)
+  (place, stop, next_pitches) = each<(Str, Str, List<Int>)>(
+    ("now", button, []),
+    ("now", "Previous note", []),
+    ("now", "Start over", []),
+    ("now", "Bring back my performance", []),
+    ("now", "Replay 3 semitones higher", [63]),
+    ("now", "Greensleeves", [64]),
+    ("now", "Challenges", [60]),
+    ("past", button, []),
+    ("past", "Next note", []),
+    ("past", "Back to now", []),
+    ("past", "Listen from here", [67]),
+    ("past", "Play on from here", []),
+    ("replay", "Back to my key", []),
+    ("challenge", "Try again", []),
+    ("challenge", "Show me", [69]),
+    ("challenge", "Free play", []),
+  )
+
+  // Wherever it can, C major goes on ruling, so that it isn't the numbers that stop the scale.
+  tab = open_page()
+  tab.set_frame_rate(4)
+  play_the_opening(tab)
+  tab.click("Start over")
+  play(tab, "a:2 d g d a:4 a g a")
+  settle()
+  if place == "past" { go_to_note(tab, 6) }
+  if place == "challenge" { tab.click("Challenges") }
+  if place == "replay" {
+    tab.type("Transpose", "0")
+    tab.click("Replay in the same key")
+  }
+
+  wait(6s)
+  tab.click(button)
+  wait(500ms)
+  (presses, releases) = (pressed().size, Speaker.release.calls.size)
+  expect pressed().last() == 62 and releases == presses - 1
+  tab.click(stop)
+  expect not is_playing(tab) and Speaker.release.calls[releases].args.pitch == 62
+  expect pressed()[presses..] == next_pitches
+  if next_pitches.is_empty() {
+    settle()
+    expect pressed().size == presses and is_every_key_released() and keys_down(tab).is_empty()
+  }
+}
+
+test "the very key that the scale is sounding can be struck, and stays down" {
+  tab = open_page()
+  play_the_opening(tab)
+  tab.click(button)
+  wait(500ms)
+  tab.key_down("s")
+  wait(1s)
+  expect pressed()[5..] == [60, 62, 62] and Speaker.release.calls.size == 7
+  expect keys_down(tab) == ["D"] and tab.count(css(".recent li")) == 6
+}
+
+test "the scale waits while its tab is hidden" {
+  tab = open_page()
+  play_the_opening(tab)
+  tab.click(button)
+  wait(500ms)
+  tab.hide()
+  wait(1m)
+  tab.show()
+  wait(100ms)
+  expect keys_down(tab) == ["D"]
+  settle()
+  expect pressed()[5..] == c_major and is_every_key_released()
+}
+
+type Letter = a | e | t | h
+type Quarters = Int where 1 <= it <= 4
+type Move = tap(Letter, Quarters) | click_and_wait(Quarters) | look_back | back_to_now
+type Moves = List<Move> where it.size <= 4
+
+// Each of the scale's notes lights a numbered key.
+fn wait_and_watch(tab: BrowserTab, quarters: Int) {
+  for _ in 0..quarters {
+    if is_playing(tab) { expect tab.count(css(".key.down .step")) == 1 }
+    wait(250ms)
+  }
+}
+
+// The evidence after each move, and then the keys of a replay, which show what was recorded.
+fn court_sees(tab: BrowserTab, moves: [Move], is_clicking: Bool) -> List<List<Text>> {
+  tab.set_frame_rate(4)
+  tab.click("Start over")
+  play(tab, "a:5 d")
+  var seen = List<List<Text>>()
+  for move in moves {
+    match move {
+      :tap(letter, quarters) => play(tab, "{letter.name}:{quarters}")
+      :click_and_wait(quarters) => {
+        if is_clicking { tab.click(button) }
+        wait_and_watch(tab, quarters)
+      }
+      :look_back => if looking_back(tab) == "" { tab.click(css(".line li:first-child button")) }
+      :back_to_now => if looking_back(tab) != "" { tab.click("Back to now") }
+    }
+
+    seen.push(evidence(tab))
+  }
+
+  tab.click("Replay 3 semitones higher")
+  while tab.has_text(css(".outcome"), "Replaying") {
+    seen.push(keys_down(tab))
+    wait(250ms)
+  }
+
+  seen.push(evidence(tab))
+  seen
+}
+
+test "to the court, hearing the scale is the same as waiting in silence" (moves: Moves) {
+  set_time_limit(300s)
+  tab = open_page()
+  expect court_sees(tab, moves, true) == court_sees(tab, moves, false)
+  expect is_every_key_released()
+}
+
+test "a scale that outlasts the phrase makes the recorded rest no longer" {
+  moves: List<Move> = [:click_and_wait(4), :tap(:a, 1), :click_and_wait(4), :tap(:h, 2)]
+  tab = open_page()
+  expect court_sees(tab, moves, true) == court_sees(tab, moves, false)
 }

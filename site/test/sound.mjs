@@ -121,6 +121,35 @@ test("a coronation rings the new ruler's note", async () => {
   assert.ok(strength(before, 74) < audible && audible < strength(bell, 74))
 })
 
+test("the scale sounds over the drone, and only the drone is left when it ends or is stopped", async () => {
+  const { notes, drones } = await studio.record(async page => {
+    await page.play("a:2 d g d a:4")
+    await page.wait(6)
+    await page.click("Hear the scale")
+    const notes = []
+    for (let note = 0; note < 8; note++) notes.push(await page.listen(0.4))
+
+    const drones = []
+    for (const stop of [async () => {}, () => page.click("Hear the scale"), () => page.play("d")]) {
+      await stop()
+      await page.wait(5)
+      assert.equal(await page.oscillators(), 8)
+      drones.push(await page.listen(1))
+
+      // The button has the focus, as after a real click. A key disables it, and must still come up.
+      await page.run(() => document.querySelector(".hear-scale").focus())
+      await page.click("Hear the scale")
+      await page.wait(1)
+    }
+
+    return { notes, drones }
+  })
+
+  assert.deepEqual(notes.map(note => loudestPitch(note, range(59, 89))), [60, 62, 64, 65, 67, 69, 71, 72])
+  for (const note of notes) assert.ok(strength(note, 48) > audible)
+  for (const clip of drones) assertChord(clip, [48, 55, 60, 64])
+})
+
 test("the switch, the slider, a hidden tab and starting over each silence the drone", async () => {
   const { on, off } = await studio.record(async page => {
     const on = []
