@@ -84,8 +84,13 @@ pub live recited_pitch: Pitch? = @recital?.pitch()
 pub live is_reciting = @recital is not none
 pub live can_recite = @ruling_scale is not none and @sounding.is_empty() and not @is_playing_back
 
+// The scale that's playing is the one on the keys, and nothing else is sounding with it.
+tested claim if @recital is some(playing) { @ruling_scale == playing.scale and @can_recite }
+
 // Every change to the recital comes through here, so that no note of it is left sounding.
 fn change_recital(next: Recital?) {
+  claim never uses Hearing.hear
+
   last = @recited_pitch
   @recital = next
   if @recited_pitch == last { return }
@@ -94,6 +99,8 @@ fn change_recital(next: Recital?) {
 }
 
 pub fn toggle_recital() {
+  claim never uses Hearing.hear
+
   if @is_reciting {
     change_recital(none)
   } else if @can_recite {

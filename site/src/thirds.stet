@@ -1,8 +1,9 @@
-// The page never calls the music major or minor, in words or in the drone, by a third that nobody
-// played. Nothing here runs in the page.
+// The page never calls the music major or minor, in words, in the drone or in the scale, by a third
+// that nobody played. Nothing here runs in the page.
 import ./court { Court }
 import ./memory { Heard, weight_of }
-import ./notes { Interval, Note, moved, note_of }
+import ./notes { Interval, Note, Pitch, moved, note_of }
+import ./scale
 import ./speaker { drone_pitches }
 
 spec fn is_among(recent: [Heard], note: Note) -> Bool {
@@ -62,6 +63,14 @@ pub proof fn drone_follows_the_player(court: Court, ruler: Note) {
   }
 
   rulers_third_was_played(court, ruler)
+}
+
+// A key is numbered 3, and so heard in the scale, only if its note is one of the recent notes.
+pub proof fn scale_has_no_unplayed_third(court: Court, shown: scale.Scale, pitch: Pitch) {
+  require scale.of(court) == shown
+  claim if shown.step(pitch) == 3 { is_among(court.memory.recent, note_of(pitch)) }
+
+  rulers_third_was_played(court, shown.ruler)
 }
 
 proof fn only_played_notes_weigh(recent: [Heard], count: Int, note: Note) {
