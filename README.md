@@ -73,6 +73,8 @@ A performance is a list of presses, releases and ticks of 25 ms. These are prove
 - **Rule 7's moments.** A moment is the performance's own events up to some point, and the same events always give the same court, whatever came later and however they were reached. A note's moment has just that many notes, and ends at the next press or at the end. A coronation's ends at the very event that added that ruler to the line (`hearing.stet`, `hindsight.stet`). That the controls ask for the right moment, and that listening feeds it the right events, are only tested.
 - **Rule 7's list.** There's one exactly at a coronation. It compares the new ruler with the fallen one, or the first with its rival in the table of votes. Each figure is that note's points for the one minus its points for the other, only zeros are left out, the order is as described, and the figures add up to the lead in the line (`reasons.stet`). This takes the library's sort on trust.
 - **Rule 9's cut.** What's left is the events up to the moment, and then a release for each key that was down, so its court is that of a performance that was played so. The uncut one is set aside by the usual rule, and the cut one keeps its mark only if your first note is still in it (`takes.stet`).
+- **Rule 10's notes.** The scale is that of the court's ruler and named mode. Its notes go up from the ruler's lowest key to the octave above, for 16 ticks each. Each has a number, which is also on the key that it lights, and no numbered note is passed over. No numbered key votes against the ruler in its named mode, and a key is 3 only if its note is one of the recent notes (`scale.stet`, `thirds.stet`). The table of the six modes' steps is only tested, and so is that the page plays the scale that's on show.
+- **Rule 11's notes.** The code that starts the scale, sounds its notes and stops it puts no event to any court, which the compiler checks (`session.stet`). That the court's time goes on as in a silence is only tested.
 - **Phrases.** The newest note is marked last exactly when no key has been down for 0.75 seconds, however long ago a held key was struck. A note is marked first exactly when it begins the performance or follows such a silence (`phrasing.stet`).
 - **Challenges.** One is won only with the right note on the throne, in the right mode if it asks for one, and within the notes allowed. If that note had to be unplayed, it wasn't struck in the opening or the attempt (`attempt.stet`).
 
@@ -84,11 +86,13 @@ These are only tested:
 - That the buttons set aside and bring back the right performance, against a plain model, and that the page then goes on as one that was never interrupted does.
 - Rule 8. Looking back works on a copy, and generated runs of looking, listening and pausing leave each moment, the performance and the one set aside as they were.
 - That the page goes on after "Play on from here" as one on which the rest was never played, and that listening sounds the right keys and bells and leaves none sounding.
+- That a scale that's playing is the one on the keys, with no key held and nothing else playing, which is checked after every event of every page test. Each way of stopping it leaves nothing sounding, and generated runs give the same evidence and the same replay with it as without it.
+- That each number is whole on its key and clear of every name, letter and crown, and that "Hear the scale" is in view with the throne and the keyboard, at 1280×800, 390×800 and 844×390.
 - The quarter of a second. `site/test/half_hour.mjs` plays 7,200 notes and over 400 coronations into the built page, and times eight moments, taking the best of three tries. Each takes about a tenth of a second.
 - That the throne and the controls for looking back are in view together at 1280×800 and 390×800, and that a phone held either way shows the supporters and the volume.
 - That a replay is given the transposed recording, and plays all of it, however the playing was interrupted.
 - All that the views draw, including that the headline and the drone go by the named mode and the table by the best one, that the settings keep their places, that the table of votes keeps within 0.4 seconds of the race, that every recent note can be scrolled to, and the saved wins.
-- The sound. `site/test/sound.mjs` plays the built page in Chromium and measures its output: each key's pitch and fading, the drone's chord with nothing left of the last ruler's, the bell, the volume, each way of silencing it, and that all the keys at once don't clip. It renders to a buffer, so no test has a real sound card, or judges the tone.
+- The sound. `site/test/sound.mjs` plays the built page in Chromium and measures its output: each key's pitch and fading, the drone's chord with nothing left of the last ruler's, the bell, the scale, the volume, each way of silencing it, and that all the keys at once don't clip. It renders to a buffer, so no test has a real sound card, or judges the tone.
 
 These are checked as the page runs: that no key is down when a replay waits for the court to settle, which is then proved to end, or when a performance is set aside, brought back or cut, that a moment that's asked for is in the performance, and some indexes and sums outside the court, which `stet check -v` lists.
 
@@ -100,10 +104,10 @@ It's all in `site/src`, apart from the tests of the built page in `site/test`.
 |-|-|
 | The judgment | `notes`, `modes`, `performance`, `memory`, `evidence`, `throne`, `naming`, `court`, `hearing` |
 | Its proofs | `succession`, `transposition`, `phrasing`, `thirds`, `steadiness`, `hindsight` |
-| Things to play | `notation`, `tunes`, `challenges`, `attempt` |
+| Things to play | `notation`, `tunes`, `scale`, `challenges`, `attempt` |
 | State | `session`, `takes`, `progress` |
 | Sound | `speaker`, `synth`, `accompaniment` |
 | What to show | `keys`, `tableau`, `contest`, `tally`, `reasons`, `wording` |
-| Views | `app`, `keyboard`, `throne_room`, `courtier`, `recent_notes`, `race`, `ledger`, `free_play`, `lineage`, `look_back`, `trials`, `primer` |
+| Views | `app`, `keyboard`, `throne_room`, `courtier`, `recent_notes`, `race`, `ledger`, `free_play`, `lineage`, `look_back`, `hear_scale`, `trials`, `primer` |
 
 It uses Stet's look, tabs, icons and data table. It leaves out `widgets/shortcuts`, which runs a command at a press, because a piano also needs to hear each key come up. It leaves out `widgets/tooltips`, since a past ruler's facts are written on it, and `widgets/list_keys`, since each is a plain button that Tab reaches. It leaves out `widgets/range_slider`, which has two thumbs, and `extra/undo`, which would keep a whole copy for every step, where looking back needs any moment of half an hour. It leaves out `sound`, which makes samples one by one, because the browser's oscillators are enough.
