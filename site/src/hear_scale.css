@@ -5,6 +5,9 @@
 .hear-scale :global(svg) { fill: currentColor; }
 .hear-scale:enabled :global(svg) { color: var(--gold); }
 
+/* A past moment appears at once. */
+.hear-scale.held { transition: none; }
+
 /* Where the headline needs the whole width, it goes below that, in front of a window. */
 @container room (max-width: 44rem) {
   .hear-scale { top: auto; right: 0.3rem; gap: 0.25rem; margin-top: 0.25rem; padding-inline: 0.4rem; }

@@ -84,7 +84,7 @@ pub live recited_pitch: Pitch? = @recital?.pitch()
 pub live is_reciting = @recital is not none
 pub live can_recite = @ruling_scale is not none and @sounding.is_empty() and not @is_playing_back
 
-// The scale that's playing is the one on the keys, and nothing else is sounding with it.
+// The scale that's playing is the one on the keys, and no key or script plays along with it.
 tested claim if @recital is some(playing) { @ruling_scale == playing.scale and @can_recite }
 
 // Every change to the recital comes through here, so that no note of it is left sounding.
