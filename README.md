@@ -60,21 +60,23 @@ In a challenge, a note more than you're allowed loses, and the opening's notes c
 
 ## What's proved, and what's tested
 
-A performance is a list of presses, releases and ticks of 25 ms. These are proved of every performance:
+A performance is a list of events: presses, releases and ticks of 25 ms. The *court* is the part that judges them, and the times below are counted in its ticks. The proofs are about what's worked out from the events. What the page then draws, lights and sounds is only tested.
 
-- **The court hears every event.** It never panics or loops forever, though memory could run out. Free play, a past moment, a replay and a challenge each keep their court in a `Hearing`, which is proved to hold the judgment of the events it was given. So is the answer of `judge`, and all that follows is true of each (`hearing.stet`, `court.stet`).
-- **Rule 1.** The throne's type has room for one ruler, and no event empties it.
-- **Rule 2,** in both directions: a note is crowned exactly when it has led by 30 points for 1.5 seconds of ticks. No reign is shorter than that, and a new ruler always has more points than any other note. The line of rulers gains an entry at each coronation, and at no other time (`succession.stet`, `throne.stet`, `court.stet`).
-- **Rule 3's arithmetic.** Each figure in the table of votes is a note's share times its vote, and each column adds up to the points that decide the throne. The table's candidates are the ruler, or else the front runner, and the strongest other note. The throne room is given the same figures, and the challenger's clock belongs to the note that's leading (`tally.stet`, `tableau.stet`, `contest.stet`). The proofs stop at the values that the views are given.
+These are proved of every performance:
+
+- **The court hears every event.** It never panics or loops forever, though memory could run out. Free play, a past moment, a replay and a challenge each hold the judgment of just the events they were given, so all that follows is true of each (`hearing.stet`, `court.stet`).
+- **Rule 1.** The throne has room for just one ruler, and no event empties it.
+- **Rule 2.** A note is crowned exactly when it has led by 30 points for 1.5 seconds. No reign is shorter than that, and a new ruler always has more points than any other note. The line of rulers gains an entry at each coronation, and at no other time (`succession.stet`, `throne.stet`, `court.stet`).
+- **Rule 3's arithmetic.** Each figure in the table of votes is a note's share times its vote, and each column adds up to the points that decide the throne. The table's candidates are the ruler, or else the front runner, and the strongest other note. The throne room is given the same figures for the ruler, and the challenger's clock belongs to the note that's leading (`tally.stet`, `tableau.stet`, `contest.stet`). The size of the lead that's shown in the race is only tested.
 - **Rule 4,** at every moment and for any number of semitones. The ruler's named mode and points are unchanged too. So is the line of past rulers, apart from its notes: each has the same mode and lead, and is crowned at the same place in the melody (`transposition.stet`).
-- **Rule 5's thirds.** A mode is named only if its own third is one of the recent notes, and the ruler has a named mode whenever either third has 1%. A lone third counts for its candidate, whose best mode has that third. The chord that's worked out for the drone has the ruler, its fifth, and no other note that wasn't played (`thirds.stet`, `evidence.stet`).
-- **Rule 5's wait,** in both directions: while the ruler and the named mode's third stay, the mode changes exactly when another has been the best for 0.5 seconds of ticks, so none is named for less than that. Otherwise the ruler takes its best mode at once, or none (`steadiness.stet`).
-- **Rule 6's keeping.** A performance that's marked as having a note of yours is set aside whole, and comes back identical, with no key down. One without that mark never takes its place, and bringing one back keeps the other by the same rule (`takes.stet`). Telling your notes from a tune's is only tested.
-- **Rule 7's moments.** A moment is the performance's own events up to some point, and the same events always give the same court, whatever came later and however they were reached. A note's moment has just that many notes, and ends at the next press or at the end. A coronation's ends at the very event that added that ruler to the line (`hearing.stet`, `hindsight.stet`). That the controls ask for the right moment, and that listening feeds it the right events, are only tested.
+- **Rule 5's thirds.** A mode is named only if its own third is one of the recent notes, and the ruler has a named mode whenever either third has 1%. If just one of a candidate's thirds has 1%, it votes for that candidate, whose best mode has that third. The drone's chord has the ruler at the bottom, and no unplayed note but the ruler and its fifth (`thirds.stet`, `evidence.stet`, `speaker.stet`). That the chord does have the fifth, and the named mode's third, is only tested.
+- **Rule 5's wait.** While the ruler stays and the named mode's third keeps 1%, the mode changes exactly when another has been the best for 0.5 seconds, so it can't change faster than that. Otherwise the ruler takes its best mode at once, or none (`steadiness.stet`).
+- **Rule 6's keeping.** A performance with a note of yours is set aside whole, and comes back identical, with no key down. One that you only listened to never takes its place, and bringing one back keeps the other by the same rule (`takes.stet`). Telling your notes from a tune's is only tested.
+- **Rule 7's moments.** A moment is the performance's own events up to some point, and the same events always give the same court, whatever came later and however they were reached. A note's moment has just that many notes, and ends at the next press or at the end. A coronation's moment ends at the very event that added that ruler to the line (`hearing.stet`, `hindsight.stet`). That the controls ask for the right moment, and that listening feeds it the right events, are only tested.
 - **Rule 7's list.** There's one exactly at a coronation. It compares the new ruler with the fallen one, or the first with its rival in the table of votes. Each figure is that note's points for the one minus its points for the other, only zeros are left out, the order is as described, and the figures add up to the lead in the line (`reasons.stet`). This takes the library's sort on trust.
-- **Rule 9's cut.** What's left is the events up to the moment, and then a release for each key that was down, so its court is that of a performance that was played so. The uncut one is set aside by the usual rule, and the cut one keeps its mark only if your first note is still in it (`takes.stet`).
-- **Rule 10's notes.** The scale is that of the court's ruler and named mode. Its notes go up from the ruler's lowest key to the octave above, for 16 ticks each. Each has a number, which is also on the key that it lights, and no numbered note is passed over. No numbered key votes against the ruler in its named mode, and a key is 3 only if its note is one of the recent notes (`scale.stet`, `thirds.stet`). The table of the six modes' steps is only tested, and so is that the page plays the scale that's on show.
-- **Rule 11's notes.** The code that starts the scale, sounds its notes and stops it puts no event to any court, which the compiler checks (`session.stet`). That the court's time goes on as in a silence is only tested.
+- **Rule 9's cut.** What's left is the events up to the moment, and then a release for each key that was down, so its court is that of a performance that was played so. The uncut one is set aside by the usual rule, and the cut one counts as yours only if your first note is still in it (`takes.stet`).
+- **Rule 10's notes.** The scale is that of the ruler and its named mode. Its notes go up from the ruler's lowest key to the octave above, for 0.4 seconds each. Each has a number, and no numbered note is passed over. No numbered key votes against the ruler in its named mode, and a key is 3 only if its note is one of the recent notes (`scale.stet`, `thirds.stet`). The table of the six modes' steps is only tested, and so is that the page plays the scale that's on show and lights its keys.
+- **Rule 11's button.** Clicking "Hear the scale", and sounding or silencing one of its notes, give the court no event, which the compiler checks (`session.stet`). That doesn't cover the clock that takes the scale from note to note. So it's only tested that the whole scale is silence to the court.
 - **Phrases.** The newest note is marked last exactly when no key has been down for 0.75 seconds, however long ago a held key was struck. A note is marked first exactly when it begins the performance or follows such a silence (`phrasing.stet`).
 - **Challenges.** One is won only with the right note on the throne, in the right mode if it asks for one, and within the notes allowed. If that note had to be unplayed, it wasn't struck in the opening or the attempt (`attempt.stet`).
 
