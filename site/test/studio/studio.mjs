@@ -9,6 +9,7 @@ import { extname, join } from "node:path"
 
 const contentTypes = { ".html": "text/html", ".js": "text/javascript", ".css": "text/css" }
 const inPage = readFileSync(new URL("in_page.js", import.meta.url), "utf8")
+const isOnThePage = `!!document.querySelector(".keyboard")`
 
 async function serve(site) {
   const server = createServer(async (request, response) => {
@@ -105,17 +106,50 @@ class Page {
     return result.value
   }
 
-  async open(url) {
-    await this.#send("Page.enable")
-    await this.#send("Page.addScriptToEvaluateOnNewDocument", { source: inPage })
-    await this.#send("Page.navigate", { url })
+  // A question fails if it's asked while one page is giving way to another.
+  async #until(condition) {
     const deadline = Date.now() + 60_000
-    while (!(await this.#evaluate(`!!document.querySelector(".keyboard")`))) {
-      if (Date.now() > deadline) throw new Error("the page drew no keyboard")
+    while (!(await this.#evaluate(condition).catch(() => false))) {
+      if (Date.now() > deadline) throw new Error(`it never came true that ${condition}`)
       await new Promise(resolve => setTimeout(resolve, 50))
     }
+  }
 
+  async open(url) {
+    await this.#send("Page.enable")
+    await this.#send("Page.navigate", { url: "data:text/html,Elsewhere" })
+    await this.#until(`document.body.textContent === "Elsewhere"`)
+    await this.#send("Page.addScriptToEvaluateOnNewDocument", { source: inPage })
+    await this.#send("Page.navigate", { url })
+    await this.#until(isOnThePage)
     await this.click("Hide the votes")
+  }
+
+  async #goThroughHistory(steps) {
+    const { currentIndex, entries } = await this.#send("Page.getNavigationHistory")
+    await this.#send("Page.navigateToHistoryEntry", { entryId: entries[currentIndex + steps].id })
+  }
+
+  // The tab began on another page. Chromium keeps ours as it was, to show again at Forward.
+  async back() {
+    await this.#goThroughHistory(-1)
+    await this.#until(`!${isOnThePage}`)
+  }
+
+  async forward() {
+    await this.#goThroughHistory(1)
+    await this.#until(isOnThePage)
+  }
+
+  // `type` is "mousePressed", "mouseMoved" or "mouseReleased". It's near the foot of a piano key.
+  async mouse(type, label) {
+    const point = await this.run(label => {
+      const key = document.querySelector(`.key[aria-label="${label}"]`)?.getBoundingClientRect()
+      return key ? { x: key.x + key.width / 2, y: key.bottom - 10 } : { x: 1, y: 1 }
+    }, label)
+
+    const button = type === "mouseMoved" ? {} : { button: "left", clickCount: 1 }
+    await this.#send("Input.dispatchMouseEvent", { type, ...point, ...button })
   }
 
   #key(type, key) {
@@ -131,6 +165,9 @@ class Page {
   wait = seconds => this.#evaluate(`studio.wait(${seconds * 1000})`)
   setHidden = isHidden => this.#evaluate(`studio.setHidden(${isHidden})`)
   oscillators = () => this.#evaluate("studio.oscillators()")
+  texts = selector =>
+    this.run(selector => [...document.querySelectorAll(selector)].map(part => part.textContent), selector)
+
   headline = () => this.#evaluate(`document.querySelector(".proclamation h2").textContent`)
 
   click = label =>

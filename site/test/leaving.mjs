@@ -1,0 +1,55 @@
+#!/usr/bin/env node
+// Leaves the built page with a key down. The tabs of the tests in src/ load a page afresh at
+// Forward, and always lose the focus as they're hidden, but a real one does neither.
+import assert from "node:assert/strict"
+import { after, test } from "node:test"
+import { openStudio } from "./studio/studio.mjs"
+
+const studio = await openStudio(process.env.SITE)
+after(() => studio.close())
+
+const whiteKeys = ["C4", "D4", "E4", "F4", "G4", "A4", "B4", "C5", "D5", "E5"]
+
+async function playTheOpening(page) {
+  await page.play("a:2 d g d a:4")
+  await page.wait(3)
+}
+
+async function assertNothingMoreWasPlayed(page) {
+  assert.deepEqual(await page.texts(".key.down b"), [])
+  assert.deepEqual(await page.texts(".recent b"), ["C", "E", "G", "E", "C", "A"])
+  assert.equal(await page.headline(), "C major rules")
+  assert.deepEqual(await page.texts(".own b"), ["C major"])
+  assert.deepEqual(await page.texts(".hear-scale:enabled"), ["Hear the scale"])
+
+  // The drone has two for each of its four reeds.
+  assert.equal(await page.oscillators(), 8)
+}
+
+test("a key that's held while going Back is up after Forward, and strikes at the next press", () =>
+  studio.visit(async page => {
+    await playTheOpening(page)
+    await page.keyDown("h")
+    await page.wait(0.1)
+    await page.back()
+    await page.keyUp("h")
+    await page.forward()
+    await page.wait(10)
+    await assertNothingMoreWasPlayed(page)
+
+    await page.keyDown("h")
+    assert.deepEqual(await page.texts(".recent b"), ["C", "E", "G", "E", "C", "A", "A"])
+  }))
+
+test("a mouse that's held while going Back plays nothing by hovering after Forward", () =>
+  studio.visit(async page => {
+    await playTheOpening(page)
+    await page.mouse("mousePressed", "A4")
+    await page.wait(0.1)
+    await page.back()
+    await page.mouse("mouseReleased", "A4")
+    await page.forward()
+    await page.wait(10)
+    for (const key of whiteKeys) await page.mouse("mouseMoved", key)
+    await assertNothingMoreWasPlayed(page)
+  }))
