@@ -53,3 +53,63 @@ test("a mouse that's held while going Back plays nothing by hovering after Forwa
     for (const key of whiteKeys) await page.mouse("mouseMoved", key)
     await assertNothingMoreWasPlayed(page)
   }))
+
+const tellWindow = (page, name) => page.run(name => void dispatchEvent(new Event(name)), name)
+
+// Each is a way out and a way back. In the last three, one event is all that the page is told.
+const ways = {
+  "going Back": [page => page.back(), page => page.forward()],
+  "going to another address": [page => page.goElsewhere(), page => page.back()],
+  "losing the focus": [page => tellWindow(page, "blur"), page => tellWindow(page, "focus")],
+  "being hidden": [page => page.setHidden(true), page => page.setHidden(false)],
+  "being put away": [page => tellWindow(page, "pagehide"), page => tellWindow(page, "pageshow")],
+}
+
+// A letter, the mouse and a finger each hold a key of their own.
+async function holdAChord(page) {
+  await page.keyDown("h")
+  await page.mouse("mousePressed", "F4")
+  await page.touch("touchStart", "D5")
+  await page.wait(0.1)
+  assert.deepEqual(await page.texts(".key.down b"), ["F", "A", "D"])
+}
+
+async function letGo(page) {
+  await page.keyUp("h")
+  await page.mouse("mouseReleased", "F4")
+  await page.touch("touchEnd")
+}
+
+// What's shown straight after an interruption, later on, and at the next press.
+const goingOn = (activity, interrupt) =>
+  studio.visit(async page => {
+    await page.click(activity)
+    await page.play("a d g")
+    await holdAChord(page)
+    await interrupt(page)
+
+    const seen = []
+    const look = async () => seen.push(await page.texts(".key.down, .room, .race, .recent, .activities"))
+    await look()
+    for (const key of whiteKeys) await page.mouse("mouseMoved", key)
+    await page.wait(5)
+    await look()
+    await page.keyDown("h")
+    await look()
+    return seen
+  })
+
+for (const activity of ["Free play", "Challenges"]) {
+  test(`in ${activity}, however the page is left, it goes on as if every key had been let go then`, async t => {
+    const expected = await goingOn(activity, letGo)
+    for (const [name, [leave, comeBack]] of Object.entries(ways)) {
+      // The keys come up while she's away, so the page never hears of it.
+      const seen = await goingOn(activity, async page => {
+        await leave(page)
+        await comeBack(page)
+      })
+
+      await t.test(name, () => assert.deepEqual(seen, expected))
+    }
+  })
+}

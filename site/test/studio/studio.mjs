@@ -10,6 +10,7 @@ import { extname, join } from "node:path"
 const contentTypes = { ".html": "text/html", ".js": "text/javascript", ".css": "text/css" }
 const inPage = readFileSync(new URL("in_page.js", import.meta.url), "utf8")
 const isOnThePage = `!!document.querySelector(".keyboard")`
+const isElsewhere = `document.body.textContent === "Elsewhere"`
 
 async function serve(site) {
   const server = createServer(async (request, response) => {
@@ -117,39 +118,46 @@ class Page {
 
   async open(url) {
     await this.#send("Page.enable")
-    await this.#send("Page.navigate", { url: "data:text/html,Elsewhere" })
-    await this.#until(`document.body.textContent === "Elsewhere"`)
+    await this.goElsewhere()
     await this.#send("Page.addScriptToEvaluateOnNewDocument", { source: inPage })
     await this.#send("Page.navigate", { url })
     await this.#until(isOnThePage)
     await this.click("Hide the votes")
   }
 
+  async goElsewhere() {
+    await this.#send("Page.navigate", { url: "data:text/html,Elsewhere" })
+    await this.#until(isElsewhere)
+  }
+
+  // The tab began on another page. Chromium keeps ours as it was left, to show it again.
   async #goThroughHistory(steps) {
+    const destination = (await this.#evaluate(isOnThePage)) ? isElsewhere : isOnThePage
     const { currentIndex, entries } = await this.#send("Page.getNavigationHistory")
     await this.#send("Page.navigateToHistoryEntry", { entryId: entries[currentIndex + steps].id })
+    await this.#until(destination)
   }
 
-  // The tab began on another page. Chromium keeps ours as it was, to show again at Forward.
-  async back() {
-    await this.#goThroughHistory(-1)
-    await this.#until(`!${isOnThePage}`)
-  }
+  back = () => this.#goThroughHistory(-1)
+  forward = () => this.#goThroughHistory(1)
 
-  async forward() {
-    await this.#goThroughHistory(1)
-    await this.#until(isOnThePage)
-  }
-
-  // `type` is "mousePressed", "mouseMoved" or "mouseReleased". It's near the foot of a piano key.
-  async mouse(type, label) {
-    const point = await this.run(label => {
+  // Near the foot of a piano key, such as "A4", or in the corner of another page.
+  #pointOn = label =>
+    this.run(label => {
       const key = document.querySelector(`.key[aria-label="${label}"]`)?.getBoundingClientRect()
       return key ? { x: key.x + key.width / 2, y: key.bottom - 10 } : { x: 1, y: 1 }
     }, label)
 
+  // `type` is "mousePressed", "mouseMoved" or "mouseReleased".
+  async mouse(type, label) {
     const button = type === "mouseMoved" ? {} : { button: "left", clickCount: 1 }
-    await this.#send("Input.dispatchMouseEvent", { type, ...point, ...button })
+    await this.#send("Input.dispatchMouseEvent", { type, ...(await this.#pointOn(label)), ...button })
+  }
+
+  // `type` is "touchStart" or "touchEnd".
+  async touch(type, label) {
+    const touchPoints = type === "touchEnd" ? [] : [await this.#pointOn(label)]
+    await this.#send("Input.dispatchTouchEvent", { type, touchPoints })
   }
 
   #key(type, key) {
