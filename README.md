@@ -51,7 +51,7 @@ A tune or Start over sets the old performance aside, in place of any earlier one
 
 **"Listen from here"** sounds the keys that were down and plays on, with the evidence, drone, bell and slider following. "Pause" or another moment stops it, and it ends still looking back, at the last note. **"Play on from here"** cuts the performance at the moment on show, lets go of its keys, and makes that now. The uncut one is set aside by the usual rule, and the cut one is yours only if you struck a note that's still in it, or once you strike another. Neither button works at the last note's moment.
 
-In a challenge, a note more than you're allowed loses, and the opening's notes count as played. A win that the page demonstrates isn't yours. Leaving the tab lets go of every key, and so does starting anything new, until it's pressed again. A hidden tab is silent, and its clock stops. If the computer stalls, that counts for a quarter of a second at most. Each of the twelve notes has one name, so G♯ is always written A♭.
+In a challenge, a note more than you're allowed loses, and the opening's notes count as played. A win that the page demonstrates isn't yours. Leaving the page in any way, as for another tab, window or address, lets go of every key at that moment, until it's pressed again. So does starting anything new. A hidden tab is silent, and its clock stops. If the computer stalls, that counts for a quarter of a second at most. Each of the twelve notes has one name, so G♯ is always written A♭.
 
 ## Limits
 
@@ -85,6 +85,7 @@ These are only tested:
 - That each note's weight is as described, against a plain model, and that the votes give sensible answers for scales and known tunes. The proofs hold whatever those numbers are.
 - That each challenge asks for what its words say, counts its opening's notes rightly, and can be won in all twelve keys.
 - Turning keys and time into events. That includes letting go of every key at an interruption, the clock's pace, its stopping in a hidden tab, and that it can rest once the court has settled, since ticks would change nothing.
+- That no key stays down once you've left. `site/test/leaving.mjs` leaves the built page in five ways, with a letter, the mouse and a finger down, and compares it with one on which they were let go. Going Back and to another address are real. Losing the focus, being hidden and being put away are each just the browser's event.
 - That the buttons set aside and bring back the right performance, against a plain model, and that the page then goes on as one that was never interrupted does.
 - Rule 8. Looking back works on a copy, and generated runs of looking, listening and pausing leave each moment, the performance and the one set aside as they were.
 - That the page goes on after "Play on from here" as one on which the rest was never played, and that listening sounds the right keys and bells and leaves none sounding.

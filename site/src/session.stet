@@ -273,10 +273,10 @@ fn tick() {
   play_due_events()
 }
 
-// A key that's let go in another window is never reported.
+// A key that's let go elsewhere is never reported. A page can be left without losing the focus.
 task lift_on_leaving {
   loop {
-    await Window.wait_for(["blur"])
+    await Window.wait_for(["blur", "pagehide", "visibilitychange"])
     lift_all()
   }
 }
