@@ -1,6 +1,7 @@
 import test_tabs { BrowserTab, css, wait }
 import ./playing {
-  Ear, drone, going_on, headline, keys_down, open_page, play, ruler_points, settle,
+  Ear, drone, go_to_note, going_on, headline, keys_down, open_page, play, play_the_opening,
+  play_the_passage, ruler_points, settle,
 }
 import ./speaker { Speaker }
 
@@ -9,6 +10,9 @@ with test_tabs, Speaker = Ear {}
 const bring_back = "Bring back my performance"
 
 fn recent(tab: BrowserTab) -> List<Text> { tab.texts(css(".recent b")) }
+
+// The performances that are offered with the button.
+fn others(tab: BrowserTab) -> List<Text> { tab.texts(css(".earlier button")) }
 
 test "a performance comes back whole, after two tunes and starting over" {
   tab = open_page()
@@ -79,6 +83,74 @@ test "the keys still play once the button has gone from under the focus" {
   tab.press_in(bring_back, "enter")
   play(tab, "g")
   expect not tab.is_visible(bring_back) and recent(tab) == ["D", "G"]
+}
+
+test "a second cut keeps the original" {
+  tab = open_page()
+  play_the_passage(tab)
+  for note in [9, 8] {
+    go_to_note(tab, note)
+    tab.click("Play on from here")
+    settle()
+  }
+
+  expect tab.is_visible(bring_back) and others(tab) == ["13 notes, G major"]
+  tab.click("13 notes, G major")
+  expect headline(tab) == "G major rules" and ruler_points(tab) == "684"
+  expect others(tab) == ["9 notes, C Lydian"]
+
+  tab.click(bring_back)
+  expect recent(tab).size == 8 and headline(tab) == "C Lydian rules" and ruler_points(tab) == "589"
+  tab.click(bring_back)
+  expect recent(tab).size == 13 and headline(tab) == "G major rules"
+}
+
+test "a stray key during a tune costs no performance" {
+  tab = open_page()
+  play_the_passage(tab)
+  tab.click("Greensleeves")
+  wait(2s)
+  play(tab, "a")
+  stray = recent(tab)
+  tab.click("Happy Birthday")
+  expect others(tab) == ["13 notes, G major"]
+
+  tab.click("13 notes, G major")
+  expect tab.attribute("Happy Birthday", "aria-pressed") == "false" and keys_down(tab).is_empty()
+  expect headline(tab) == "G major rules" and ruler_points(tab) == "684"
+  expect others(tab).is_empty()
+  tab.click(bring_back)
+  expect recent(tab) == stray
+}
+
+fn sizes_on_offer(tab: BrowserTab) -> List<Int> {
+  others(tab).map(name => name.cut(' ').0.to_int() else panic("a name begins with a number"))
+}
+
+test "an eleventh pushes out the one that has been aside longest, and choosing one loses none" {
+  set_time_limit(120s)
+  tab = open_page()
+  for size in 1..=11 {
+    play(tab, "a ".repeat(size))
+    tab.click("Start over")
+  }
+
+  expect sizes_on_offer(tab) == [10, 9, 8, 7, 6, 5, 4, 3, 2]
+  play_the_opening(tab)
+  tab.click("2 notes, no ruler")
+  expect recent(tab) == ["C", "C"] and sizes_on_offer(tab) == [11, 10, 9, 8, 7, 6, 5, 4, 3]
+  tab.click(bring_back)
+  expect recent(tab) == ["C", "E", "G", "E", "C"] and ruler_points(tab) == "823"
+}
+
+test "each is named by its number of notes and the ruler that its headline had" {
+  tab = open_page()
+  for typed in ["a", "a a a a a a | |", "a:2 d g d a:4 | s:2 t h l:2 j:2 g:4 t g:4 | | |", "s"] {
+    play(tab, typed)
+    tab.click("Start over")
+  }
+
+  expect others(tab) == ["13 notes, G major", "6 notes, C", "1 note, no ruler"]
 }
 
 table Letter | note: Str {
