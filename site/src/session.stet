@@ -31,7 +31,7 @@ var own = Takes()
 pub var scene = Scene.free
 
 pub live own_court: Court = @own.current.hearing.court
-pub live can_bring_back = @own.aside is not none
+pub live can_bring_back = not @own.aside.is_empty()
 
 // The court that's on show.
 pub live court: Court = match @scene {
@@ -191,7 +191,7 @@ pub fn start_over() {
 
 pub fn bring_back() {
   play_freely()
-  @own.bring_back()
+  @own.bring_back(0)
 }
 
 pub fn look_at_note(note: Int) {

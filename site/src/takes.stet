@@ -1,4 +1,4 @@
-// The performance that free play is adding to, and the one that has been set aside.
+// The performance that free play is adding to, and those that have been set aside.
 import ./hearing { Hearing }
 import ./hindsight
 import ./performance { Event }
@@ -22,11 +22,13 @@ fn Take.hear(edit self, event: Event, is_by_player: Bool) {
   if is_by_player and event is :press(_) and not @is_players() { @first_own = at }
 }
 
-pub type Takes { pub readonly current: Take, pub readonly aside: Take? }
+// `aside` has the newest first.
+pub type Takes { pub readonly current: Take, pub readonly aside: List<Take> }
+  claim @aside.size <= 10
   // What comes back has a note of the player's, and no key stuck down.
-  claim if @aside is some(kept) { kept.is_players() and not kept.is_sounding() }
+  claim every kept in @aside { kept.is_players() and not kept.is_sounding() }
 
-pub fn Takes.new() -> Takes { Takes { current: Take(), aside: none } }
+pub fn Takes.new() -> Takes { Takes { current: Take(), aside: [] } }
 
 pub fn Takes.hear(edit self, event: Event, is_by_player: Bool) {
   claim never panics
@@ -51,42 +53,55 @@ pub fn Takes.settle(edit self) {
   @current.hearing.settle()
 }
 
-// The player's notes are kept whole, and nothing that's only been listened to pushes them out.
-spec fn is_set_aside(before: Takes, aside: Take?) -> Bool {
-  if before.current.is_players() {
-    aside is some(kept) and identical(kept, before.current)
+// A performance of the player's goes in front, whole, and the others keep their order. Nothing
+// that's only been listened to pushes one out.
+spec fn is_set_aside(last: Take, others: [Take], aside: [Take]) -> Bool {
+  if last.is_players() {
+    aside.size == min(others.size + 1, 10)
+      and identical(aside[0], last)
+      and every at in 1..aside.size { identical(aside[at], others[at - 1]) }
   } else {
-    identical(aside, before.aside)
+    aside.size == others.size and every at, kept in aside { identical(kept, others[at]) }
   }
+}
+
+spec fn Takes.has(self, wanted: Take) -> Bool {
+  identical(@current, wanted) or any kept in @aside { identical(kept, wanted) }
+}
+
+// Every performance of the player's is still there, unless it was the oldest of eleven set aside.
+spec fn is_nothing_lost(before: Takes, after: Takes) -> Bool {
+  (not before.current.is_players() or after.has(before.current))
+    and every at, kept in before.aside {
+      after.has(kept) or (at == 9 and before.current.is_players())
+    }
 }
 
 fn Takes.change_to(edit self, take next: Take) {
   require not @current.is_sounding()
 
   last = replace(edit @current, next)
-  if last.is_players() { @aside = last }
+  if last.is_players() { @aside = [last] }
 }
 
 pub fn Takes.start_over(edit self) {
   require not @current.is_sounding()
   claim @current.hearing.events.is_empty() and not @current.is_players()
-  claim is_set_aside(old self, @aside)
+  claim is_set_aside(old @current, old @aside, @aside)
+  claim is_nothing_lost(old self, self)
 
   @change_to(Take())
 }
 
-pub fn Takes.bring_back(edit self) {
-  require not @current.is_sounding()
-  claim if old @aside is some(kept) {
-    identical(@current, kept) and (@aside is not none) == old @current.is_players()
-  } else {
-    identical(self, old self)
-  }
+pub fn Takes.bring_back(edit self, position: Int) {
+  require not @current.is_sounding() and 0 <= position < @aside.size
+  claim identical(@current, old @aside[position])
+  claim is_set_aside(old @current, old @aside[..position] + old @aside[position + 1..], @aside)
 
-  // Bringing one performance back never costs the player the other.
-  claim if old @current.is_players() and old @aside is not none { is_set_aside(old self, @aside) }
+  // Bringing one performance back never costs the player another, even with ten aside.
+  claim is_nothing_lost(old self, self) and every kept in old @aside { @has(kept) }
 
-  kept = @aside.take() else return
+  kept = @aside.remove(position)
   @change_to(kept)
 }
 
@@ -96,7 +111,8 @@ pub fn Takes.cut(edit self, count: Int) {
   spec whole = old @current.hearing
   spec letting_go = whole.until(count).court.memory.keys_down.map(pitch => Event.release(pitch))
   claim @current.hearing.events == whole.events[..count] + letting_go
-  claim not @current.is_sounding() and is_set_aside(old self, @aside)
+  claim not @current.is_sounding() and is_set_aside(old @current, old @aside, @aside)
+  claim is_nothing_lost(old self, self)
 
   // It's the player's only if one of her notes is still in it.
   claim @current.first_own

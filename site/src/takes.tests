@@ -1,3 +1,4 @@
+import random
 import test_tabs { BrowserTab, css, wait }
 import ./playing {
   Ear, drone, go_to_note, going_on, headline, keys_down, open_page, play, play_the_opening,
@@ -159,30 +160,52 @@ table Letter | note: Str {
   h          | "A"
 }
 
-type Step = tap(Letter) | listen | start_over | bring_back | replay | play_in_a_challenge
+type Position = Int where 0 <= it <= 9
+
+type Step =
+  | tap(Letter)
+  | listen
+  | start_over
+  | cut_the_last_note
+  | bring_back(Position)
+  | replay
+  | play_in_a_challenge
+
 type Steps = List<Step> where it.size <= 12
 
-// Each performance is just the names of its notes.
-data Model { notes: List<Text> = [], is_mine: Bool = false, aside: List<Text>? = none }
+// Each performance is just the names of its notes. A tune gets no further than its first, an E,
+// which no Letter plays.
+data Model { notes: List<Text> = [], aside: List<List<Text>> = [] }
 
-fn take_step(tab: BrowserTab, model: Model, step: Step) -> Model {
-  mine: List<Text>? = if model.is_mine { model.notes } else { none }
+fn Model.change_to(edit self, notes: [Text]) {
+  if @notes.any(note => note != "E") { @aside.insert(0, @notes) }
+  if @aside.size == 11 { _ = @aside.pop() }
+  @notes = notes
+}
+
+fn take_step(tab: BrowserTab, edit model: Model, step: Step) {
   match step {
     :tap(letter) => {
       play(tab, letter.name)
-      return Model { ..model, notes: model.notes + ["{letter.note}"], is_mine: true }
+      model.notes.push(letter.note)
     }
     :listen => {
       tab.click("Greensleeves")
-      return Model { notes: ["E"], aside: if model.is_mine { mine } else { model.aside } }
+      model.change_to(["E"])
     }
     :start_over => {
       tab.click("Start over")
-      return Model { aside: if model.is_mine { mine } else { model.aside } }
+      model.change_to([])
     }
-    :bring_back => if model.aside is some(notes) {
-      tab.click(bring_back)
-      return Model { notes, is_mine: true, aside: mine }
+    :cut_the_last_note => if model.notes.size > 1 {
+      for button in ["Previous note", "Play on from here"] { tab.click(button) }
+      model.change_to(copy model.notes[..model.notes.size - 1])
+    }
+    :bring_back(wanted) => if not model.aside.is_empty() {
+      position = wanted % model.aside.size
+      tab.click(if position == 0 { bring_back } else { css(".earlier :nth-child({position})") })
+      notes = model.aside.remove(position)
+      model.change_to(notes)
     }
     :replay => if not model.notes.is_empty() { tab.click("Replay 3 semitones higher") }
     :play_in_a_challenge => {
@@ -191,22 +214,43 @@ fn take_step(tab: BrowserTab, model: Model, step: Step) -> Model {
       tab.click("Free play")
     }
   }
+}
+
+fn check_against_the_model(steps: [Step]) -> Model {
+  tab = open_page()
+  tab.set_frame_rate(4)
+  var model = Model {}
+  for step in steps {
+    take_step(tab, edit model, step)
+    expect tab.is_visible(bring_back) == not model.aside.is_empty()
+    expect sizes_on_offer(tab) == model.aside[min(1, model.aside.size)..].map(notes => notes.size)
+    if not tab.is_visible("Back to my key") { expect recent(tab) == model.notes }
+  }
 
   model
 }
 
-test "whatever is played or clicked, the player's last performance can be brought back" (
+test "whatever is played or clicked, each of the player's performances can be brought back" (
   steps: Steps,
 ) {
   set_time_limit(300s)
-  tab = open_page()
-  tab.set_frame_rate(4)
-  var model = Model {}
-  for step in steps + [Step.bring_back, Step.bring_back] {
-    model = take_step(tab, model, step)
-    expect tab.is_visible(bring_back) == (model.aside is not none)
-    if not tab.is_visible("Back to my key") { expect recent(tab) == model.notes }
-  }
+  _ = check_against_the_model(steps + [Step.bring_back(0), Step.bring_back(0)])
+}
+
+test "a long session, with ten aside for much of it, loses only the oldest of eleven" {
+  set_time_limit(300s)
+  var dice = random.new(each(1, 2))
+  steps = List.filled_by(120, _ => match dice.below(12) {
+    0..=3 => Step.tap(Letter.all[dice.below(Letter.all.size)])
+    4..=6 => Step.bring_back(dice.below(10))
+    7 => Step.listen
+    8 => Step.start_over
+    9 => Step.cut_the_last_note
+    10 => Step.replay
+    else => Step.play_in_a_challenge
+  })
+
+  expect check_against_the_model(steps).aside.size >= 9
 }
 
 test "a performance that's brought back goes on as if its keys had only been let go" {
