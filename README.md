@@ -4,7 +4,7 @@ Play freely while twelve notes compete for a throne. The page weighs your recent
 
 - **Play** with the mouse, with your fingers, or with the computer's keys from `a` to `;`, which go by their places on a QWERTY keyboard.
 - **See the ruler's scale** numbered on the keys, and hear it played.
-- **Listen** to one of four tunes, and take over whenever you like. A tune starts a new performance, as Start over does, and you can bring your own back.
+- **Listen** to one of four tunes, and take over whenever you like. A tune starts a new performance, as Start over does, and you can bring back any of your last ten.
 - **Look back** at any note or coronation, see why a ruler fell, listen from there, or play another ending.
 - **Replay** your performance in another key, and compare the two lines of rulers.
 - **Try the seven challenges,** in any key. They ask you to depose the ruler in a few notes, or to crown a note that nobody has played. Your wins are all that the browser keeps.
@@ -28,9 +28,9 @@ What is the scale of a ruler that has no mode yet, as in "C rules"? Any of the s
 3. **The evidence is shown:** what each recent note weighs, every candidate's points, the challenger's lead and time, each vote for the ruler and its nearest rival, and the note and lead at which each past ruler was crowned. The table of votes is counted every 0.4 seconds, so that it can be read, and may be that far behind the rest. A past moment's is counted at once.
 4. **Transposing a whole performance moves every ruler by exactly the same number of semitones,** and leaves the named mode the same at every moment.
 5. **A mode is never named or sounded without its own third among the recent notes.** While that third keeps 1% of the weight, the ruler's mode gives way only to one that has been its best for 0.5 seconds without a break.
-6. **A performance that's brought back goes on just as if you had only let go of the keys.**
+6. **A performance of yours is lost only at a reload, or as the oldest of eleven set aside.** Whichever you bring back goes on just as if you had only let go of the keys.
 7. **A past moment shows exactly what the court held then,** whatever you played afterwards and however you got there. A coronation's list adds up to its lead.
-8. **Looking back and listening never change the performance,** or the one that's set aside.
+8. **Looking back and listening never change the performance,** or any that's set aside.
 9. **Playing on from a moment goes just as if you had let go of the keys then,** and never played the rest.
 10. **The scale that you hear is the one that's numbered on the keys.**
 11. **To the court, the scale is silence.** Its notes never vote, join your performance or count in a challenge.
@@ -43,7 +43,7 @@ The headline, the words under it, the drone's third, the scale and a challenge t
 
 **"Hear the scale"** plays it upwards, from the ruler's lowest key to the octave above, over the drone if that's switched on. Each note lasts 0.4 seconds, and lights its key as in a replay. The court's time passes as in any silence, and a held past moment stays on show. The button is disabled while the throne is empty, a key is held, or the page is playing anything else. A second click stops the scale. So does striking a key, which then plays as usual, or choosing another moment, starting anything new, or any change in the numbers. In a hidden tab it waits, as a tune does.
 
-A tune or Start over sets the old performance aside, in place of any earlier one, if you struck at least one of its notes yourself. "Bring back my performance" stops whatever is playing, lets go of every key, and restores it with its evidence, drone and line of rulers. The one that it replaces is set aside by the same rule, and the button goes if that leaves nothing aside. No time passes for a performance while it's aside, and a visit to the challenges disturbs neither. The Transpose slider keeps its place until a reload.
+A tune or Start over sets the old performance aside, if you struck at least one of its notes yourself. The last ten are kept, so an eleventh pushes out the one that has been aside longest. "Bring back my performance" stops whatever is playing, lets go of every key, and restores the latest with its evidence, drone and line of rulers. Any others are offered under it, newest first, each named by its number of notes and the ruler that its headline had: "13 notes, G major", "6 notes, C" or "1 note, no ruler". Choosing one does the same for that one. The performance that it replaces becomes the latest if it's yours, and the rest keep their order. The button goes when nothing is aside. No time passes for a performance while it's aside, and a visit to the challenges disturbs none. The Transpose slider keeps its place until a reload.
 
 **Looking back** is for Free play, once it has a note. A note's moment is just before the next was struck, and the last note's is the performance as you left it. A ruler in the line goes to the very moment of its coronation. That, or a pause, counts as the latest note struck by then, so "Previous note" and "Next note" go to the notes on either side. Looking back stops any tune or replay, lets go of every key, and is in the performance's own key. The moment stays on show, with its drone but no key or bell, and the line stays whole and marks who ruled then. A long line scrolls to that mark. A note that was held then still sings in the throne room, though its key is up. No time passes for the performance until "Back to now" or a key returns to it. Start over, a tune, a replay, "Bring back my performance" and Challenges all return to now first. Even in a half-hour performance, any moment appears within a quarter of a second.
 
@@ -55,7 +55,8 @@ In a challenge, a note more than you're allowed loses, and the opening's notes c
 
 ## Limits
 
-- A reload keeps only your wins. Both performances are lost.
+- A reload keeps only your wins. Every performance is lost.
+- Ten performances can be aside at once.
 - A replay shortens long rests, and so does listening from a past moment. A silence is recorded only until its phrase has ended and no challenger or mode is waiting, so a long rest may come back as 0.75 seconds. The rulers and their modes are the same either way.
 
 ## What's proved, and what's tested
@@ -71,7 +72,7 @@ These are proved of every performance:
 - **Rule 4,** at every moment and for any number of semitones. The ruler's named mode and points are unchanged too. So is the line of past rulers, apart from its notes: each has the same mode and lead, and is crowned at the same place in the melody (`transposition.stet`).
 - **Rule 5's thirds.** A mode is named only if its own third is one of the recent notes, and the ruler has a named mode whenever either third has 1%. If just one of a candidate's thirds has 1%, it votes for that candidate, whose best mode has that third. The drone's chord has the ruler at the bottom, and no unplayed note but the ruler and its fifth (`thirds.stet`, `evidence.stet`, `speaker.stet`). That the chord does have the fifth, and the named mode's third, is only tested.
 - **Rule 5's wait.** While the ruler stays and the named mode's third keeps 1%, the mode changes exactly when another has been the best for 0.5 seconds, so it can't change faster than that. Otherwise the ruler takes its best mode at once, or none (`steadiness.stet`).
-- **Rule 6's keeping.** A performance with a note of yours is set aside whole, and comes back identical, with no key down. One that you only listened to never takes its place, and bringing one back keeps the other by the same rule (`takes.stet`). Telling your notes from a tune's is only tested.
+- **Rule 6's keeping.** A performance with a note of yours is set aside whole, and comes back identical, with no key down. It goes in front of the others, which keep their order. Starting over or cutting loses none but the oldest of eleven, and bringing one back loses none at all. One that you only listened to never pushes one out (`takes.stet`). Telling your notes from a tune's is only tested, and so are the names on offer.
 - **Rule 7's moments.** A moment is the performance's own events up to some point, and the same events always give the same court, whatever came later and however they were reached. A note's moment has just that many notes, and ends at the next press or at the end. A coronation's moment ends at the very event that added that ruler to the line (`hearing.stet`, `hindsight.stet`). That the controls ask for the right moment, and that listening feeds it the right events, are only tested.
 - **Rule 7's list.** There's one exactly at a coronation. It compares the new ruler with the fallen one, or the first with its rival in the table of votes. Each figure is that note's points for the one minus its points for the other, only zeros are left out, the order is as described, and the figures add up to the lead in the line (`reasons.stet`). This takes the library's sort on trust.
 - **Rule 9's cut.** What's left is the events up to the moment, and then a release for each key that was down, so its court is that of a performance that was played so. The uncut one is set aside by the usual rule, and the cut one counts as yours only if your first note is still in it (`takes.stet`).
@@ -86,8 +87,8 @@ These are only tested:
 - That each challenge asks for what its words say, counts its opening's notes rightly, and can be won in all twelve keys.
 - Turning keys and time into events. That includes letting go of every key at an interruption, the clock's pace, its stopping in a hidden tab, and that it can rest once the court has settled, since ticks would change nothing.
 - That no key stays down once you've left. `site/test/leaving.mjs` leaves the built page in five ways, with a letter, the mouse and a finger down, and compares it with one on which they were let go. Going Back and to another address are real. Losing the focus, being hidden and being put away are each just the browser's event.
-- That the buttons set aside and bring back the right performance, against a plain model, and that the page then goes on as one that was never interrupted does.
-- Rule 8. Looking back works on a copy, and generated runs of looking, listening and pausing leave each moment, the performance and the one set aside as they were.
+- That the buttons set aside and bring back the right performance, against a plain model, and that the page then goes on as one that was never interrupted does. With ten aside, each can be reached at 1280×800, 390×800 and 844×390.
+- Rule 8. Looking back works on a copy, and generated runs of looking, listening and pausing leave each moment, the performance and one that's set aside as they were.
 - That the page goes on after "Play on from here" as one on which the rest was never played, and that listening sounds the right keys and bells and leaves none sounding.
 - That a scale that's playing is the one on the keys, with no key held and nothing else playing, which is checked after every event of every page test. Each way of stopping it leaves nothing sounding, and generated runs give the same evidence and the same replay with it as without it.
 - That each number is whole on its key and clear of every name, letter and crown, and that "Hear the scale" is in view with the throne and the keyboard, at 1280×800, 390×800 and 844×390.
@@ -113,4 +114,4 @@ It's all in `site/src`, apart from the tests of the built page in `site/test`.
 | What to show | `keys`, `tableau`, `contest`, `tally`, `reasons`, `wording` |
 | Views | `app`, `keyboard`, `throne_room`, `courtier`, `recent_notes`, `race`, `ledger`, `free_play`, `lineage`, `look_back`, `hear_scale`, `trials`, `primer` |
 
-It uses Stet's look, tabs, icons and data table. It leaves out `widgets/shortcuts`, which runs a command at a press, because a piano also needs to hear each key come up. It leaves out `widgets/tooltips`, since a past ruler's facts are written on it, and `widgets/list_keys`, since each is a plain button that Tab reaches. It leaves out `widgets/range_slider`, which has two thumbs, and `extra/undo`, which would keep a whole copy for every step, where looking back needs any moment of half an hour. It leaves out `sound`, which makes samples one by one, because the browser's oscillators are enough.
+It uses Stet's look, tabs, icons and data table. It leaves out `widgets/shortcuts`, which runs a command at a press, because a piano also needs to hear each key come up. It leaves out `widgets/tooltips`, since a past ruler's facts are written on it, and `widgets/list_keys`, since each is a plain button that Tab reaches. It leaves out `widgets/menus` for the performances that are set aside, since they're offered in plain sight, and an open menu would take the piano's letters to search with. It leaves out `widgets/range_slider`, which has two thumbs, and `extra/undo`, which would keep a whole copy for every step, where looking back needs any moment of half an hour. It leaves out `sound`, which makes samples one by one, because the browser's oscillators are enough.

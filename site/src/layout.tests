@@ -126,6 +126,27 @@ test "the scale's button is in view with the throne and the keyboard, and covers
   }
 }
 
+test "with ten performances aside, each can be scrolled clear of the keyboard and chosen" {
+  set_time_limit(300s)
+  size = each((1280, 800), (390, 800), (844, 390))
+  tab = open_at(size)
+  tab.set_frame_rate(4)
+  for _ in 0..10 {
+    play(tab, "u:4 s f y u:4")
+    tab.click("Start over")
+  }
+
+  expect tab.count(css(".earlier button")) == 9 and not tab.overflows_horizontally(css("html"))
+  for position in 1..=9 {
+    button = ".earlier :nth-child({position})"
+    tab.focus(css(button))
+    expect is_in_view(tab, button, size)
+  }
+
+  tab.click(css(".earlier :last-child"))
+  expect headline(tab) == "B♭ Mixolydian rules"
+}
+
 fn is_in_the_line(tab: BrowserTab, selector: Str) -> Bool {
   (frame, ruler) = (tab.bounding_box(css(".line")), tab.bounding_box(css(selector)))
   frame.y <= ruler.y and ruler.y + ruler.height <= frame.y + frame.height

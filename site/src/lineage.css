@@ -40,6 +40,9 @@ li:not(:last-child) > div::after { content: "›"; color: var(--faint); }
 
 .echoed .ruler { color: var(--tint, var(--faint)); }
 
+.earlier { display: flex; flex-wrap: wrap; gap: 0.25rem; }
+.earlier button { flex: auto; font-weight: 400; }
+
 .why { display: grid; gap: 0.25rem; }
 .why h4 { margin: 0; color: var(--gold); font: 700 0.95rem var(--font-heading); }
 .why ol { gap: 0.25rem; }

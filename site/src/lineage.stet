@@ -59,9 +59,7 @@ pub view Lineage() {
     <h3>"The line of rulers"</h3>
     <button class="ghost small" on.click={session.start_over()}>"Start over"</button>
   </header>
-  if session.can_bring_back {
-    <button class="small" on.click={session.bring_back()}>"Bring back my performance"</button>
-  }
+  <SetAside/>
   if @reigns.is_empty() {
     <p class="hint">"Nobody has been crowned yet."</p>
   } else {
@@ -94,6 +92,21 @@ pub view Lineage() {
   }
   if @coronation is some(shown) { <Why shown={shown}/> }
   <Replay/>
+}
+
+view SetAside() {
+  if not session.aside.is_empty() {
+    <button class="small" on.click={session.bring_back(0)}>"Bring back my performance"</button>
+  }
+  if session.aside.size > 1 {
+    <div class="earlier" role="group" aria-label="Bring back an earlier performance">
+      for position in 1..session.aside.size {
+        <button class="small" on.click={session.bring_back(position)}>
+          {session.aside[position]}
+        </button>
+      }
+    </div>
+  }
 }
 
 view Ruler(reign: Reign) {

@@ -10,6 +10,7 @@ import ./scale { Recital, Scale }
 import ./speaker { Speaker }
 import ./takes { Takes }
 import ./tunes { Tune }
+import ./wording
 
 // A coronation rings the new ruler's note, in the octave that starts here.
 const bell_c = 72
@@ -31,7 +32,9 @@ var own = Takes()
 pub var scene = Scene.free
 
 pub live own_court: Court = @own.current.hearing.court
-pub live can_bring_back = not @own.aside.is_empty()
+
+// The names of those that are set aside, newest first.
+pub live aside: List<Text> = @own.aside.map(kept => wording.performance_name(kept.hearing.court))
 
 // The court that's on show.
 pub live court: Court = match @scene {
@@ -189,9 +192,9 @@ pub fn start_over() {
   @own.start_over()
 }
 
-pub fn bring_back() {
+pub fn bring_back(position: Int) {
   play_freely()
-  @own.bring_back(0)
+  @own.bring_back(position)
 }
 
 pub fn look_at_note(note: Int) {

@@ -3,6 +3,8 @@ import ./hearing { Hearing }
 import ./hindsight
 import ./performance { Event }
 
+const most_aside = 10
+
 // `first_own` is where among its events the player first struck a note, and didn't only listen.
 pub type Take { pub readonly hearing: Hearing, pub readonly first_own: Int? }
   claim if @first_own is some(at) {
@@ -81,7 +83,8 @@ fn Takes.change_to(edit self, take next: Take) {
   require not @current.is_sounding()
 
   last = replace(edit @current, next)
-  if last.is_players() { @aside = [last] }
+  if last.is_players() { @aside.insert(0, last) }
+  @aside.truncate(most_aside)
 }
 
 pub fn Takes.start_over(edit self) {

@@ -264,7 +264,12 @@ test "a performance that's brought back goes on as if its keys had only been let
   )
 
   var outcomes = List<List<(List<Text>, List<Int>)>>()
-  for button in ["", "Start over", "Greensleeves"] {
+  for (button, is_latest) in [
+    ("", true),
+    ("Start over", true),
+    ("Greensleeves", true),
+    ("Start over", false),
+  ] {
     tab = open_page()
     play(tab, typed)
     tab.key_down(held)
@@ -273,14 +278,15 @@ test "a performance that's brought back goes on as if its keys had only been let
     tab.key_up(held)
     if button != "" {
       play(tab, "| t:4 | | |")
+      if not is_latest { tab.click("Start over") }
       tab.key_down("w")
       wait(100ms)
-      tab.click(bring_back)
+      tab.click(if is_latest { bring_back } else { css(".earlier button") })
     }
 
     outcomes.push(going_on(tab))
     tab.close()
   }
 
-  expect outcomes[1] == outcomes[0] and outcomes[2] == outcomes[0]
+  expect outcomes.all(outcome => outcome == outcomes[0])
 }

@@ -1,4 +1,5 @@
 // How the page puts things into words.
+import ./court { Court }
 import ./evidence { Case }
 import ./modes { Mode }
 import ./notes { Note }
@@ -9,6 +10,12 @@ import ./tableau { Part, Tableau }
 pub fn title(note: Note, mode: Mode?) -> Text {
   known = mode else return notes.name(note)
   "{notes.name(note)} {known.label}"
+}
+
+// Such as "13 notes, G major", for the performance that this court has heard.
+pub fn performance_name(court: Court) -> Text {
+  ruler = court.ruler().map(note => title(note, court.mode())) else "no ruler"
+  "{court.notes_played.with_noun("note", "notes")}, {ruler}"
 }
 
 // What's worth saying about a ruler.
