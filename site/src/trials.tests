@@ -100,3 +100,24 @@ test "wins in two tabs both count, and saved rubbish is ignored" {
   settle()
   expect first.is_visible("A Single Blow, won") and first.is_visible("A Small Coup, won")
 }
+
+test "The Exile's hint names a melody that wins, and Show me plays it" {
+  tab = open_challenge("The Exile")
+  tab.click("Hint")
+  expect tab.texts(css(".hint p"))
+    == ["Go twice through its fifth, third, leading note and fourth, for about a second each."]
+  play(tab, "w:4 u:4 f:4 j:4 w:4 u:4 f:4 j:4")
+  settle()
+  expect headline(tab) == "F♯ major rules" and verdict(tab) == "You won, with 8 notes!"
+
+  tab.click("Show me")
+  wait(100ms)
+  for note in ["C♯", "B♭", "F", "B", "C♯", "B♭", "F", "B"] {
+    expect keys_down(tab) == [note]
+    wait(800ms)
+    expect keys_down(tab) == [note]
+    wait(200ms)
+  }
+
+  expect keys_down(tab).is_empty()
+}
