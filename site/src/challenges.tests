@@ -1,4 +1,5 @@
 import ./attempt { Verdict }
+import ./notes { Note }
 
 fn verdict_on(puzzle: Puzzle, events: [Event]) -> Verdict {
   var attempt = puzzle.after_opening()
@@ -69,4 +70,44 @@ test "the words follow the key" {
   expect Puzzle { challenge: :heir, semitones: -5 }.task()
     == "Crown E without playing it, in 6 notes or fewer."
   expect Puzzle { challenge: :blow, semitones: 2 }.task() == "Depose D with one note."
+}
+
+table Degree   | words: Str     | semitones: Int {
+  third        | "third"        | 4
+  fourth       | "fourth"       | 5
+  fifth        | "fifth"        | 7
+  leading_note | "leading note" | 11
+}
+
+// The notes that a player would strike, going by the hint's words alone.
+fn notes_in_the_hint(puzzle: Puzzle) -> List<Note> {
+  :crown_unplayed(heir) = puzzle.goal() else panic("the challenge has an heir")
+  hint = puzzle.hint()
+  named = Degree.all.sorted_by(degree => hint.cut_text(degree.words).0.size)
+  expect named.all(degree => hint.contains(degree.words))
+  once = named.map(degree => notes.moved(heir, degree.semitones))
+  if hint.contains("twice") { once + once } else { once }
+}
+
+fn even_notes(melody: [Note], beats: Int) -> List<Event> {
+  notation.perform(melody.map(note => "{notes.name(note)}4:{beats}").join(" "))
+}
+
+test "in every key, The Exile's hint wins as it's written, and is just what's demonstrated" {
+  puzzle = Puzzle { challenge: :exile, semitones: each(-5..=6) }
+  melody = notes_in_the_hint(puzzle)
+  for beats in 3..=5 {
+    expect verdict_on(puzzle, even_notes(melody, beats) + List.filled(120, Event.tick)) == :won
+  }
+
+  expect puzzle.hint().contains("about a second each")
+  expect puzzle.solution().map(in_the_middle_octave) == even_notes(melody, 4)
+}
+
+fn in_the_middle_octave(event: Event) -> Event {
+  match event {
+    :press(pitch) => :press(60 + notes.note_of(pitch))
+    :release(pitch) => :release(60 + notes.note_of(pitch))
+    :tick => :tick
+  }
 }
