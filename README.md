@@ -84,7 +84,7 @@ These are proved of every performance:
 These are only tested:
 
 - That each note's weight is as described, against a plain model, and that the votes give sensible answers for scales and known tunes. The proofs hold whatever those numbers are.
-- That each challenge asks for what its words say, counts its opening's notes rightly, and can be won in all twelve keys.
+- That each challenge asks for what its words say, counts its opening's notes rightly, and can be won in all twelve keys. The Exile's hint is played from its words, with notes of 0.75, 1 and 1.25 seconds, and is what "Show me" plays.
 - Turning keys and time into events. That includes letting go of every key at an interruption, the clock's pace, its stopping in a hidden tab, and that it can rest once the court has settled, since ticks would change nothing.
 - That no key stays down once you've left. `site/test/leaving.mjs` leaves the built page in five ways, with a letter, the mouse and a finger down, and compares it with one on which they were let go. Going Back and to another address are real. Losing the focus, being hidden and being put away are each just the browser's event.
 - That the buttons set aside and bring back the right performance, against a plain model, and that the page then goes on as one that was never interrupted does. With ten aside, each can be reached at 1280×800, 390×800 and 844×390.

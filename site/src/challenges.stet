@@ -11,7 +11,7 @@ pub table Challenge | title: Str         | allowed: Size | solution: Str {
   mood              | "A Change of Mood" | 6             | "D4:3 F4:2 A4:2 B4:2 D4:5"
   ghost             | "The Ghost"        | 2             | "B♭4:4 A4:4"
   heir              | "The Absent Heir"  | 6             | "E4:3 B4:3 D5:3 A♭4:3"
-  exile             | "The Exile"        | 10            | "C♯4:4 B4:4 B♭4:4 F4:4 C♯4:4 B♭4:4 F4:4 B4:4"
+  exile             | "The Exile"        | 10            | "C♯4:4 B♭4:4 F4:4 B4:4 C♯4:4 B♭4:4 F4:4 B4:4"
 }
 
 // It has only C, E and G, which leaves the other nine notes unplayed.
@@ -84,6 +84,6 @@ pub fn Puzzle.hint(self) -> Text {
     :ghost =>
       "The opening has already played the fifth of {@named(5)}. Give it a fourth and a third."
     :heir => "Play the seventh chord on {@named(4)}, and end on the note just below {@named(9)}."
-    :exile => "Go twice through its fifth, third, fourth and leading note, and favor none of them."
+    :exile => "Go twice through its fifth, third, leading note and fourth, for about a second each."
   }
 }
