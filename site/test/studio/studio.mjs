@@ -6,6 +6,7 @@ import { readFile } from "node:fs/promises"
 import { createServer } from "node:http"
 import { tmpdir } from "node:os"
 import { extname, join } from "node:path"
+import { Picture } from "./picture.mjs"
 
 const contentTypes = { ".html": "text/html", ".js": "text/javascript", ".css": "text/css" }
 const inPage = readFileSync(new URL("in_page.js", import.meta.url), "utf8")
@@ -158,6 +159,32 @@ class Page {
   async touch(type, label) {
     const touchPoints = type === "touchEnd" ? [] : [await this.#pointOn(label)]
     await this.#send("Input.dispatchTouchEvent", { type, touchPoints })
+  }
+
+  resize = (width, height) =>
+    this.#send("Emulation.setDeviceMetricsOverride", { width, height, deviceScaleFactor: 1, mobile: false })
+
+  // `theme` is "dark" or "light" for forced colors, or else "usual". Nothing moves in any of them.
+  setTheme = theme =>
+    this.#send("Emulation.setEmulatedMedia", {
+      features: [
+        { name: "forced-colors", value: theme === "usual" ? "none" : "active" },
+        { name: "prefers-color-scheme", value: theme === "light" ? "light" : "dark" },
+        { name: "prefers-reduced-motion", value: "reduce" },
+      ],
+    })
+
+  // Where each match is, in the window.
+  boxes = selector =>
+    this.run(
+      selector => [...document.querySelectorAll(selector)].map(part => part.getBoundingClientRect().toJSON()),
+      selector,
+    )
+
+  async picture() {
+    await this.run(() => document.getAnimations().forEach(fade => fade.finish()))
+    const { data } = await this.#send("Page.captureScreenshot", { optimizeForSpeed: true })
+    return new Picture(Buffer.from(data, "base64"))
   }
 
   #key(type, key) {

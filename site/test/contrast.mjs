@@ -1,0 +1,132 @@
+#!/usr/bin/env node
+// Looks at the built page with forced colors on, as in a high-contrast theme.
+import assert from "node:assert/strict"
+import { after, test } from "node:test"
+import { contrast } from "./studio/picture.mjs"
+import { openStudio } from "./studio/studio.mjs"
+
+const studio = await openStudio(process.env.SITE)
+after(() => studio.close())
+
+const themes = ["dark", "light"]
+const area = box => box.width * box.height
+
+const afterTheOpening = (theme, steps) =>
+  studio.visit(async page => {
+    await page.resize(1280, 1000)
+    await page.setTheme(theme)
+    await page.play("a:2 d g d a:4")
+    await page.wait(3)
+    await steps(page)
+  })
+
+async function pictureWithout(page, selector) {
+  await page.run(selector => {
+    document.adoptedStyleSheets = [new CSSStyleSheet()]
+    document.adoptedStyleSheets[0].replaceSync(`${selector} { visibility: hidden }`)
+  }, selector)
+
+  const picture = await page.picture()
+  await page.run(() => void (document.adoptedStyleSheets = []))
+  return picture
+}
+
+// For each match, how many pixels plainly change when it's hidden, or when its `part` is.
+async function ink(page, selector, part = "") {
+  const [shown, hidden] = [await page.picture(), await pictureWithout(page, selector + part)]
+  return (await page.boxes(selector)).map(box => shown.changes(hidden, box))
+}
+
+async function assertSolid(page, selector, count) {
+  const [boxes, pixels] = [await page.boxes(selector), await ink(page, selector)]
+  assert.equal(boxes.length, count)
+  boxes.forEach((box, at) => assert.ok(pixels[at] >= area(box) / 2, `${selector} ${at} has ${pixels[at]}`))
+}
+
+async function assertCrowned(page, selector, count) {
+  const pixels = await ink(page, selector, "::before")
+  assert.equal(pixels.filter(size => size >= 50).length, count, `${selector} has crowns of ${pixels}`)
+}
+
+// The middle of a number's disc holds nothing but the digit and what's behind it.
+async function assertNumbersCanBeRead(page) {
+  const [picture, discs] = [await page.picture(), await page.boxes(".step")]
+  assert.equal(discs.length, 10)
+  for (const { left, top, right, bottom } of discs) {
+    const pixels = picture.within({ left: left + 5, top: top + 5, right: right - 5, bottom: bottom - 5 })
+    assert.ok(contrast(Math.min(...pixels), Math.max(...pixels)) >= 4.5)
+  }
+}
+
+// The keys of which a tenth has plainly changed. A white one is judged below the black ones.
+async function litKeys(page, allUp) {
+  const [picture, keys, names] = [await page.picture(), await page.boxes(".key"), await page.texts(".key b")]
+  return names.filter((name, at) => {
+    const face = { ...keys[at], top: name.length === 1 ? keys[1].bottom : keys[at].top }
+    return picture.changes(allUp, face) > picture.within(face).length / 10
+  })
+}
+
+for (const theme of themes) {
+  test(`in a ${theme} theme, the keys show their color, their crown, their number and being held`, () =>
+    afterTheOpening(theme, async page => {
+      const allUp = await page.picture()
+      const faces = async selector =>
+        (await page.boxes(selector)).map(key => allUp.at(key.left + key.width * 0.45, key.top + 10))
+      const [blacks, whites] = [await faces(".key.black"), await faces(".key:not(.black)")]
+      assert.ok(Math.max(...blacks) < 0.05 && Math.min(...whites) > 0.8, `${blacks} and ${whites}`)
+
+      for (const [letter, name] of [["h", "A"], ["t", "F♯"], ["a", "C"]]) {
+        await page.keyDown(letter)
+        await page.wait(letter === "h" ? 1 : 0.1)
+        assert.deepEqual(await litKeys(page, allUp), [name])
+        await assertCrowned(page, ".key.home", 2)
+        await assertNumbersCanBeRead(page)
+        await page.keyUp(letter)
+      }
+    }))
+
+  test(`in a ${theme} theme, the race and the recent notes show their bars, and the scale its keys`, () =>
+    afterTheOpening(theme, async page => {
+      const allUp = await page.picture()
+      await page.keyDown("h")
+      await page.wait(1)
+      await assertSolid(page, ".race .bar", 12)
+      await assertCrowned(page, ".race .ruler .bar", 1)
+      await assertSolid(page, ".weight", 6)
+
+      await page.keyUp("h")
+      await page.wait(3)
+      await page.click("Hear the scale")
+      await page.wait(0.2)
+      for (const name of "CDEFGABC") {
+        assert.deepEqual(await litKeys(page, allUp), [name])
+        await page.wait(0.4)
+      }
+    }))
+
+  test(`in a ${theme} theme, Lead and Held fill up, and the line marks who ruled`, () =>
+    afterTheOpening(theme, async page => {
+      const empty = await page.picture()
+      await page.play("h:6")
+      await page.wait(0.5)
+      const filling = await page.picture()
+      const shares = await page.run(() => [...document.querySelectorAll("progress")].map(bar => bar.position))
+      assert.ok(shares[0] === 1 && 0.3 < shares[1] && shares[1] < 0.9, `${shares}`)
+      for (const [at, bar] of (await page.boxes("progress")).entries()) {
+        const isFilled = across => {
+          const point = [bar.left + bar.width * across, bar.top + bar.height / 2]
+          return contrast(empty.at(...point), filling.at(...point)) >= 3
+        }
+
+        assert.deepEqual([0.1, 0.95].map(isFilled), [true, shares[at] === 1])
+      }
+
+      await page.wait(3)
+      const now = await page.picture()
+      await page.run(() => document.querySelector(".own button").click())
+      const past = await page.picture()
+      const marked = (await page.boxes(".own .ruler")).map(ruler => past.changes(now, ruler) > area(ruler) / 2)
+      assert.deepEqual(marked, [true, false])
+    }))
+}
