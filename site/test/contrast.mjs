@@ -130,3 +130,89 @@ for (const theme of themes) {
       assert.deepEqual(marked, [true, false])
     }))
 }
+
+// This runs in the page. It gives the box of every text, of every shape that holds nothing, and of
+// everything that wears a crown, in an order that no theme changes.
+function findParts() {
+  const parts = []
+  for (const element of document.querySelectorAll(".page *")) {
+    // A control that's disabled is meant to be faint.
+    if (element.closest(":disabled")) continue
+
+    const name = `${element.closest("[class]").getAttribute("class")} ${element.localName}`
+    const add = (kind, { left, top, right, bottom }, more = 0) =>
+      parts.push({ kind, name: `${kind} in ${name}`, box: { left, top: top - more, right, bottom } })
+
+    if (element.matches(":empty")) add("shape", element.getBoundingClientRect())
+    if (getComputedStyle(element, "::before").clipPath !== "none") add("crown", element.getBoundingClientRect(), 8)
+    for (const text of [...element.childNodes].filter(node => node instanceof Text)) {
+      const range = new Range()
+      range.selectNode(text)
+      add("text", range.getBoundingClientRect())
+    }
+  }
+
+  return parts
+}
+
+async function plainParts(page, theme) {
+  await page.setTheme(theme)
+  const shown = await page.picture()
+  const without = {
+    shape: await pictureWithout(page, ".page :empty"),
+    crown: await pictureWithout(page, "::before"),
+  }
+
+  return (await page.run(findParts)).map(({ kind, name, box }) => {
+    if (kind !== "text") return { name, isPlain: shown.changes(without[kind], box) >= 10 }
+    const pixels = shown.within(box).sort((a, b) => a - b)
+    return { name, isPlain: contrast(pixels[0], pixels.at(-1)) >= 3 }
+  })
+}
+
+const scenes = {
+  "a challenger is leading": async page => {
+    await page.play("t h:6")
+    await page.keyDown("u")
+    await page.keyDown("h")
+    await page.wait(0.5)
+  },
+  "a coronation is looked back at": async page => {
+    await page.play("h:6")
+    await page.wait(3)
+    await page.run(() => document.querySelector(".own button").click())
+  },
+  "the scale is playing": page => page.click("Hear the scale"),
+  "a tune is playing, with two performances aside": async page => {
+    await page.click("Start over")
+    await page.play("s")
+    await page.run(() => document.querySelector(".tunes button").click())
+    await page.wait(3)
+  },
+  "a challenge has been won, and the next is under way": async page => {
+    await page.click("Challenges")
+    await page.play("h:3 d:2 h:5")
+    await page.wait(3)
+    await page.click("Next")
+    await page.play("g")
+  },
+}
+
+for (const [scene, steps] of Object.entries(scenes)) {
+  test(`all that's plain in the usual colors is plain in forced ones, while ${scene}`, () =>
+    afterTheOpening("usual", async page => {
+      await steps(page)
+      await page.wait(0.1)
+      const usual = await plainParts(page, "usual")
+      assert.ok(usual.filter(part => part.isPlain).length > 100)
+
+      const lost = new Set()
+      for (const theme of themes) {
+        const forced = await plainParts(page, theme)
+        assert.equal(forced.length, usual.length)
+        forced.forEach((part, at) => usual[at].isPlain && !part.isPlain && lost.add(`${theme}: ${part.name}`))
+      }
+
+      assert.deepEqual([...lost], [])
+    }))
+}
