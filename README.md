@@ -53,6 +53,8 @@ A tune or Start over sets the old performance aside, if you struck at least one 
 
 In a challenge, a note more than you're allowed loses, and the opening's notes count as played. A win that the page demonstrates isn't yours. Leaving the page in any way, as for another tab, window or address, lets go of every key at that moment, until it's pressed again. So does starting anything new. A hidden tab is silent, and its clock stops. If the computer stalls, that counts for a quarter of a second at most. Each of the twelve notes has one name, so G♯ is always written A♭.
 
+**In a high-contrast theme,** the bars, the weights and the line's mark take the theme's colors. The keys are black and white in a dark theme and a light one, and one that's lit has the theme's highlight, with a ring round it. The throne room keeps its own colors.
+
 ## Limits
 
 - A reload keeps only your wins. Every performance is lost.
@@ -96,6 +98,7 @@ These are only tested:
 - That the throne and the controls for looking back are in view together at 1280×800 and 390×800, and that a phone held either way shows the supporters and the volume.
 - That a replay is given the transposed recording, and plays all of it, however the playing was interrupted.
 - All that the views draw, including that the headline and the drone go by the named mode and the table by the best one, that the settings keep their places, that the table of votes keeps within 0.4 seconds of the race, that every recent note can be scrolled to, and the saved wins.
+- High contrast. `site/test/contrast.mjs` looks at the built page's pixels under Chromium's two emulated themes, for the keys, crowns, numbers, bars, weights and the line's mark. In five scenes, with the votes hidden, whatever has a contrast of 3 in the usual colors has it there too, unless it's disabled. No real system theme was tried.
 - The sound. `site/test/sound.mjs` plays the built page in Chromium and measures its output: each key's pitch and fading, the drone's chord with nothing left of the last ruler's, the bell, the scale, the volume, each way of silencing it, and that all the keys at once don't clip. It renders to a buffer, so no test has a real sound card, or judges the tone.
 
 These are checked as the page runs: that no key is down when a replay waits for the court to settle, which is then proved to end, or when a performance is set aside, brought back or cut, that a moment that's asked for is in the performance, and some indexes and sums outside the court, which `stet check -v` lists.

@@ -156,3 +156,8 @@ main { display: grid; grid-template-columns: minmax(0, 1fr) 24.5rem; gap: 1rem; 
   .proclamation { display: flex; gap: 0.75rem; align-items: baseline; justify-content: center; }
   html { scroll-padding-bottom: 6.5rem; }
 }
+
+@media (forced-colors: active) {
+  .tile[aria-pressed="true"] { border-color: CanvasText; background: Highlight; }
+  .tile :is(svg, small) { color: inherit; }
+}

@@ -16,3 +16,7 @@
 @media (max-width: 60rem) and (max-height: 30rem) {
   .hear-scale { top: auto; margin-top: 0.25rem; }
 }
+
+@media (forced-colors: active) {
+  .hear-scale:enabled :global(svg) { color: inherit; }
+}

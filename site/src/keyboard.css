@@ -105,3 +105,21 @@
   .black .step { position: absolute; top: 0.15rem; }
   .key.black.home::before { height: 0.6rem; margin-bottom: 0; }
 }
+
+/* A piano is black and white in any theme. The theme's highlight may be close to either, so a held
+   key also has a ring of the opposite color. */
+@media (forced-colors: active) {
+  .key { forced-color-adjust: none; border-color: #000; background: #fff; box-shadow: none; color: #000; }
+  .key.black { background: #000; box-shadow: none; color: #fff; }
+
+  .key.down {
+    background: linear-gradient(Highlight, Highlight) Canvas;
+    box-shadow: inset 0 0 0 1px Highlight, inset 0 0 0 4px HighlightText;
+    color: HighlightText;
+  }
+
+  .key:focus-visible { outline: 3px dashed; outline-offset: -5px; }
+  .key small { opacity: 1; }
+  .key.home::before { background: #8a5a00; }
+  .key.home:is(.black, .down)::before { background: currentColor; }
+}

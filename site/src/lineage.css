@@ -52,3 +52,8 @@ li:not(:last-child) > div::after { content: "›"; color: var(--faint); }
 
 .replay { display: grid; grid-template-columns: minmax(0, 1fr) 13rem; gap: 0.75rem; align-items: center; }
 .replay input { width: 100%; min-width: 0; }
+
+@media (forced-colors: active) {
+  .own [aria-current="true"] .ruler { border-color: CanvasText; background: Highlight; color: HighlightText; }
+  .own [aria-current="true"] .ruler::before { background: CanvasText; }
+}

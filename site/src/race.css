@@ -42,3 +42,15 @@ li small { font-size: 0.66rem; font-variant-numeric: tabular-nums; }
 .requirements label > span { display: flex; justify-content: space-between; }
 .figure { color: var(--faint); font-weight: 400; font-variant-numeric: tabular-nums; }
 progress { width: 100%; }
+
+@media (forced-colors: active) {
+  .bar { background: CanvasText; }
+  :is(.ruler, .challenger) .bar { background: Highlight; }
+  .challenger .bar { outline: 2px solid CanvasText; }
+  .ruler .bar::before { background: HighlightText; }
+
+  progress { height: 0.6rem; border: 1px solid CanvasText; background: Canvas; }
+  progress::-webkit-progress-bar { height: 100%; }
+  progress::-webkit-progress-value { height: 100%; border-radius: 0; background: Highlight; }
+  progress::-moz-progress-bar { background: Highlight; }
+}

@@ -28,3 +28,7 @@ small { height: 0.8rem; color: var(--gold); font-size: 0.64rem; }
 @media (max-width: 60rem) {
   .recent { height: 4rem; border-bottom: 1px solid var(--line); border-radius: 0 0 14px 14px; }
 }
+
+@media (forced-colors: active) {
+  .weight { background: CanvasText; }
+}

@@ -50,3 +50,8 @@ svg { display: block; width: 100%; height: auto; max-height: max(15rem, 100dvh -
 @keyframes hover {
   to { transform: translateY(-7px); }
 }
+
+/* A picture keeps its colors in any theme, so it keeps the wall behind them too. */
+@media (forced-colors: active) {
+  svg { forced-color-adjust: none; background: var(--wall); }
+}

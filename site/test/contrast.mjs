@@ -13,7 +13,9 @@ const area = box => box.width * box.height
 
 const afterTheOpening = (theme, steps) =>
   studio.visit(async page => {
-    await page.resize(1280, 1000)
+    // Rendering the sound would only slow the waits.
+    await page.run(() => delete window.AudioContext)
+    await page.resize(1280, 1400)
     await page.setTheme(theme)
     await page.play("a:2 d g d a:4")
     await page.wait(3)
@@ -88,7 +90,6 @@ for (const theme of themes) {
 
   test(`in a ${theme} theme, the race and the recent notes show their bars, and the scale its keys`, () =>
     afterTheOpening(theme, async page => {
-      const allUp = await page.picture()
       await page.keyDown("h")
       await page.wait(1)
       await assertSolid(page, ".race .bar", 12)
@@ -97,9 +98,11 @@ for (const theme of themes) {
 
       await page.keyUp("h")
       await page.wait(3)
+      assert.equal(await page.headline(), "A minor rules")
+      const allUp = await page.picture()
       await page.click("Hear the scale")
       await page.wait(0.2)
-      for (const name of "CDEFGABC") {
+      for (const name of "ABCDEFGA") {
         assert.deepEqual(await litKeys(page, allUp), [name])
         await page.wait(0.4)
       }
