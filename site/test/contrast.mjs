@@ -15,7 +15,7 @@ const afterTheOpening = (theme, steps) =>
   studio.visit(async page => {
     // Rendering the sound would only slow the waits.
     await page.run(() => delete window.AudioContext)
-    await page.resize(1280, 1400)
+    await page.resize(1280, 800)
     await page.setTheme(theme)
     await page.play("a:2 d g d a:4")
     await page.wait(3)
@@ -204,6 +204,8 @@ const scenes = {
 for (const [scene, steps] of Object.entries(scenes)) {
   test(`all that's plain in the usual colors is plain in forced ones, while ${scene}`, () =>
     afterTheOpening("usual", async page => {
+      // The whole page fits in this.
+      await page.resize(1280, 1400)
       await steps(page)
       await page.wait(0.1)
       const usual = await plainParts(page, "usual")
