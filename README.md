@@ -13,13 +13,9 @@ It's written in Stet, whose pages are experimental. It has been tried only in Ch
 
     stet run --watch       # serves it at http://127.0.0.1:8080
     stet test              # runs the tests, some of them in Chromium
-    stet test --scripts    # also listens to it and times it, with node and `chromium` on the PATH
+    stet test --scripts    # also listens to it, looks at it and times it, with node and `chromium` on the PATH
     stet prove             # proves the claims
     stet release           # writes the site to site/dist
-
-## An open question
-
-What is the scale of a ruler that has no mode yet, as in "C rules"? Any of the six would sound a third that nobody played, against rule 5. So it has only the two steps that they all share, 1 and 5, as its drone does. "Hear the scale" plays those and the octave.
 
 ## The rules
 
@@ -39,7 +35,7 @@ The points come from the last 24 notes. A note starts as if it had lasted a tent
 
 The headline, the words under it, the drone's third, the scale and a challenge that asks for a mode all go by the ruler's named mode. A new mode needs no margin. Its wait runs in silence too, and a replay or a challenge's verdict sees it through. There's no wait at a coronation, while no mode is named, or when the named mode's third has fallen below 1%: the ruler then takes its best mode at once, or none if it has neither third. The wait changes no points, so the table of votes names the best mode, whose votes it shows, even while the headline has another. It names none for a candidate that has neither third.
 
-**The ruler's scale** is numbered on the keys in every octave, from 1 for the ruler to 7. The numbers follow the ruler on show, in Free play, a replay, a past moment or a challenge, and an empty throne has none. Minor is the natural minor, though its leading note also votes for it.
+**The ruler's scale** is numbered on the keys in every octave, from 1 for the ruler to 7. The numbers follow the ruler on show, in Free play, a replay, a past moment or a challenge, and an empty throne has none. Minor is the natural minor, though its leading note also votes for it. A ruler with no mode, as in "C rules", has only steps 1 and 5, also when its third has faded below 1%. "Hear the scale" then plays those and the octave.
 
 **"Hear the scale"** plays it upwards, from the ruler's lowest key to the octave above, over the drone if that's switched on. Each note lasts 0.4 seconds, and lights its key as in a replay. The court's time passes as in any silence, and a held past moment stays on show. The button is disabled while the throne is empty, a key is held, or the page is playing anything else. A second click stops the scale. So does striking a key, which then plays as usual, or choosing another moment, starting anything new, or any change in the numbers. In a hidden tab it waits, as a tune does.
 
@@ -51,7 +47,7 @@ A tune or Start over sets the old performance aside, if you struck at least one 
 
 **"Listen from here"** sounds the keys that were down and plays on, with the evidence, drone, bell and slider following. "Pause" or another moment stops it, and it ends still looking back, at the last note. **"Play on from here"** cuts the performance at the moment on show, lets go of its keys, and makes that now. The uncut one is set aside by the usual rule, and the cut one is yours only if you struck a note that's still in it, or once you strike another. Neither button works at the last note's moment.
 
-In a challenge, a note more than you're allowed loses, and the opening's notes count as played. A win that the page demonstrates isn't yours. Leaving the page in any way, as for another tab, window or address, lets go of every key at that moment, until it's pressed again. So does starting anything new. A hidden tab is silent, and its clock stops. If the computer stalls, that counts for a quarter of a second at most. Each of the twelve notes has one name, so G♯ is always written A♭.
+In a challenge, a note more than you're allowed loses, and the opening's notes count as played. A win that the page demonstrates isn't yours. Leaving the page in any way, as for another tab, window or address, lets go of every key at that moment, until it's pressed again. So does starting anything new. A hidden tab is silent, and its clock stops. If the computer stalls, that counts for a quarter of a second at most.
 
 **In a high-contrast theme,** the bars, the weights and the line's mark take the theme's colors. The keys are black and white in a dark theme and a light one, and one that's lit has the theme's highlight, with a ring round it. The throne room keeps its own colors.
 
@@ -60,6 +56,7 @@ In a challenge, a note more than you're allowed loses, and the opening's notes c
 - A reload keeps only your wins. Every performance is lost.
 - Ten performances can be aside at once.
 - A replay shortens long rests, and so does listening from a past moment. A silence is recorded only until its phrase has ended and no challenger or mode is waiting, so a long rest may come back as 0.75 seconds. The rulers and their modes are the same either way.
+- Each of the twelve notes has one spelling, so G♯ is always written A♭.
 
 ## What's proved, and what's tested
 

@@ -47,6 +47,14 @@ test "a ruler with no mode has only steps 1 and 5, until its third is played" {
   expect headline(tab) == "C major rules" and numbered_keys(tab) == c_major
 }
 
+test "a ruler whose third has faded below 1% has only steps 1 and 5 again" {
+  tab = open_page()
+  play_the_opening(tab)
+  play(tab, "g:4 a:4 ".repeat(9))
+  expect tab.texts(css(".recent b")).has("E")
+  expect headline(tab) == "C rules" and numbered_keys(tab) == "C1 G5 C1"
+}
+
 test "the numbers follow a past moment" {
   tab = open_page()
   play_the_passage(tab)
