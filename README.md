@@ -98,7 +98,7 @@ These are only tested:
 - High contrast. `site/test/contrast.mjs` looks at the built page's pixels under Chromium's two emulated themes, for the keys, crowns, numbers, bars, weights and the line's mark. In five scenes, with the votes hidden, whatever has a contrast of 3 in the usual colors has it there too, unless it's disabled. No real system theme was tried.
 - The sound. `site/test/sound.mjs` plays the built page in Chromium and measures its output: each key's pitch and fading, the drone's chord with nothing left of the last ruler's, the bell, the scale, the volume, each way of silencing it, and that all the keys at once don't clip. It renders to a buffer, so no test has a real sound card, or judges the tone.
 
-These are checked as the page runs: that no key is down when a replay waits for the court to settle, which is then proved to end, or when a performance is set aside, brought back or cut, that a moment that's asked for is in the performance, and some indexes and sums outside the court, which `stet check -v` lists.
+These are checked as the page runs: that no key is down when a replay waits for the court to settle, which is then proved to end, or when a performance is set aside, brought back or cut, that a moment that's asked for is in the performance, that a performance that's chosen is among those aside, and some indexes and sums outside the court, which `stet check -v` lists.
 
 ## The code
 
