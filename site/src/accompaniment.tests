@@ -1,5 +1,5 @@
 import test_tabs { wait }
-import ./playing { Ear, drone, headline, open_page, play, settle }
+import ./playing { Ear, drone, open_page, play, pressed, released, rung, settle }
 
 with test_tabs, Speaker = Ear {}
 
@@ -12,7 +12,7 @@ test "the drone changes allegiance at a coronation, and not before" {
   expect drone()[0] == 48
   settle()
   expect drone() == [45, 52, 57, 60]
-  expect Speaker.ring.calls.map(call => call.args.pitch) == [72, 81]
+  expect rung() == [72, 81]
 }
 
 test "the drone never contradicts the only third that was played" {
@@ -33,8 +33,8 @@ test "each key sounds and stops once" {
   tab.key_repeat("w")
   tab.click("Start over")
   tab.key_up("w")
-  expect Speaker.press.calls.map(call => call.args.pitch) == [60, 76, 61]
-  expect Speaker.release.calls.map(call => call.args.pitch) == [60, 76, 61]
+  expect pressed() == [60, 76, 61]
+  expect released() == [60, 76, 61]
 }
 
 test "the drone stops for its switch or an empty throne" {

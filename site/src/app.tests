@@ -1,6 +1,6 @@
 import test_tabs { BrowserTab, css, wait }
 import ./speaker { Speaker }
-import ./playing { Ear, headline, open_page, play, settle }
+import ./playing { Ear, headline, open_page, play, settle, use_few_frames }
 
 with test_tabs, Speaker = Ear {}
 
@@ -56,7 +56,7 @@ test "on a phone nothing spills over, and the keyboard stays in reach" {
 test "no screen keeps a fact in a title, which only a mouse can read" {
   set_time_limit(120s)
   tab = open_page()
-  tab.set_frame_rate(4)
+  use_few_frames(tab)
   play(tab, "a d g a")
   settle()
   for button in ["Show the votes", "Replay 3 semitones higher", "Challenges", "Show me"] {

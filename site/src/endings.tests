@@ -1,14 +1,14 @@
 import test_tabs { css, wait }
 import ./playing {
-  Ear, click_ruler, go_to_note, going_on, headline, is_every_key_released, keys_down,
-  line_of_rulers, looking_back, open_page, play, play_the_passage, pressed, ruler_points, settle,
+  Ear, bring_back, click_ruler, expect_to_go_on_alike, go_to_note, headline, is_every_key_released,
+  keys_down, line_of_rulers, looking_back, open_page, opening, play, play_the_passage, pressed,
+  recent, replayed_rulers, ruler_points, rulers, settle,
 }
 import ./speaker { Speaker }
 
 with test_tabs, Speaker = Ear {}
 
 const play_on = "Play on from here"
-const bring_back = "Bring back my performance"
 
 test "another ending replaces the first, in a replay too, and the first can be brought back" {
   tab = open_page()
@@ -23,7 +23,7 @@ test "another ending replaces the first, in a replay too, and the first can be b
   tab.click("Replay 3 semitones higher")
   wait(10s)
   expect pressed()[17..] == [63, 67, 70, 67, 63, 72, 75, 79, 72]
-  expect tab.texts(css(".echoed b")) == ["E♭ major", "C minor"]
+  expect replayed_rulers(tab) == ["E♭ major", "C minor"]
 
   tab.click(bring_back)
   expect headline(tab) == "G major rules" and ruler_points(tab) == "684"
@@ -42,7 +42,7 @@ test "time goes on from the cut, so its note ends the phrase" {
   settle()
   expect tab.texts(css(".recent li")).last() == "B last" and looking_back(tab) == ""
   expect headline(tab) == "C major rules" and ruler_points(tab) == "534"
-  expect tab.texts(css(".own b")) == ["C major"]
+  expect rulers(tab) == ["C major"]
 }
 
 test "a tune that's cut at a coronation lets go of its key, and isn't set aside" {
@@ -54,7 +54,7 @@ test "a tune that's cut at a coronation lets go of its key, and isn't set aside"
   settle()
   expect keys_down(tab).is_empty() and is_every_key_released()
   expect headline(tab) == "G major rules" and ruler_points(tab) == "648"
-  expect tab.texts(css(".own b")) == ["C major", "G major"] and not tab.is_visible(bring_back)
+  expect rulers(tab) == ["C major", "G major"] and not tab.is_visible(bring_back)
 }
 
 test "a cut performance is one's own only with a note of one's own in it" {
@@ -71,7 +71,7 @@ test "a cut performance is one's own only with a note of one's own in it" {
   play(tab, then)
   for button in ["Start over", bring_back] { tab.click(button) }
 
-  expect tab.texts(css(".recent b")).join(" ") == kept
+  expect recent(tab).join(" ") == kept
 }
 
 test "playing on while listening cuts at the moment reached" {
@@ -82,7 +82,7 @@ test "playing on while listening cuts at the moment reached" {
   wait(500ms)
   tab.click(play_on)
   settle()
-  expect tab.texts(css(".recent b")) == ["C", "E"] and is_every_key_released()
+  expect recent(tab) == ["C", "E"] and is_every_key_released()
 }
 
 test "there's no going on from the last note's moment, but there is from a coronation before it" {
@@ -100,10 +100,8 @@ test "playing on goes as if the keys had been let go then, and the rest never pl
 
   // A key is down at the cut, in the middle of a challenger's bid or of a mode's wait.
   (typed, held, time) = each(("h:4", "d", 250ms), ("a:2", "e", 750ms))
-  var outcomes = List<List<(List<Text>, List<Int>)>>()
-  for is_cut in [false, true] {
-    tab = open_page()
-    play(tab, "a:2 d g d a:4 | {typed}")
+  expect_to_go_on_alike([false, true], (tab, is_cut) => {
+    play(tab, "{opening} | {typed}")
     tab.key_down(held)
     wait(time)
     if is_cut {
@@ -113,9 +111,5 @@ test "playing on goes as if the keys had been let go then, and the rest never pl
     }
 
     tab.key_up(held)
-    outcomes.push(going_on(tab))
-    tab.close()
-  }
-
-  expect outcomes[1] == outcomes[0]
+  })
 }

@@ -1,5 +1,5 @@
-import test_tabs { css, wait }
-import ./playing { Ear, headline, keys_down, open_page, play, settle }
+import test_tabs { wait }
+import ./playing { Ear, headline, keys_down, open_page, play, pressed, recent, released, settle }
 import ./speaker { Speaker }
 
 with test_tabs, Speaker = Ear {}
@@ -11,7 +11,7 @@ test "a tune plays itself on the keys, and crowns its home note" {
   wait(19s)
   expect headline(tab) == "F major rules" and keys_down(tab).is_empty()
   expect tab.attribute("Happy Birthday", "aria-pressed") == "false"
-  expect Speaker.press.calls.size == 25 and Speaker.release.calls.size == 25
+  expect pressed().size == 25 and released().size == 25
 }
 
 test "a tune stops for a second click, for another tune, or for a key" {
@@ -25,5 +25,5 @@ test "a tune stops for a second click, for another tune, or for a key" {
   wait(100ms)
   play(tab, "h")
   settle()
-  expect tab.texts(css(".recent b")) == ["D", "A"] and keys_down(tab).is_empty()
+  expect recent(tab) == ["D", "A"] and keys_down(tab).is_empty()
 }

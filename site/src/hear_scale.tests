@@ -1,8 +1,8 @@
 import test_tabs { BrowserTab, becomes_true, css, wait }
 import ./playing {
-  Ear, drone, evidence, go_to_note, headline, is_every_key_released, keys_down, line_of_rulers,
-  looking_back, numbered_keys, open_page, play, play_the_opening, play_the_passage, points, pressed,
-  settle,
+  Ear, bring_back, drone, evidence, go_to_note, headline, is_every_key_released, keys_down,
+  line_of_rulers, looking_back, numbered_keys, open_page, opening, play, play_the_opening,
+  play_the_passage, points, pressed, released, settle, use_few_frames,
 }
 import ./speaker { Speaker }
 
@@ -47,9 +47,9 @@ test "each note lasts 0.4 seconds" {
   tab.click(button)
   for count in 1..=8 {
     wait(375ms)
-    expect pressed()[5..] == c_major[..count] and Speaker.release.calls.size == 4 + count
+    expect pressed()[5..] == c_major[..count] and released().size == 4 + count
     wait(25ms)
-    expect Speaker.release.calls.size == 5 + count
+    expect released().size == 5 + count
   }
 
   expect not is_playing(tab)
@@ -107,7 +107,7 @@ test "a key stops the scale, and plays as usual" {
 
 test "a coronation stops the scale" {
   tab = open_page()
-  play(tab, "a:2 d g d a:4 | s:2 t h l:2 j:2 g:4 t g")
+  play(tab, "{opening} | s:2 t h l:2 j:2 g:4 t g")
   tab.click(button)
   while headline(tab) != "G major rules" {
     expect is_playing(tab)
@@ -135,7 +135,7 @@ test "the scale uses no note of a challenge" {
 
 test "a change of mode stops the scale" {
   tab = open_page()
-  play(tab, "a:2 d g d a:4 | s:2 t")
+  play(tab, "{opening} | s:2 t")
   expect headline(tab) == "C major rules"
   tab.click(button)
   settle()
@@ -164,7 +164,7 @@ test "whatever stops the scale leaves nothing of it sounding" {
     ("now", button, []),
     ("now", "Previous note", []),
     ("now", "Start over", []),
-    ("now", "Bring back my performance", []),
+    ("now", bring_back, []),
     ("now", "Replay 3 semitones higher", [63]),
     ("now", "Greensleeves", [64]),
     ("now", "Challenges", [60]),
@@ -181,10 +181,10 @@ test "whatever stops the scale leaves nothing of it sounding" {
 
   // Wherever it can, C major goes on ruling, so that it isn't the numbers that stop the scale.
   tab = open_page()
-  tab.set_frame_rate(4)
+  use_few_frames(tab)
   play_the_opening(tab)
   tab.click("Start over")
-  play(tab, "a:2 d g d a:4 a g a")
+  play(tab, "{opening} a g a")
   settle()
   if place == "past" { go_to_note(tab, 6) }
   if place == "challenge" { tab.click("Challenges") }
@@ -196,10 +196,10 @@ test "whatever stops the scale leaves nothing of it sounding" {
   wait(6s)
   tab.click(button)
   wait(500ms)
-  (presses, releases) = (pressed().size, Speaker.release.calls.size)
+  (presses, releases) = (pressed().size, released().size)
   expect pressed().last() == 62 and releases == presses - 1
   tab.click(stop)
-  expect not is_playing(tab) and Speaker.release.calls[releases].args.pitch == 62
+  expect not is_playing(tab) and released()[releases] == 62
   expect pressed()[presses..] == next_pitches
   if next_pitches.is_empty() {
     settle()
@@ -214,7 +214,7 @@ test "the very key that the scale is sounding can be struck, and stays down" {
   wait(500ms)
   tab.key_down("s")
   wait(1s)
-  expect pressed()[5..] == [60, 62, 62] and Speaker.release.calls.size == 7
+  expect pressed()[5..] == [60, 62, 62] and released().size == 7
   expect keys_down(tab) == ["D"] and tab.count(css(".recent li")) == 6
 }
 
@@ -247,7 +247,7 @@ fn wait_and_watch(tab: BrowserTab, quarters: Int) {
 
 // The evidence after each move, and then the keys of a replay, which show what was recorded.
 fn court_sees(tab: BrowserTab, moves: [Move], is_clicking: Bool) -> List<List<Text>> {
-  tab.set_frame_rate(4)
+  use_few_frames(tab)
   tab.click("Start over")
   play(tab, "a:5 d")
   var seen = List<List<Text>>()

@@ -1,6 +1,6 @@
 import test_tabs { BrowserTab, css, wait }
 import ./speaker { Speaker }
-import ./playing { Ear, keys_down, open_page, play }
+import ./playing { Ear, bring_back, keys_down, open_page, play, pressed, recent }
 
 with test_tabs, Speaker = Ear {}
 
@@ -72,7 +72,7 @@ test "a mouse that was down when the tab was left plays nothing by hovering" {
   tab.hide()
   tab.show()
   tab.point_at(css(board), white_key_x(tab, 4), 110.0)
-  expect tab.texts(css(".recent b")) == ["C"] and keys_down(tab).is_empty()
+  expect recent(tab) == ["C"] and keys_down(tab).is_empty()
 }
 
 test "a finger that's left on a key spends no note of the next attempt" {
@@ -122,7 +122,7 @@ test "after any interruption, only a new press strikes a key or stops the page's
     ("Free play", "Start over"),
     ("Free play", "Greensleeves"),
     ("Free play", "Replay 3 semitones higher"),
-    ("Free play", "Bring back my performance"),
+    ("Free play", bring_back),
     ("Free play", "Challenges"),
     ("Challenges", "Try again"),
     ("Challenges", "Show me"),
@@ -140,11 +140,11 @@ test "after any interruption, only a new press strikes a key or stops the page's
   expect keys_down(tab) == ["G"]
   tab.press_in(button, "enter")
 
-  (presses, playing) = (Speaker.press.calls.size, keys_down(tab))
+  (presses, playing) = (pressed().size, keys_down(tab))
   stir_and_let_go(tab, holder)
-  expect Speaker.press.calls.size == presses and keys_down(tab) == playing
+  expect pressed().size == presses and keys_down(tab) == playing
   hold(tab, holder)
-  expect Speaker.press.calls.size == presses + 1 and keys_down(tab) == ["G"]
+  expect pressed().size == presses + 1 and keys_down(tab) == ["G"]
 }
 
 test "a white key that has the focus doesn't cover the black key beside it" {

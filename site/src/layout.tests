@@ -1,6 +1,6 @@
 import test_tabs { BoundingBox, BrowserTab, css, wait }
 import ./playing {
-  Ear, click_ruler, go_to_note, headline, open_page, play, play_the_passage, settle,
+  Ear, click_ruler, go_to_note, headline, open_page, play, play_the_passage, settle, use_few_frames,
 }
 import ./speaker { Speaker }
 
@@ -31,7 +31,7 @@ test "the throne, the controls for looking back and a coronation's list are in v
   set_time_limit(120s)
   size = each((1280, 800), (390, 800))
   tab = open_at(size)
-  tab.set_frame_rate(4)
+  use_few_frames(tab)
   (keyboard, activities) =
     (tab.bounding_box(css(".keyboard")), tab.bounding_box(css(".activities")))
   play_the_passage(tab)
@@ -54,7 +54,7 @@ test "the throne, the controls for looking back and a coronation's list are in v
 test "on a phone held either way, the keyboard hides neither the supporters nor the volume" {
   set_time_limit(120s)
   tab = open_at((844, 390))
-  tab.set_frame_rate(4)
+  use_few_frames(tab)
   play(tab, "a:2 d g a:2")
   settle()
   for size in [(844, 390), (667, 375), (932, 430), (568, 320), (390, 800), (320, 568)] {
@@ -82,7 +82,7 @@ test "each number is whole on its own key, and hides no name, letter or crown" {
   set_time_limit(120s)
   (typed, title) = each(("u:4 s f y u:4", "B♭ Mixolydian"), ("s:4 f h j h f s:4", "D Dorian"))
   tab = open_at((1280, 800))
-  tab.set_frame_rate(4)
+  use_few_frames(tab)
   play(tab, typed)
   settle()
   expect headline(tab) == "{title} rules"
@@ -107,7 +107,7 @@ test "each number is whole on its own key, and hides no name, letter or crown" {
 test "the scale's button is in view with the throne and the keyboard, and covers nobody" {
   set_time_limit(120s)
   tab = open_at((1280, 800))
-  tab.set_frame_rate(4)
+  use_few_frames(tab)
   play_the_passage(tab)
   for place in ["Free play", "Previous note", "Challenges"] {
     tab.click(place)
@@ -130,7 +130,7 @@ test "with ten performances aside, each can be scrolled clear of the keyboard an
   set_time_limit(300s)
   size = each((1280, 800), (390, 800), (844, 390))
   tab = open_at(size)
-  tab.set_frame_rate(4)
+  use_few_frames(tab)
   for _ in 0..10 {
     play(tab, "u:4 s f y u:4")
     tab.click("Start over")
@@ -155,7 +155,7 @@ fn is_in_the_line(tab: BrowserTab, selector: Str) -> Bool {
 test "a long line keeps the marked ruler in view, without moving the page" {
   set_time_limit(120s)
   tab = open_at((320, 800))
-  tab.set_frame_rate(4)
+  use_few_frames(tab)
 
   // Going round the chords of C, E and A♭ crowns more rulers than the line has room for.
   play(tab, "d g a:6 a:6 y j d:6 d:6 a e y:6 y:6 ".repeat(4))

@@ -1,6 +1,6 @@
 import test_tabs { BrowserTab, css, wait }
 import ./notes
-import ./playing { Ear, headline, open_page, play, ruler_points, settle }
+import ./playing { Ear, headline, open_page, opening, play, ruler_points, settle }
 import ./speaker { Speaker }
 
 with test_tabs, Speaker = Ear {}
@@ -26,7 +26,7 @@ test "the votes for the ruler and its nearest rival add up to their points" {
 test "the table names the mode whose votes it shows, while the headline still has another" {
   set_time_limit(120s)
   tab = open_page()
-  play(tab, "a:2 d g d a:4 | a:2 e")
+  play(tab, "{opening} | a:2 e")
   tab.click("Show the votes")
 
   // Minor has been the best for 0.45 seconds.

@@ -1,12 +1,11 @@
-import test_tabs { BrowserTab, css, wait }
-import ./playing { Ear, headline, keys_down, open_page, play, settle }
+import test_tabs { css, wait }
+import ./playing {
+  Ear, bring_back, headline, keys_down, open_page, opening, play, pressed, recent, replayed_rulers,
+  rulers, settle,
+}
 import ./speaker { Speaker }
 
 with test_tabs, Speaker = Ear {}
-
-fn own_line(tab: BrowserTab) -> List<Text> { tab.texts(css(".own b")) }
-
-fn echoed_line(tab: BrowserTab) -> List<Text> { tab.texts(css(".echoed b")) }
 
 test "a replay in another key moves every ruler, even one whose bid was still under way" {
   tab = open_page()
@@ -14,25 +13,25 @@ test "a replay in another key moves every ruler, even one whose bid was still un
   play(tab, "a:2 d g a:2")
   settle()
   play(tab, "h:3 d:2 y h:2")
-  expect own_line(tab) == ["C major"]
+  expect rulers(tab) == ["C major"]
 
   tab.type("Transpose", "-5")
   tab.click("Replay 5 semitones lower")
-  expect own_line(tab) == ["C major", "A minor"] and echoed_line(tab) == ["?", "?"]
+  expect rulers(tab) == ["C major", "A minor"] and replayed_rulers(tab) == ["?", "?"]
   expect headline(tab) == "The throne is empty" and keys_down(tab) == ["G"]
   wait(9s)
-  expect echoed_line(tab) == ["G major", "E minor"] and headline(tab) == "E minor rules"
+  expect replayed_rulers(tab) == ["G major", "E minor"] and headline(tab) == "E minor rules"
   expect tab.has_text(css(".outcome"), "Every ruler came out 5 semitones lower.")
-  pitches = Speaker.press.calls.map(call => call.args.pitch)
+  pitches = pressed()
   expect pitches[8..] == pitches[..8].map(pitch => pitch - 5)
 
   tab.click("Back to my key")
-  expect headline(tab) == "A minor rules" and echoed_line(tab).is_empty()
+  expect headline(tab) == "A minor rules" and replayed_rulers(tab).is_empty()
 }
 
 test "a replay sees a mode's wait through" {
   tab = open_page()
-  play(tab, "a:2 d g d a:4 | a:2 e")
+  play(tab, "{opening} | a:2 e")
   wait(each(0ms, 1s))
   expect headline(tab) == "C major rules"
   tab.click("Replay 3 semitones higher")
@@ -49,7 +48,7 @@ test "playing during a replay goes back to one's own performance" {
   wait(600ms)
   play(tab, "k")
   expect headline(tab) == "C major rules" and keys_down(tab).is_empty()
-  expect tab.texts(css(".recent b")) == ["C", "E", "G", "C", "C"]
+  expect recent(tab) == ["C", "E", "G", "C", "C"]
 }
 
 test "a second replay starts from the original, and a held key doesn't stick" {
@@ -61,7 +60,7 @@ test "a second replay starts from the original, and a held key doesn't stick" {
   wait(200ms)
   tab.click("Replay 3 semitones higher")
   settle()
-  expect own_line(tab) == ["D"] and echoed_line(tab) == ["F"] and keys_down(tab).is_empty()
+  expect rulers(tab) == ["D"] and replayed_rulers(tab) == ["F"] and keys_down(tab).is_empty()
   expect tab.texts(css(".line small")) == ["note 1, lead 200", "note 1, lead 200"]
   tab.click("Start over")
   expect tab.is_visible("Nobody has been crowned yet.")
@@ -83,5 +82,5 @@ test "the Transpose slider keeps its place through a visit to the challenges" {
   }
 
   expect tab.value("Transpose") == "-5" and tab.is_visible("Replay 5 semitones lower")
-  expect not tab.is_visible("Bring back my performance")
+  expect not tab.is_visible(bring_back)
 }

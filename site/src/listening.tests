@@ -1,8 +1,8 @@
 import test_tabs { BrowserTab, css, wait }
 import ./playing {
-  Ear, click_ruler, drone, evidence, go_to_note, headline, is_every_key_released, keys_down,
-  line_of_rulers, looking_back, marked_rulers, open_page, play, play_the_passage, pressed,
-  ruler_points, settle,
+  Ear, bring_back, click_ruler, drone, evidence, go_to_note, headline, is_every_key_released,
+  keys_down, line_of_rulers, looking_back, marked_rulers, open_page, play, play_the_passage,
+  pressed, ruler_points, rung, settle, use_few_frames,
 }
 import ./speaker { Speaker }
 
@@ -28,7 +28,7 @@ test "listening plays on to the last note, with the evidence, drone, bell and sl
   expect pressed()[13..] == [62, 66, 69, 74, 71, 67, 66, 67] and is_every_key_released()
   expect headlines.keys() == ["C major rules", "C Lydian rules", "G major rules"]
   expect places.keys().join(" ") == "6 7 8 9 10 11 12 13"
-  expect Speaker.ring.calls.map(call => call.args.pitch) == [72, 79, 79]
+  expect rung() == [72, 79, 79]
   expect looking_back(tab) == "Looking back: note 13 of 13" and ruler_points(tab) == "684"
   expect drone() == [43, 50, 55, 59] and marked_rulers(tab) == ["G major"]
   expect line_of_rulers(tab) == line and tab.is_disabled(listen)
@@ -51,7 +51,7 @@ test "listening sounds the keys that were down, and a pause holds the moment rea
   tab.click(listen)
   wait(6s)
   expect pressed()[13..] == [60, 62, 62, 66, 69, 74, 71, 67, 66, 67] and is_every_key_released()
-  expect ruler_points(tab) == "684" and Speaker.ring.calls.size == 3
+  expect ruler_points(tab) == "684" and rung().size == 3
 }
 
 test "whatever stops the listening leaves no key sounding" {
@@ -117,7 +117,7 @@ test "no looking or listening changes a moment, the performance or the one set a
 ) {
   set_time_limit(300s)
   tab = open_page()
-  tab.set_frame_rate(4)
+  use_few_frames(tab)
   play(tab, "u")
   aside = evidence(tab)
   tab.click("Start over")
@@ -142,6 +142,6 @@ test "no looking or listening changes a moment, the performance or the one set a
   expect evidence(tab) == seen[note - 1] and is_every_key_released()
   tab.click("Back to now")
   expect evidence(tab) == seen[3]
-  tab.click("Bring back my performance")
+  tab.click(bring_back)
   expect evidence(tab) == aside
 }

@@ -1,7 +1,8 @@
 import test_tabs { BrowserTab, css, wait }
 import ./playing {
-  Ear, drone, go_to_note, headline, keys_down, line_of_rulers, looking_back, marked_rulers,
-  open_page, play, play_the_passage, points, ruler_points, settle,
+  Ear, bring_back, drone, go_to_note, headline, is_every_key_released, keys_down, line_of_rulers,
+  looking_back, marked_rulers, open_page, opening, play, play_the_passage, points, pressed, recent,
+  released, ruler_points, rung, settle,
 }
 import ./speaker { Speaker }
 
@@ -10,8 +11,6 @@ with test_tabs, Speaker = Ear {}
 const passage_line: List<Text> = ["C major", "note 5, lead 164", "G major", "note 13, lead 83"]
 
 fn held(tab: BrowserTab) -> Text { tab.texts(css(".race .figure"))[1] }
-
-fn recent(tab: BrowserTab) -> List<Text> { tab.texts(css(".recent b")) }
 
 test "each note's moment is shown as it was, and stays so" {
   set_time_limit(120s)
@@ -37,7 +36,7 @@ test "each note's moment is shown as it was, and stays so" {
   expect headline(tab) == "C Lydian rules" and ruler_points(tab) == "620"
   expect tab.value("Look back") == "8" and line_of_rulers(tab) == passage_line
   expect marked_rulers(tab) == ["C major"]
-  expect Speaker.press.calls.size == 13 and Speaker.ring.calls.size == 2
+  expect pressed().size == 13 and rung().size == 2
 }
 
 test "striking a key returns to now, and adds its note" {
@@ -54,12 +53,12 @@ test "striking a key returns to now, and adds its note" {
   expect looking_back(tab) == "" and tab.value("Look back") == "14"
   expect headline(tab) == "E minor rules" and ruler_points(tab) == "640"
   expect line_of_rulers(tab) == passage_line + ["E minor", "note 14, lead 119"]
-  expect not tab.is_visible("Bring back my performance") and Speaker.ring.calls.size == 3
+  expect not tab.is_visible(bring_back) and rung().size == 3
 }
 
 test "no time passes for the performance while one looks back" {
   tab = open_page()
-  play(tab, "a:2 d g d a:4 | s:2 t h l:2 j:2")
+  play(tab, "{opening} | s:2 t h l:2 j:2")
   go_to_note(tab, 3)
   wait(5s)
   tab.click("Back to now")
@@ -99,7 +98,7 @@ test "looking back stops a tune or a replay, and is in the performance's own key
   tab.click("Back to now")
   settle()
   expect recent(tab) == ["C", "E", "G", "C"] and keys_down(tab).is_empty()
-  expect Speaker.release.calls.size == Speaker.press.calls.size
+  expect is_every_key_released()
 }
 
 test "a key that was down at a past moment is silent, and can be struck again" {
@@ -111,15 +110,15 @@ test "a key that was down at a past moment is silent, and can be struck again" {
   tab.key_up("a")
   tab.key_down("a")
   expect recent(tab) == ["C", "E", "G", "C"] and keys_down(tab) == ["C"]
-  expect Speaker.release.calls.map(call => call.args.pitch) == [64, 67, 60]
+  expect released() == [64, 67, 60]
 }
 
 test "whatever is started while looking back starts from now" {
   (away, back) = each(
-    ("Start over", "Bring back my performance"),
-    ("Greensleeves", "Bring back my performance"),
+    ("Start over", bring_back),
+    ("Greensleeves", bring_back),
     ("Replay 3 semitones higher", "Back to my key"),
-    ("Bring back my performance", "Bring back my performance"),
+    (bring_back, bring_back),
   )
 
   tab = open_page()

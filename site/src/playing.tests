@@ -1,4 +1,4 @@
-// Helpers that play the page's keyboard.
+// Helpers that play the page, and read back what it shows and sounds.
 import test_tabs { BrowserTab, css, open_tab, wait }
 import ./notes { Pitch }
 import ./speaker { Speaker }
@@ -23,6 +23,11 @@ pub fn open_page() -> BrowserTab {
   tab
 }
 
+// Drawing frames is most of what a long test costs, and this draws a tenth as many. Each is a
+// quarter of a second, the longest that the page counts in full, so the court loses no time. But it
+// then hears time pass only in quarters, so don't use this to test a shorter wait.
+pub fn use_few_frames(tab: BrowserTab) { tab.set_frame_rate(4) }
+
 // Plays computer keys, as in "a d g:4". Each lasts a quarter of a second, or so many of those.
 // "|" is a silence that's long enough to end a phrase.
 pub fn play(tab: BrowserTab, typed: Str) {
@@ -41,17 +46,22 @@ pub fn play(tab: BrowserTab, typed: Str) {
 
 pub fn settle() { wait(3s) }
 
+pub const opening = "a:2 d g d a:4"
+pub const passage = "{opening} | s:2 t h l:2 j:2 g:4 t g:4"
+
 // It ends with C major on the throne, after 5 notes.
 pub fn play_the_opening(tab: BrowserTab) {
-  play(tab, "a:2 d g d a:4")
+  play(tab, opening)
   settle()
 }
 
 // It ends with G major on the throne, after 13 notes.
 pub fn play_the_passage(tab: BrowserTab) {
-  play(tab, "a:2 d g d a:4 | s:2 t h l:2 j:2 g:4 t g:4")
+  play(tab, passage)
   settle()
 }
+
+pub const bring_back = "Bring back my performance"
 
 pub fn go_to_note(tab: BrowserTab, note: Int) { tab.type("Look back", "{note}") }
 
@@ -64,6 +74,13 @@ pub fn points(tab: BrowserTab, note: Str) -> Text {
   tab.texts(css(".race li small"))[position]
 }
 
+pub fn recent(tab: BrowserTab) -> List<Text> { tab.texts(css(".recent b")) }
+
+pub fn rulers(tab: BrowserTab) -> List<Text> { tab.texts(css(".own b")) }
+
+pub fn replayed_rulers(tab: BrowserTab) -> List<Text> { tab.texts(css(".echoed b")) }
+
+// Each ruler, and then the note and lead at which it was crowned.
 pub fn line_of_rulers(tab: BrowserTab) -> List<Text> { tab.texts(css(".own b, .own small")) }
 
 pub fn marked_rulers(tab: BrowserTab) -> List<Text> { tab.texts(css(".own [aria-current=true] b")) }
@@ -82,9 +99,11 @@ pub fn drone() -> List<Pitch> { Speaker.drone.calls.last()?.args.pitches else []
 
 pub fn pressed() -> List<Pitch> { Speaker.press.calls.map(call => call.args.pitch) }
 
-pub fn is_every_key_released() -> Bool {
-  pressed().sorted() == Speaker.release.calls.map(call => call.args.pitch).sorted()
-}
+pub fn released() -> List<Pitch> { Speaker.release.calls.map(call => call.args.pitch) }
+
+pub fn rung() -> List<Pitch> { Speaker.ring.calls.map(call => call.args.pitch) }
+
+pub fn is_every_key_released() -> Bool { pressed().sorted() == released().sorted() }
 
 pub fn keys_down(tab: BrowserTab) -> List<Text> { tab.texts(css(".key.down b")) }
 
@@ -95,7 +114,7 @@ pub fn numbered_keys(tab: BrowserTab) -> Text {
 }
 
 // The headline, the race, the line of rulers and the drone, as a silence and more notes go by.
-pub fn going_on(tab: BrowserTab) -> List<(List<Text>, List<Int>)> {
+fn going_on(tab: BrowserTab) -> List<(List<Text>, List<Int>)> {
   var moments = List<(List<Text>, List<Int>)>()
   for typed in ["", "", "", "", "d", "h:3", "", "", "", "", "", "", "", ""] {
     play(tab, typed)
@@ -104,4 +123,17 @@ pub fn going_on(tab: BrowserTab) -> List<(List<Text>, List<Int>)> {
   }
 
   moments
+}
+
+// `lead_up` plays each of the ways in a fresh tab, and they must all go on the same from there.
+pub fn expect_to_go_on_alike<T>(ways: [T], lead_up: fn(BrowserTab, T)) {
+  outcomes = ways.map(way => {
+    tab = open_page()
+    lead_up(tab, way)
+    outcome = going_on(tab)
+    tab.close()
+    outcome
+  })
+
+  for outcome in outcomes[1..] { expect outcome == outcomes[0] }
 }

@@ -2,7 +2,7 @@ import test_tabs { BrowserTab, css, wait }
 import ./performance { Event }
 import ./playing {
   Ear, click_ruler, drone, go_to_note, headline, keys_down, looking_back, marked_rulers, open_page,
-  play, play_the_passage, points, settle,
+  opening, play, play_the_passage, points, pressed, rung, settle,
 }
 import ./speaker { Speaker }
 
@@ -25,7 +25,7 @@ test "a ruler in the line leads to its coronation, and the reasons for it" {
   settle()
   expect points(tab, "C") == "759" and drone() == [48, 55, 60, 64] and keys_down(tab).is_empty()
   expect why(tab) == "Why C beat F to the throne, C +104, G +60"
-  expect Speaker.press.calls.size == 13 and Speaker.ring.calls.size == 2
+  expect pressed().size == 13 and rung().size == 2
 
   tab.click("Next note")
   expect looking_back(tab) == "Looking back: note 6 of 13"
@@ -44,7 +44,7 @@ test "a tune's coronations have their reasons too" {
 
 test "a ruler can be chosen by keyboard, even during a replay in another key" {
   tab = open_page()
-  play(tab, "a:2 d g d a:4")
+  play(tab, opening)
   tab.click("Replay 3 semitones higher")
   wait(2s)
   tab.press_in(css(".own button"), each("enter", "space"))

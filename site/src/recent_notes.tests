@@ -1,5 +1,5 @@
 import test_tabs { BrowserTab, css, wait }
-import ./playing { Ear, open_page, play, settle }
+import ./playing { Ear, open_page, play, recent, settle, use_few_frames }
 import ./speaker { Speaker }
 
 with test_tabs, Speaker = Ear {}
@@ -11,7 +11,7 @@ test "notes are listed oldest first, with their place in the phrase" {
   play(tab, "u")
   settle()
   play(tab, "h")
-  expect tab.texts(css(".recent b")) == ["C", "E", "G", "B♭", "A"]
+  expect recent(tab) == ["C", "E", "G", "B♭", "A"]
   expect tab.texts(css(".recent li")) == ["C first", "E", "G last", "B♭ alone", "A first"]
 }
 
@@ -56,7 +56,7 @@ test "on a phone, the oldest note that counts can be scrolled to" {
 test "at any width, the newest note is in view and the keyboard can scroll to the oldest" {
   set_time_limit(300s)
   tab = open_page()
-  tab.set_frame_rate(4)
+  use_few_frames(tab)
 
   // A phrase's last note takes the most room.
   rest = each(0s, 1s)

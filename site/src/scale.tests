@@ -1,7 +1,7 @@
 import test_tabs { css, wait }
 import ./playing {
-  Ear, go_to_note, headline, numbered_keys, open_page, play, play_the_opening, play_the_passage,
-  settle,
+  Ear, go_to_note, headline, numbered_keys, open_page, opening, play, play_the_opening,
+  play_the_passage, recent, settle,
 }
 import ./speaker { Speaker }
 
@@ -51,7 +51,7 @@ test "a ruler whose third has faded below 1% has only steps 1 and 5 again" {
   tab = open_page()
   play_the_opening(tab)
   play(tab, "g:4 a:4 ".repeat(9))
-  expect tab.texts(css(".recent b")).has("E")
+  expect recent(tab).has("E")
   expect headline(tab) == "C rules" and numbered_keys(tab) == "C1 G5 C1"
 }
 
@@ -82,7 +82,7 @@ test "the numbers follow a replay and a challenge" {
 
 test "the numbers wait for a new mode to be named, as the headline does" {
   tab = open_page()
-  play(tab, "a:2 d g d a:4 | s:2")
+  play(tab, "{opening} | s:2")
   tab.key_down("t")
   var seen = Set<(Text, Text)>()
   for _ in 0..40 {

@@ -1,5 +1,8 @@
 import test_tabs { BrowserTab, becomes_true, css, wait }
-import ./playing { Ear, headline, keys_down, open_page, play, settle }
+import ./playing {
+  Ear, headline, is_every_key_released, keys_down, open_page, play, recent, replayed_rulers, rulers,
+  settle, use_few_frames,
+}
 
 with test_tabs, Speaker = Ear {}
 
@@ -30,7 +33,7 @@ test "a tune waits while its tab is hidden" {
   wait(1m)
   tab.show()
   wait(100ms)
-  expect tab.texts(css(".recent b")) == ["C"] and keys_down(tab) == ["C"]
+  expect recent(tab) == ["C"] and keys_down(tab) == ["C"]
 }
 
 test "a frame that's late counts for a quarter of a second at most" {
@@ -100,10 +103,10 @@ fn move_key(tab: BrowserTab, edit held: Set<Letter>, letter: Letter, is_down: Bo
   if not is_down and held.swap_remove(letter) { tab.key_up(letter.name) }
 }
 
-// The rulers in one of the two lines, each moved by so many semitones.
-fn line(tab: BrowserTab, selector: Str, semitones: Int) -> List<(Int, Text)> {
+// The note and mode of each ruler in a line, moved by so many semitones.
+fn moved_line(titles: [Text], semitones: Int) -> List<(Int, Text)> {
   names = ["C", "C♯", "D", "E♭", "E", "F", "F♯", "G", "A♭", "A", "B♭", "B"]
-  tab.texts(css(selector)).map(title => {
+  titles.map(title => {
     (name, mode) = title.cut(' ')
     note = names.find(name) else panic("every ruler has been replayed")
     ((note + semitones).floor_mod(12), "{mode else ""}")
@@ -116,7 +119,7 @@ test "however playing is interrupted, a replay moves every ruler and no key stic
 ) {
   set_time_limit(300s)
   tab = open_page()
-  tab.set_frame_rate(4)
+  use_few_frames(tab)
   var held = Set<Letter>()
   for step in steps { take_step(tab, edit held, step) }
   play(tab, "s")
@@ -125,8 +128,7 @@ test "however playing is interrupted, a replay moves every ruler and no key stic
   tab.click(css(".replay button"))
   expect becomes_true(60s, () => not tab.has_text(css(".outcome"), "Replaying"))
   settle()
-  expect line(tab, ".echoed b", 0) == line(tab, ".own b", semitones)
+  expect moved_line(replayed_rulers(tab), 0) == moved_line(rulers(tab), semitones)
   expect keys_down(tab).is_empty()
-  expect Speaker.press.calls.map(call => call.args.pitch).sorted()
-    == Speaker.release.calls.map(call => call.args.pitch).sorted()
+  expect is_every_key_released()
 }

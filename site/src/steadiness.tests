@@ -1,5 +1,5 @@
 import test_tabs { BrowserTab, wait }
-import ./playing { Ear, drone, headline, open_page, play }
+import ./playing { Ear, drone, headline, open_page, opening, play }
 import ./speaker { Speaker }
 
 with test_tabs, Speaker = Ear {}
@@ -35,7 +35,7 @@ test "the mode doesn't flicker while a note is held" {
 
 test "a mode that becomes the best as a phrase ends is named half a second later" {
   tab = open_page()
-  play(tab, "a:2 d g d a:4 | a:2 e")
+  play(tab, "{opening} | a:2 e")
   wait(1s)
   expect headline(tab) == "C major rules" and drone() == [48, 55, 60, 64]
   expect tab.is_visible("bright and settled")

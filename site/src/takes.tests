@@ -1,16 +1,13 @@
 import random
 import test_tabs { BrowserTab, css, wait }
 import ./playing {
-  Ear, drone, go_to_note, going_on, headline, keys_down, open_page, play, play_the_opening,
-  play_the_passage, ruler_points, settle,
+  Ear, bring_back, drone, expect_to_go_on_alike, go_to_note, headline, is_every_key_released,
+  keys_down, line_of_rulers, open_page, opening, passage, play, play_the_opening, play_the_passage,
+  recent, replayed_rulers, ruler_points, rung, settle, use_few_frames,
 }
 import ./speaker { Speaker }
 
 with test_tabs, Speaker = Ear {}
-
-const bring_back = "Bring back my performance"
-
-fn recent(tab: BrowserTab) -> List<Text> { tab.texts(css(".recent b")) }
 
 // The performances that are offered with the button.
 fn others(tab: BrowserTab) -> List<Text> { tab.texts(css(".earlier button")) }
@@ -28,12 +25,12 @@ test "a performance comes back whole, after two tunes and starting over" {
   tab.click(bring_back)
   expect headline(tab) == "A minor rules" and ruler_points(tab) == "856"
   expect recent(tab) == ["A", "C", "E", "A"] and drone() == [45, 52, 57, 60]
-  expect tab.texts(css(".own b, .own small")) == ["A minor", "note 3, lead 200"]
+  expect line_of_rulers(tab) == ["A minor", "note 3, lead 200"]
   expect not tab.is_visible(bring_back)
 
   tab.click("Replay 3 semitones higher")
   wait(5s)
-  expect headline(tab) == "C minor rules" and tab.texts(css(".echoed b")) == ["C minor"]
+  expect headline(tab) == "C minor rules" and replayed_rulers(tab) == ["C minor"]
 }
 
 test "two performances of one's own change places, and a challenge disturbs neither" {
@@ -41,8 +38,7 @@ test "two performances of one's own change places, and a challenge disturbs neit
   play(tab, "h:4 k ; h:4")
   settle()
   tab.click("Start over")
-  play(tab, "a:2 d g d a:4")
-  settle()
+  play_the_opening(tab)
   tab.click("Challenges")
   expect not tab.is_visible(bring_back)
   tab.click("Free play")
@@ -74,7 +70,7 @@ test "bringing a performance back stops a tune or a replay, and rings no bell" {
   settle()
   expect recent(tab) == ["B♭"] and keys_down(tab).is_empty()
   expect tab.attribute("Happy Birthday", "aria-pressed") == "false"
-  expect Speaker.release.calls.size == Speaker.press.calls.size and Speaker.ring.calls.size == 1
+  expect is_every_key_released() and rung().size == 1
 }
 
 test "the keys still play once the button has gone from under the focus" {
@@ -146,7 +142,7 @@ test "an eleventh pushes out the one that has been aside longest, and choosing o
 
 test "each is named by its number of notes and the ruler that its headline had" {
   tab = open_page()
-  for typed in ["a", "a a a a a a | |", "a:2 d g d a:4 | s:2 t h l:2 j:2 g:4 t g:4 | | |", "s"] {
+  for typed in ["a", "a a a a a a | |", "{passage} | | |", "s"] {
     play(tab, typed)
     tab.click("Start over")
   }
@@ -218,7 +214,7 @@ fn take_step(tab: BrowserTab, edit model: Model, step: Step) {
 
 fn check_against_the_model(steps: [Step]) -> Model {
   tab = open_page()
-  tab.set_frame_rate(4)
+  use_few_frames(tab)
   var model = Model {}
   for step in steps {
     take_step(tab, edit model, step)
@@ -257,20 +253,12 @@ test "a performance that's brought back goes on as if its keys had only been let
   set_time_limit(120s)
 
   // It's left in the middle of a phrase, of a challenger's bid, or of a mode's wait.
-  (typed, held, time) = each(
-    ("a:2 d g d a:4", "g", 250ms),
-    ("a:2 d g d a:4 | h:4", "d", 250ms),
-    ("a:2 d g d a:4 | a:2", "e", 750ms),
-  )
+  (typed, held, time) =
+    each((opening, "g", 250ms), ("{opening} | h:4", "d", 250ms), ("{opening} | a:2", "e", 750ms))
 
-  var outcomes = List<List<(List<Text>, List<Int>)>>()
-  for (button, is_latest) in [
-    ("", true),
-    ("Start over", true),
-    ("Greensleeves", true),
-    ("Start over", false),
-  ] {
-    tab = open_page()
+  ways = [("", true), ("Start over", true), ("Greensleeves", true), ("Start over", false)]
+  expect_to_go_on_alike(ways, (tab, way) => {
+    (button, is_latest) = way
     play(tab, typed)
     tab.key_down(held)
     wait(time)
@@ -283,10 +271,5 @@ test "a performance that's brought back goes on as if its keys had only been let
       wait(100ms)
       tab.click(if is_latest { bring_back } else { css(".earlier button") })
     }
-
-    outcomes.push(going_on(tab))
-    tab.close()
-  }
-
-  expect outcomes.all(outcome => outcome == outcomes[0])
+  })
 }

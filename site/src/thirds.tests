@@ -1,5 +1,5 @@
 import test_tabs { css, wait }
-import ./playing { Ear, drone, headline, open_page, play, ruler_points, settle }
+import ./playing { Ear, drone, headline, line_of_rulers, open_page, play, ruler_points, settle }
 import ./speaker { Speaker }
 
 with test_tabs, Speaker = Ear {}
@@ -27,5 +27,5 @@ test "the melodic minor scale is minor" {
   settle()
   expect headline(tab) == "C minor rules" and ruler_points(tab) == "484"
   expect drone() == [48, 55, 60, 63]
-  expect tab.texts(css(".own b, .own small")) == ["C minor", "note 8, lead 61"]
+  expect line_of_rulers(tab) == ["C minor", "note 8, lead 61"]
 }

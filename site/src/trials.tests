@@ -1,5 +1,5 @@
 import test_tabs { BrowserTab, css, role, wait }
-import ./playing { Ear, headline, keys_down, open_page, play, settle }
+import ./playing { Ear, headline, keys_down, open_page, play, recent, settle }
 import ./speaker { Speaker }
 
 with test_tabs, Speaker = Ear {}
@@ -72,7 +72,7 @@ test "playing over the opening skips it, in whatever key" {
   tab.click("Another key")
   wait(100ms)
   play(tab, "s")
-  expect tab.texts(css(".recent b")) == ["G", "B", "D", "B", "G", "D"]
+  expect recent(tab) == ["G", "B", "D", "B", "G", "D"]
   expect tab.texts(css(".spent")) == ["D"] and keys_down(tab).is_empty()
   expect headline(tab) == "G major rules" and tab.is_visible("Crown D in 5 notes or fewer.")
 }
@@ -85,7 +85,7 @@ test "one's own performance waits while a challenge is tried" {
   wait(600ms)
   tab.click("Free play")
   settle()
-  expect headline(tab) == "B♭ rules" and tab.texts(css(".recent b")) == ["B♭"]
+  expect headline(tab) == "B♭ rules" and recent(tab) == ["B♭"]
 }
 
 test "wins in two tabs both count, and saved rubbish is ignored" {
