@@ -1,16 +1,16 @@
 import test_tabs { wait }
-import ./playing { Ear, drone, open_page, play, pressed, released, rung, settle }
+import ./playing { Ear, drone, open_page, play, pressed, released, rung }
 
 with test_tabs, Speaker = Ear {}
 
 test "the drone changes allegiance at a coronation, and not before" {
   tab = open_page()
   play(tab, "a:2 d g a:2")
-  settle()
+  wait(3s)
   expect drone() == [48, 55, 60, 64]
   play(tab, "h:3 d:2 y h:2")
   expect drone()[0] == 48
-  settle()
+  wait(3s)
   expect drone() == [45, 52, 57, 60]
   expect rung() == [72, 81]
 }
@@ -21,7 +21,7 @@ test "the drone never contradicts the only third that was played" {
   // The melodic minor scale has E♭ and no E, and the dominant seventh chord has E and no E♭.
   (typed, third) = each(("a s e f g h j k", 63), ("a:4 d g u:4 k:4", 64))
   play(tab, typed)
-  settle()
+  wait(3s)
   expect drone() == [48, 55, 60, third]
   expect Speaker.drone.calls.all(call => call.args.pitches.all(pitch => drone().has(pitch)))
 }
@@ -40,7 +40,7 @@ test "each key sounds and stops once" {
 test "the drone stops for its switch or an empty throne" {
   tab = open_page()
   play(tab, "g")
-  settle()
+  wait(3s)
   tab.click("Drone")
   expect drone().is_empty()
   tab.click("Drone")

@@ -1,6 +1,6 @@
 import test_tabs { BrowserTab, css, wait }
 import ./speaker { Speaker }
-import ./playing { Ear, headline, open_page, play, settle, use_few_frames }
+import ./playing { Ear, headline, open_page, play, use_few_frames }
 
 with test_tabs, Speaker = Ear {}
 
@@ -8,10 +8,10 @@ test "a melody crowns its home note, and another deposes it" {
   tab = open_page()
   expect headline(tab) == "The throne is empty"
   play(tab, "a:2 d g f s a:4")
-  settle()
+  wait(3s)
   expect headline(tab) == "C major rules" and tab.texts(css(".key.home b")) == ["C", "C"]
   play(tab, "h:3 d:2 y h:4")
-  settle()
+  wait(3s)
   expect headline(tab) == "A minor rules" and tab.texts(css(".key.home b")) == ["A"]
 }
 
@@ -27,12 +27,12 @@ test "one note is crowned after a second and a half, and has no mode yet" {
 test "starting over empties the throne, even with a key held" {
   tab = open_page()
   tab.key_down("a")
-  settle()
+  wait(3s)
   expect headline(tab) == "C rules"
   tab.click("Start over")
   tab.key_repeat("a")
   tab.key_up("a")
-  settle()
+  wait(3s)
   expect headline(tab) == "The throne is empty"
 }
 
@@ -58,10 +58,10 @@ test "no screen keeps a fact in a title, which only a mouse can read" {
   tab = open_page()
   use_few_frames(tab)
   play(tab, "a d g a")
-  settle()
+  wait(3s)
   for button in ["Show the votes", "Replay 3 semitones higher", "Challenges", "Show me"] {
     tab.click(button)
-    settle()
+    wait(3s)
     expect tab.texts(css("body [title], svg title")).is_empty()
   }
 }

@@ -2,7 +2,7 @@ import test_tabs { css, wait }
 import ./playing {
   Ear, bring_back, click_ruler, expect_to_go_on_alike, go_to_note, headline, is_every_key_released,
   keys_down, line_of_rulers, looking_back, open_page, opening, play, play_the_passage, pressed,
-  recent, replayed_rulers, ruler_points, rulers, settle,
+  recent, replayed_rulers, ruler_points, rulers,
 }
 import ./speaker { Speaker }
 
@@ -16,7 +16,7 @@ test "another ending replaces the first, in a replay too, and the first can be b
   go_to_note(tab, 5)
   tab.click(play_on)
   play(tab, "h:4 k ; h:4")
-  settle()
+  wait(3s)
   expect headline(tab) == "A minor rules" and ruler_points(tab) == "751"
   expect line_of_rulers(tab) == ["C major", "note 5, lead 164", "A minor", "note 9, lead 139"]
 
@@ -39,7 +39,7 @@ test "time goes on from the cut, so its note ends the phrase" {
   go_to_note(tab, 10)
   expect headline(tab) == "C Lydian rules" and ruler_points(tab) == "541"
   tab.click(play_on)
-  settle()
+  wait(3s)
   expect tab.texts(css(".recent li")).last() == "B last" and looking_back(tab) == ""
   expect headline(tab) == "C major rules" and ruler_points(tab) == "534"
   expect rulers(tab) == ["C major"]
@@ -51,7 +51,7 @@ test "a tune that's cut at a coronation lets go of its key, and isn't set aside"
   wait(25s)
   click_ruler(tab, "G major")
   tab.click(play_on)
-  settle()
+  wait(3s)
   expect keys_down(tab).is_empty() and is_every_key_released()
   expect headline(tab) == "G major rules" and ruler_points(tab) == "648"
   expect rulers(tab) == ["C major", "G major"] and not tab.is_visible(bring_back)
@@ -81,7 +81,7 @@ test "playing on while listening cuts at the moment reached" {
   tab.click("Listen from here")
   wait(500ms)
   tab.click(play_on)
-  settle()
+  wait(3s)
   expect recent(tab) == ["C", "E"] and is_every_key_released()
 }
 

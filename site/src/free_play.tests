@@ -1,5 +1,5 @@
 import test_tabs { wait }
-import ./playing { Ear, headline, keys_down, open_page, play, pressed, recent, released, settle }
+import ./playing { Ear, headline, keys_down, open_page, play, pressed, recent, released }
 import ./speaker { Speaker }
 
 with test_tabs, Speaker = Ear {}
@@ -24,6 +24,6 @@ test "a tune stops for a second click, for another tune, or for a key" {
   expect keys_down(tab) == ["D"]
   wait(100ms)
   play(tab, "h")
-  settle()
+  wait(3s)
   expect recent(tab) == ["D", "A"] and keys_down(tab).is_empty()
 }

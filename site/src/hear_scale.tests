@@ -2,7 +2,7 @@ import test_tabs { BrowserTab, becomes_true, css, wait }
 import ./playing {
   Ear, bring_back, drone, evidence, go_to_note, headline, is_every_key_released, keys_down,
   line_of_rulers, looking_back, numbered_keys, open_page, opening, play, play_the_opening,
-  play_the_passage, points, pressed, released, settle, use_few_frames,
+  play_the_passage, points, pressed, released, use_few_frames,
 }
 import ./speaker { Speaker }
 
@@ -64,7 +64,7 @@ test "a note that's above the keyboard lights its key an octave down" {
 test "a ruler with no mode is played with no third" {
   tab = open_page()
   play(tab, "s:4")
-  settle()
+  wait(3s)
   expect headline(tab) == "D rules" and hear_it(tab) == ([62, 69, 74], "D4 A4 D5")
 }
 
@@ -99,7 +99,7 @@ test "a key stops the scale, and plays as usual" {
   tab.click(button)
   wait(1s)
   play(tab, "h:4 k ; h:4")
-  settle()
+  wait(3s)
   expect pressed()[5..] == [60, 62, 64, 69, 72, 76, 69] and is_every_key_released()
   expect headline(tab) == "A minor rules" and points(tab, "A") == "751"
   expect line_of_rulers(tab).last() == "note 9, lead 139"
@@ -115,7 +115,7 @@ test "a coronation stops the scale" {
   }
 
   expect not is_playing(tab) and is_every_key_released()
-  settle()
+  wait(3s)
   expect pressed()[13..] == [60, 62, 64] and line_of_rulers(tab).last() == "note 13, lead 73"
   expect numbered_keys(tab).contains("G1") and points(tab, "G") == "627"
 }
@@ -129,7 +129,7 @@ test "the scale uses no note of a challenge" {
   wait(1s)
   expect hear_it(tab).0 == c_major and tab.count(css(".spent")) == 0
   play(tab, "h:6")
-  settle()
+  wait(3s)
   expect tab.is_visible("You won, with 1 note!")
 }
 
@@ -138,7 +138,7 @@ test "a change of mode stops the scale" {
   play(tab, "{opening} | s:2 t")
   expect headline(tab) == "C major rules"
   tab.click(button)
-  settle()
+  wait(3s)
   expect headline(tab) == "C Lydian rules" and pressed()[7..] == [60] and is_every_key_released()
 }
 
@@ -185,7 +185,7 @@ test "whatever stops the scale leaves nothing of it sounding" {
   play_the_opening(tab)
   tab.click("Start over")
   play(tab, "{opening} a g a")
-  settle()
+  wait(3s)
   if place == "past" { go_to_note(tab, 6) }
   if place == "challenge" { tab.click("Challenges") }
   if place == "replay" {
@@ -202,7 +202,7 @@ test "whatever stops the scale leaves nothing of it sounding" {
   expect not is_playing(tab) and released()[releases] == 62
   expect pressed()[presses..] == next_pitches
   if next_pitches.is_empty() {
-    settle()
+    wait(3s)
     expect pressed().size == presses and is_every_key_released() and keys_down(tab).is_empty()
   }
 }
@@ -228,7 +228,7 @@ test "the scale waits while its tab is hidden" {
   tab.show()
   wait(100ms)
   expect keys_down(tab) == ["D"]
-  settle()
+  wait(3s)
   expect pressed()[5..] == c_major and is_every_key_released()
 }
 

@@ -1,6 +1,6 @@
 import test_tabs { BoundingBox, BrowserTab, css, wait }
 import ./playing {
-  Ear, click_ruler, go_to_note, headline, open_page, play, play_the_passage, settle, use_few_frames,
+  Ear, click_ruler, go_to_note, headline, open_page, play, play_the_passage, use_few_frames,
 }
 import ./speaker { Speaker }
 
@@ -56,7 +56,7 @@ test "on a phone held either way, the keyboard hides neither the supporters nor 
   tab = open_at((844, 390))
   use_few_frames(tab)
   play(tab, "a:2 d g a:2")
-  settle()
+  wait(3s)
   for size in [(844, 390), (667, 375), (932, 430), (568, 320), (390, 800), (320, 568)] {
     tab.resize(size.0, size.1)
     for part in [".throne", ".is-supporter .head", ".is-supporter .points", ".volume input"] {
@@ -84,7 +84,7 @@ test "each number is whole on its own key, and hides no name, letter or crown" {
   tab = open_at((1280, 800))
   use_few_frames(tab)
   play(tab, typed)
-  settle()
+  wait(3s)
   expect headline(tab) == "{title} rules"
   for size in [(1280, 800), (390, 800), (844, 390), (360, 640), (568, 320)] {
     tab.resize(size.0, size.1)
@@ -111,7 +111,7 @@ test "the scale's button is in view with the throne and the keyboard, and covers
   play_the_passage(tab)
   for place in ["Free play", "Previous note", "Challenges"] {
     tab.click(place)
-    settle()
+    wait(3s)
     for size in [(390, 800), (844, 390), (1280, 800)] {
       tab.resize(size.0, size.1)
       tab.scroll_by(css("html"), 0.0, -5000.0)

@@ -1,6 +1,6 @@
 import test_tabs { BrowserTab, css, wait }
 import ./notes
-import ./playing { Ear, headline, open_page, opening, play, ruler_points, settle }
+import ./playing { Ear, headline, open_page, opening, play, ruler_points }
 import ./speaker { Speaker }
 
 with test_tabs, Speaker = Ear {}
@@ -11,7 +11,7 @@ test "the votes for the ruler and its nearest rival add up to their points" {
 
   // The weights are 26312 for C, 3888 for G, 2520 for C♯ and 2044 for E.
   play(tab, "a:4 d g:2 w a:4")
-  settle()
+  wait(3s)
   expect tab.count(css(".ledger table")) == 0
   tab.click("Show the votes")
   expect tab.texts(css(".ledger th")) == ["Note", "Weight", "C major: 740", "F: 589"]
@@ -55,7 +55,7 @@ test "the table is never more than 0.4 seconds behind the race" {
   tab = open_page()
   tab.click("Show the votes")
   play(tab, "a:2 d g a:2")
-  settle()
+  wait(3s)
 
   // A held note moves the points at nearly every tick, so a table that's late matches no race.
   tab.key_down("h")
@@ -78,7 +78,7 @@ test "the table follows whichever court is on show" {
   tab = open_page()
   tab.click("Show the votes")
   play(tab, "a")
-  settle()
+  wait(3s)
   expect totals(tab) == ["C: 900", "F: 700"]
   tab.click("Replay 3 semitones higher")
   wait(401ms)

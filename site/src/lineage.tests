@@ -1,7 +1,7 @@
 import test_tabs { css, wait }
 import ./playing {
   Ear, bring_back, headline, keys_down, open_page, opening, play, pressed, recent, replayed_rulers,
-  rulers, settle,
+  rulers,
 }
 import ./speaker { Speaker }
 
@@ -11,7 +11,7 @@ test "a replay in another key moves every ruler, even one whose bid was still un
   tab = open_page()
   expect tab.is_disabled("Replay 3 semitones higher")
   play(tab, "a:2 d g a:2")
-  settle()
+  wait(3s)
   play(tab, "h:3 d:2 y h:2")
   expect rulers(tab) == ["C major"]
 
@@ -59,7 +59,7 @@ test "a second replay starts from the original, and a held key doesn't stick" {
   tab.key_up("s")
   wait(200ms)
   tab.click("Replay 3 semitones higher")
-  settle()
+  wait(3s)
   expect rulers(tab) == ["D"] and replayed_rulers(tab) == ["F"] and keys_down(tab).is_empty()
   expect tab.texts(css(".line small")) == ["note 1, lead 200", "note 1, lead 200"]
   tab.click("Start over")
@@ -69,7 +69,7 @@ test "a second replay starts from the original, and a held key doesn't stick" {
 test "the line says when each ruler was crowned and by what lead, with no mouse over it" {
   tab = open_page()
   play(tab, "s s")
-  settle()
+  wait(3s)
   expect tab.is_visible("note 2, lead 200")
 }
 

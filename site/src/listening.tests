@@ -2,7 +2,7 @@ import test_tabs { BrowserTab, css, wait }
 import ./playing {
   Ear, bring_back, click_ruler, drone, evidence, go_to_note, headline, is_every_key_released,
   keys_down, line_of_rulers, looking_back, marked_rulers, open_page, play, play_the_passage,
-  pressed, ruler_points, rung, settle, use_few_frames,
+  pressed, ruler_points, rung, use_few_frames,
 }
 import ./speaker { Speaker }
 
@@ -44,7 +44,7 @@ test "listening sounds the keys that were down, and a pause holds the moment rea
   wait(1750ms)
   (reached, playing) = (evidence(tab), keys_down(tab))
   tab.click("Pause")
-  settle()
+  wait(3s)
   expect playing == ["D"] and evidence(tab) == reached
   expect keys_down(tab).is_empty() and is_every_key_released()
 
@@ -70,7 +70,7 @@ test "whatever stops the listening leaves no key sounding" {
   wait(500ms)
   if stop == "a key" { play(tab, "d") } else { tab.click(stop) }
   presses = pressed()
-  settle()
+  wait(3s)
   expect looking_back(tab) == place and not tab.is_visible("Pause")
   expect pressed() == presses and is_every_key_released() and keys_down(tab).is_empty()
 }
@@ -82,7 +82,7 @@ test "listening stops at the very end on a slow screen, though a challenger is s
   tab.set_frame_rate(each(4, 7))
   go_to_note(tab, 1)
   tab.click(listen)
-  settle()
+  wait(3s)
   expect evidence(tab) == left
   tab.click("Back to now")
   expect evidence(tab) == left

@@ -2,7 +2,7 @@ import test_tabs { BrowserTab, css, wait }
 import ./playing {
   Ear, bring_back, drone, go_to_note, headline, is_every_key_released, keys_down, line_of_rulers,
   looking_back, marked_rulers, open_page, opening, play, play_the_passage, points, pressed, recent,
-  released, ruler_points, rung, settle,
+  released, ruler_points, rung,
 }
 import ./speaker { Speaker }
 
@@ -49,7 +49,7 @@ test "striking a key returns to now, and adds its note" {
   expect points(tab, "C") == "727" and held(tab) == "1.2 of 1.5 s"
 
   play(tab, "d:6")
-  settle()
+  wait(3s)
   expect looking_back(tab) == "" and tab.value("Look back") == "14"
   expect headline(tab) == "E minor rules" and ruler_points(tab) == "640"
   expect line_of_rulers(tab) == passage_line + ["E minor", "note 14, lead 119"]
@@ -63,7 +63,7 @@ test "no time passes for the performance while one looks back" {
   wait(5s)
   tab.click("Back to now")
   play(tab, "g:4 t g:4")
-  settle()
+  wait(3s)
   expect ruler_points(tab) == "684" and points(tab, "C") == "585"
   expect line_of_rulers(tab) == passage_line
 }
@@ -93,10 +93,10 @@ test "looking back stops a tune or a replay, and is in the performance's own key
   expect keys_down(tab).size == 1
 
   tab.click("Previous note")
-  settle()
+  wait(3s)
   expect looking_back(tab) == "Looking back: note 3 of 4" and recent(tab) == ["C", "E", "G"]
   tab.click("Back to now")
-  settle()
+  wait(3s)
   expect recent(tab) == ["C", "E", "G", "C"] and keys_down(tab).is_empty()
   expect is_every_key_released()
 }

@@ -44,21 +44,20 @@ pub fn play(tab: BrowserTab, typed: Str) {
   }
 }
 
-pub fn settle() { wait(3s) }
-
 pub const opening = "a:2 d g d a:4"
 pub const passage = "{opening} | s:2 t h l:2 j:2 g:4 t g:4"
 
-// It ends with C major on the throne, after 5 notes.
+// It ends with C major on the throne, after 5 notes. Three seconds of silence, here and in most
+// tests, is enough for the phrase to end and for any challenger or mode to see out its wait.
 pub fn play_the_opening(tab: BrowserTab) {
   play(tab, opening)
-  settle()
+  wait(3s)
 }
 
 // It ends with G major on the throne, after 13 notes.
 pub fn play_the_passage(tab: BrowserTab) {
   play(tab, passage)
-  settle()
+  wait(3s)
 }
 
 pub const bring_back = "Bring back my performance"

@@ -1,5 +1,5 @@
 import test_tabs { BrowserTab, css, wait }
-import ./playing { Ear, headline, open_page, play, settle }
+import ./playing { Ear, headline, open_page, play }
 import ./speaker { Speaker }
 
 with test_tabs, Speaker = Ear {}
@@ -20,7 +20,7 @@ test "a lone note's points are its votes in each candidate's best mode" {
   expect tab.attribute(css("label:last-child progress"), "value") == "33"
   expect tab.texts(css(".goal")) == ["730 to challenge"]
   expect tab.texts(css(".race .challenger b")) == ["C"]
-  settle()
+  wait(3s)
   expect summary(tab) == "C is safe, 200 ahead of F."
   expect figures(tab) == ["0, needs 30", "0.0 of 1.5 s"]
   expect tab.texts(css(".goal")) == ["930 to challenge"]
@@ -30,12 +30,12 @@ test "a lone note's points are its votes in each candidate's best mode" {
 test "a challenger that's answered in time loses its clock" {
   tab = open_page()
   play(tab, "a:2 d g a:2")
-  settle()
+  wait(3s)
   play(tab, "h:5")
   expect tab.texts(css(".race .challenger b")) == ["A"]
   play(tab, "g a:4")
   expect tab.count(css(".race .challenger")) == 0 and figures(tab)[1] == "0.0 of 1.5 s"
-  settle()
+  wait(3s)
   expect headline(tab) == "C major rules"
 }
 
@@ -43,7 +43,7 @@ test "the bars and the line are drawn to one scale" {
   set_time_limit(120s)
   tab = open_page()
   play(tab, "a")
-  settle()
+  wait(3s)
   bars = tab.bounding_boxes(css(".race .bar"))
   line = tab.bounding_box(css(".goal"))
   pixels_per_point = bars[0].height / 900.0

@@ -2,7 +2,7 @@ import test_tabs { BrowserTab, css, wait }
 import ./performance { Event }
 import ./playing {
   Ear, click_ruler, drone, go_to_note, headline, keys_down, looking_back, marked_rulers, open_page,
-  opening, play, play_the_passage, points, pressed, rung, settle,
+  opening, play, play_the_passage, points, pressed, rung,
 }
 import ./speaker { Speaker }
 
@@ -22,7 +22,7 @@ test "a ruler in the line leads to its coronation, and the reasons for it" {
   expect looking_back(tab) == "Looking back: note 13 of 13" and marked_rulers(tab) == ["G major"]
 
   click_ruler(tab, "C major")
-  settle()
+  wait(3s)
   expect points(tab, "C") == "759" and drone() == [48, 55, 60, 64] and keys_down(tab).is_empty()
   expect why(tab) == "Why C beat F to the throne, C +104, G +60"
   expect pressed().size == 13 and rung().size == 2
@@ -48,7 +48,7 @@ test "a ruler can be chosen by keyboard, even during a replay in another key" {
   tab.click("Replay 3 semitones higher")
   wait(2s)
   tab.press_in(css(".own button"), each("enter", "space"))
-  settle()
+  wait(3s)
   expect headline(tab) == "C major rules" and why(tab).starts_with("Why C beat F")
   expect keys_down(tab).is_empty() and tab.count(css(".echoed")) == 0
 }
@@ -56,7 +56,7 @@ test "a ruler can be chosen by keyboard, even during a replay in another key" {
 test "a coronation that ends the performance has its list, by the slider too" {
   tab = open_page()
   play(tab, "a s")
-  settle()
+  wait(3s)
   go_to_note(tab, 1)
   expect why(tab) == ""
   go_to_note(tab, 2)

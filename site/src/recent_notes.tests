@@ -1,5 +1,5 @@
 import test_tabs { BrowserTab, css, wait }
-import ./playing { Ear, open_page, play, recent, settle, use_few_frames }
+import ./playing { Ear, open_page, play, recent, use_few_frames }
 import ./speaker { Speaker }
 
 with test_tabs, Speaker = Ear {}
@@ -7,9 +7,9 @@ with test_tabs, Speaker = Ear {}
 test "notes are listed oldest first, with their place in the phrase" {
   tab = open_page()
   play(tab, "a d g")
-  settle()
+  wait(3s)
   play(tab, "u")
-  settle()
+  wait(3s)
   play(tab, "h")
   expect recent(tab) == ["C", "E", "G", "B♭", "A"]
   expect tab.texts(css(".recent li")) == ["C first", "E", "G last", "B♭ alone", "A first"]
@@ -19,10 +19,10 @@ test "no note is marked last while an older one is still held" {
   tab = open_page()
   tab.key_down("a")
   play(tab, "d g ".repeat(12))
-  settle()
+  wait(3s)
   expect tab.texts(css(".recent li")).join(" ") == "E G ".repeat(12).trim()
   tab.key_up("a")
-  settle()
+  wait(3s)
   expect tab.texts(css(".recent li")).last() == "G last"
 }
 
@@ -30,7 +30,7 @@ test "a note is as tall as it weighs" {
   set_time_limit(120s)
   tab = open_page()
   play(tab, "a d g:2")
-  settle()
+  wait(3s)
 
   // The weights are about 14·3·81, 14·2·90 and 24·4·100.
   heights = tab.bounding_boxes(css(".weight")).map(box => box.height)

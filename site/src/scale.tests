@@ -1,7 +1,7 @@
 import test_tabs { css, wait }
 import ./playing {
   Ear, go_to_note, headline, numbered_keys, open_page, opening, play, play_the_opening,
-  play_the_passage, recent, settle,
+  play_the_passage, recent,
 }
 import ./speaker { Speaker }
 
@@ -33,14 +33,14 @@ test "each mode numbers its own steps" {
   play_the_opening(tab)
   tab.click("Start over")
   play(tab, typed)
-  settle()
+  wait(3s)
   expect headline(tab) == "{title} rules" and numbered_keys(tab) == numbers
 }
 
 test "a ruler with no mode has only steps 1 and 5, until its third is played" {
   tab = open_page()
   play(tab, "a:4")
-  settle()
+  wait(3s)
   expect headline(tab) == "C rules" and numbered_keys(tab) == "C1 G5 C1"
   tab.key_down("d")
   wait(250ms)

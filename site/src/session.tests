@@ -1,7 +1,7 @@
 import test_tabs { BrowserTab, becomes_true, css, wait }
 import ./playing {
   Ear, headline, is_every_key_released, keys_down, open_page, play, recent, replayed_rulers, rulers,
-  settle, use_few_frames,
+  use_few_frames,
 }
 
 with test_tabs, Speaker = Ear {}
@@ -127,7 +127,7 @@ test "however playing is interrupted, a replay moves every ruler and no key stic
   tab.type("Transpose", "{semitones}")
   tab.click(css(".replay button"))
   expect becomes_true(60s, () => not tab.has_text(css(".outcome"), "Replaying"))
-  settle()
+  wait(3s)
   expect moved_line(replayed_rulers(tab), 0) == moved_line(rulers(tab), semitones)
   expect keys_down(tab).is_empty()
   expect is_every_key_released()

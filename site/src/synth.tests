@@ -1,5 +1,5 @@
-import test_tabs
-import ./playing { headline, open_page, play, settle }
+import test_tabs { wait }
+import ./playing { headline, open_page, play }
 
 expect frequency(69) == 440.0 and frequency(57) == 220.0 and frequency(60).to_fixed(2) == "261.63"
 
@@ -7,7 +7,7 @@ test "the browser accepts every call that the real synthesizer makes" with test_
   set_time_limit(120s)
   tab = open_page()
   play(tab, "a d g a")
-  settle()
+  wait(3s)
   tab.type("Volume", "0")
   tab.click("Drone")
   expect headline(tab) == "C major rules"

@@ -3,7 +3,7 @@ import test_tabs { BrowserTab, css, wait }
 import ./playing {
   Ear, bring_back, drone, expect_to_go_on_alike, go_to_note, headline, is_every_key_released,
   keys_down, line_of_rulers, open_page, opening, passage, play, play_the_opening, play_the_passage,
-  recent, replayed_rulers, ruler_points, rung, settle, use_few_frames,
+  recent, replayed_rulers, ruler_points, rung, use_few_frames,
 }
 import ./speaker { Speaker }
 
@@ -15,7 +15,7 @@ fn others(tab: BrowserTab) -> List<Text> { tab.texts(css(".earlier button")) }
 test "a performance comes back whole, after two tunes and starting over" {
   tab = open_page()
   play(tab, "h:4 k ; h:4")
-  settle()
+  wait(3s)
   for tune in ["Happy Birthday", "Greensleeves"] {
     tab.click(tune)
     wait(2s)
@@ -36,7 +36,7 @@ test "a performance comes back whole, after two tunes and starting over" {
 test "two performances of one's own change places, and a challenge disturbs neither" {
   tab = open_page()
   play(tab, "h:4 k ; h:4")
-  settle()
+  wait(3s)
   tab.click("Start over")
   play_the_opening(tab)
   tab.click("Challenges")
@@ -60,14 +60,14 @@ test "nothing is set aside for someone who has only listened" {
 test "bringing a performance back stops a tune or a replay, and rings no bell" {
   tab = open_page()
   play(tab, "u")
-  settle()
+  wait(3s)
   tab.click("Happy Birthday")
   wait(100ms)
   if each(false, true) { tab.click("Replay 3 semitones higher") }
   expect keys_down(tab).size == 1
 
   tab.click(bring_back)
-  settle()
+  wait(3s)
   expect recent(tab) == ["B♭"] and keys_down(tab).is_empty()
   expect tab.attribute("Happy Birthday", "aria-pressed") == "false"
   expect is_every_key_released() and rung().size == 1
@@ -88,7 +88,7 @@ test "a second cut keeps the original" {
   for note in [9, 8] {
     go_to_note(tab, note)
     tab.click("Play on from here")
-    settle()
+    wait(3s)
   }
 
   expect tab.is_visible(bring_back) and others(tab) == ["13 notes, G major"]

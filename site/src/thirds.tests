@@ -1,5 +1,5 @@
 import test_tabs { css, wait }
-import ./playing { Ear, drone, headline, line_of_rulers, open_page, play, ruler_points, settle }
+import ./playing { Ear, drone, headline, line_of_rulers, open_page, play, ruler_points }
 import ./speaker { Speaker }
 
 with test_tabs, Speaker = Ear {}
@@ -13,7 +13,7 @@ test "a dominant seventh chord is Mixolydian, and its third holds up the throne"
     () => {
       wait(1s)
       tab.key_up("k")
-      settle()
+      wait(3s)
     },
   )
 
@@ -24,7 +24,7 @@ test "a dominant seventh chord is Mixolydian, and its third holds up the throne"
 test "the melodic minor scale is minor" {
   tab = open_page()
   play(tab, "a s e f g h j k")
-  settle()
+  wait(3s)
   expect headline(tab) == "C minor rules" and ruler_points(tab) == "484"
   expect drone() == [48, 55, 60, 63]
   expect line_of_rulers(tab) == ["C minor", "note 8, lead 61"]

@@ -1,5 +1,5 @@
 import test_tabs { BrowserTab, css, wait }
-import ./playing { Ear, open_page, play, settle }
+import ./playing { Ear, open_page, play }
 import ./speaker { Speaker }
 
 with test_tabs, Speaker = Ear {}
@@ -12,7 +12,7 @@ test "the room shows who supports the ruler, who is against it, and by how much"
 
   // The weights are 26312 for C, 2044 for E, 3888 for G and 2520 for C♯, or 75, 5, 11 and 7%.
   play(tab, "a:4 d g:2 w a:4")
-  settle()
+  wait(3s)
   expect description(tab) == "On the throne: C. Holding it up: E, G. Against: C♯."
   expect tab.texts(css(".is-supporter text")) == ["E", "+30", "major 3rd", "G", "+77", "5th"]
   expect tab.texts(css(".is-dissenter text")) == ["C♯", "−42"]
@@ -31,7 +31,7 @@ test "the supporters' stems reach the beam" {
   tab = open_page()
   tab.set_reduced_motion(true)
   play(tab, "a:2 d g a:2")
-  settle()
+  wait(3s)
   beam = tab.bounding_box(css(".beam"))
   stems = tab.bounding_boxes(css(".is-supporter .stem"))
   expect stems.size == 2 and stems.all(stem => (stem.y - beam.y - beam.height).abs() < 1.0)

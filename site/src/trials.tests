@@ -1,5 +1,5 @@
 import test_tabs { BrowserTab, css, role, wait }
-import ./playing { Ear, headline, keys_down, open_page, play, recent, settle }
+import ./playing { Ear, headline, keys_down, open_page, play, recent }
 import ./speaker { Speaker }
 
 with test_tabs, Speaker = Ear {}
@@ -21,7 +21,7 @@ test "a win is announced, and remembered after a reload" {
   play(tab, "h:3 d:2")
   expect verdict(tab) == "Your turn, with 2 notes left. Long notes weigh more."
   play(tab, "h:5")
-  settle()
+  wait(3s)
   expect verdict(tab) == "You won, with 3 notes!" and tab.texts(css(".spent")) == ["A", "E", "A"]
   tab.click("Next")
   expect tab.is_visible("Crown G in 5 notes or fewer.")
@@ -37,7 +37,7 @@ test "a note can be crowned without being played, and playing it loses" {
   expect verdict(tab) == "You played the very note that had to stay silent."
   tab.click("Try again")
   play(tab, "d:3 j:3 l:3 y:3")
-  settle()
+  wait(3s)
   expect verdict(tab) == "You won, with 4 notes!" and headline(tab) == "A minor rules"
   expect tab.is_visible("held up by its supporters alone")
 }
@@ -46,11 +46,11 @@ test "running out of notes loses, and so does playing on" {
   tab = open_challenge("A Single Blow")
   play(tab, "d")
   expect verdict(tab) == "No notes are left. Let go, and wait for the court."
-  settle()
+  wait(3s)
   expect verdict(tab) == "Not this time. The court has heard all your notes."
   tab.click("Try again")
   play(tab, "h h:6")
-  settle()
+  wait(3s)
   expect verdict(tab) == "That was one note too many."
     and tab.is_visible(role(:button, "A Single Blow"))
 }
@@ -59,11 +59,11 @@ test "a demonstration wins nothing, and the next key starts a real attempt" {
   tab = open_challenge("A Single Blow")
   tab.click("Show me")
   expect keys_down(tab) == ["A"]
-  settle()
+  wait(3s)
   expect verdict(tab) == "That's one way. Now find yours."
     and tab.is_visible(role(:button, "A Single Blow"))
   play(tab, "u:6")
-  settle()
+  wait(3s)
   expect verdict(tab) == "You won, with 1 note!" and tab.is_visible("A Single Blow, won")
 }
 
@@ -80,11 +80,11 @@ test "playing over the opening skips it, in whatever key" {
 test "one's own performance waits while a challenge is tried" {
   tab = open_page()
   play(tab, "u")
-  settle()
+  wait(3s)
   tab.click("Challenges")
   wait(600ms)
   tab.click("Free play")
-  settle()
+  wait(3s)
   expect headline(tab) == "B♭ rules" and recent(tab) == ["B♭"]
 }
 
@@ -94,10 +94,10 @@ test "wins in two tabs both count, and saved rubbish is ignored" {
   second = open_challenge("A Small Coup")
   first.key_down("h")
   second.key_down("h")
-  settle()
+  wait(3s)
   first.key_up("h")
   second.key_up("h")
-  settle()
+  wait(3s)
   expect first.is_visible("A Single Blow, won") and first.is_visible("A Small Coup, won")
 }
 
@@ -107,7 +107,7 @@ test "The Exile's hint names a melody that wins, and Show me plays it" {
   expect tab.texts(css(".hint p"))
     == ["Go twice through its fifth, third, leading note and fourth, for about a second each."]
   play(tab, "w:4 u:4 f:4 j:4 w:4 u:4 f:4 j:4")
-  settle()
+  wait(3s)
   expect headline(tab) == "F♯ major rules" and verdict(tab) == "You won, with 8 notes!"
 
   tab.click("Show me")
