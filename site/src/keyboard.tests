@@ -1,6 +1,6 @@
 import test_tabs { BrowserTab, css, wait }
 import ./speaker { Speaker }
-import ./playing { Ear, bring_back, keys_down, open_page, play, pressed, recent }
+import ./playing { Ear, bring_back, headline, keys_down, open_page, play, pressed, recent }
 
 with test_tabs, Speaker = Ear {}
 
@@ -20,6 +20,20 @@ test "computer keys play chords, and shortcuts play nothing" {
   tab.key_down("ctrl")
   tab.key_down("d")
   expect keys_down(tab) == ["F♯"]
+}
+
+test "Command lets go of every key, and nothing plays while it's down" {
+  tab = open_page()
+  tab.key_down("a")
+  wait(500ms)
+  tab.key_down("meta")
+  expect keys_down(tab).is_empty()
+  tab.key_down("d")
+  expect keys_down(tab).is_empty() and pressed() == [60]
+  tab.key_up("d")
+  tab.key_up("meta")
+  wait(3s)
+  expect tab.texts(css(".recent li")) == ["C alone"] and headline(tab) == "C rules"
 }
 
 test "a drag slides from key to key, and falls silent off the edge" {

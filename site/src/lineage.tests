@@ -1,7 +1,7 @@
 import test_tabs { css, wait }
 import ./playing {
-  Ear, bring_back, headline, keys_down, open_page, opening, play, pressed, recent, replayed_rulers,
-  rulers,
+  Ear, bring_back, headline, keys_down, open_page, opening, play, play_the_opening, pressed,
+  race_summary, recent, replayed_rulers, ruler_points, rulers,
 }
 import ./speaker { Speaker }
 
@@ -83,4 +83,38 @@ test "the Transpose slider keeps its place through a visit to the challenges" {
 
   expect tab.value("Transpose") == "-5" and tab.is_visible("Replay 5 semitones lower")
   expect not tab.is_visible(bring_back)
+}
+
+test "a replay of a performance that crowned nobody crowns nobody either" {
+  tab = open_page()
+  play(tab, "a:2 t")
+  wait(3s)
+  expect headline(tab) == "The throne is empty"
+  expect race_summary(tab) == "C♯ leads G by 14, but needs 30."
+  tab.click("Replay 3 semitones higher")
+  wait(4s)
+  expect tab.has_text(css(".outcome"), "Nobody was crowned this time either.")
+  expect race_summary(tab) == "E leads B♭ by 14, but needs 30."
+}
+
+test "a replay can be in the same key, or a whole octave higher" {
+  tab = open_page()
+  play_the_opening(tab)
+  tab.type("Transpose", "0")
+  tab.click("Replay in the same key")
+  wait(6s)
+  expect tab.has_text(css(".outcome"), "Every ruler came out in the same key.")
+
+  // G5 is off the keyboard, so it lights the G below.
+  tab.type("Transpose", "12")
+  tab.click("Replay 12 semitones higher")
+  wait(125ms)
+  for (key, beats) in [("C5", 2), ("E5", 1), ("G4", 1), ("E5", 1), ("C5", 4)] {
+    expect tab.name_of(css(".key.down")) == key
+    wait(250ms * beats)
+  }
+
+  wait(3s)
+  expect headline(tab) == "C major rules" and ruler_points(tab) == "823"
+  expect tab.has_text(css(".outcome"), "Every ruler came out 12 semitones higher.")
 }

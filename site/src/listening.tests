@@ -54,6 +54,25 @@ test "listening sounds the keys that were down, and a pause holds the moment rea
   expect ruler_points(tab) == "684" and rung().size == 3
 }
 
+test "listening waits while its tab is hidden, with its key still lit" {
+  tab = open_page()
+  play_the_passage(tab)
+  go_to_note(tab, 5)
+  tab.click(listen)
+  wait(250ms)
+  expect keys_down(tab) == ["D"] and looking_back(tab) == "Looking back: note 6 of 13"
+
+  tab.hide()
+  wait(1m)
+  tab.show()
+  wait(100ms)
+  expect keys_down(tab) == ["D"] and looking_back(tab) == "Looking back: note 6 of 13"
+
+  wait(6s)
+  expect keys_down(tab).is_empty() and looking_back(tab) == "Looking back: note 13 of 13"
+  expect headline(tab) == "G major rules" and ruler_points(tab) == "684"
+}
+
 test "whatever stops the listening leaves no key sounding" {
   (stop, place) = each(
     ("Previous note", "Looking back: note 1 of 3"),

@@ -88,6 +88,8 @@ pub fn headline(tab: BrowserTab) -> Text { tab.texts(css(".proclamation h2")).jo
 
 pub fn ruler_points(tab: BrowserTab) -> Text { tab.texts(css(".race .ruler small")).join("") }
 
+pub fn race_summary(tab: BrowserTab) -> Text { tab.texts(css(".race .summary")).join("") }
+
 // All the words and figures of the headline, the throne room, the race and the recent notes.
 pub fn evidence(tab: BrowserTab) -> List<Text> {
   tab.texts(css(".proclamation, .room > svg, .singing, .race, .recent"))

@@ -273,3 +273,40 @@ test "a performance that's brought back goes on as if its keys had only been let
     }
   })
 }
+
+test "a mode's wait stands still while its performance is aside, and then runs out" {
+  tab = open_page()
+  play(tab, "{opening} | a:2 e")
+  wait(1s)
+  tab.click("Start over")
+  play(tab, "s")
+  tab.click("Start over")
+  wait(3s)
+  expect others(tab) == ["7 notes, C major"]
+
+  tab.click("7 notes, C major")
+  expect headline(tab) == "C major rules" and ruler_points(tab) == "677"
+  wait(1s)
+  expect headline(tab) == "C minor rules" and ruler_points(tab) == "677"
+}
+
+test "of two performances with the same name, the one that's chosen comes back" {
+  tab = open_page()
+  for typed in ["s:4", "s:8"] {
+    play(tab, typed)
+    wait(3s)
+    tab.click("Start over")
+  }
+
+  play(tab, "a")
+  tab.click("Start over")
+  expect others(tab) == ["1 note, D", "1 note, D"]
+  tab.click(css(".earlier :nth-child(2)"))
+  expect others(tab) == ["1 note, D"]
+
+  // The longer one would still be sounding.
+  tab.click("Replay 3 semitones higher")
+  expect keys_down(tab) == ["F"]
+  wait(1250ms)
+  expect keys_down(tab).is_empty()
+}

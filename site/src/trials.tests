@@ -1,10 +1,18 @@
 import test_tabs { BrowserTab, css, role, wait }
-import ./playing { Ear, headline, keys_down, open_page, play, recent }
+import ./playing { Ear, headline, keys_down, open_page, play, recent, ruler_points }
 import ./speaker { Speaker }
 
 with test_tabs, Speaker = Ear {}
 
 fn verdict(tab: BrowserTab) -> Text { tab.texts(css(".verdict")).join("") }
+
+fn task(tab: BrowserTab) -> Text { tab.texts(css(".task")).join("") }
+
+// Unfolds the hint, and reads it.
+fn hint(tab: BrowserTab) -> Text {
+  tab.click("Hint")
+  tab.texts(css(".hint p")).join("")
+}
 
 fn open_challenge(title: Str) -> BrowserTab {
   tab = open_page()
@@ -103,9 +111,8 @@ test "wins in two tabs both count, and saved rubbish is ignored" {
 
 test "The Exile's hint names a melody that wins, and Show me plays it" {
   tab = open_challenge("The Exile")
-  tab.click("Hint")
-  expect tab.texts(css(".hint p"))
-    == ["Go twice through its fifth, third, leading note and fourth, for about a second each."]
+  expect hint(tab)
+    == "Go twice through its fifth, third, leading note and fourth, for about a second each."
   play(tab, "w:4 u:4 f:4 j:4 w:4 u:4 f:4 j:4")
   wait(3s)
   expect headline(tab) == "F♯ major rules" and verdict(tab) == "You won, with 8 notes!"
@@ -120,4 +127,40 @@ test "The Exile's hint names a melody that wins, and Show me plays it" {
   }
 
   expect keys_down(tab).is_empty()
+}
+
+test "a challenge can be won in another key, and the next is back in C" {
+  tab = open_challenge("A Change of Mood")
+  tab.click("Another key")
+  wait(4s)
+  expect headline(tab) == "G major rules" and task(tab) == "Make A Dorian rule in 6 notes or fewer."
+  expect hint(tab) == "Dorian needs its minor third, C, and its raised sixth, F♯."
+
+  play(tab, "h:3 k:2 ;:2 t:2 h:5")
+  wait(3s)
+  expect headline(tab) == "A Dorian rules" and ruler_points(tab) == "608"
+  expect verdict(tab) == "You won, with 5 notes!"
+
+  tab.click("Next")
+  wait(4s)
+  expect tab.texts(css(".activities h3")) == ["The Ghost"] and headline(tab) == "C major rules"
+}
+
+test "saved wins are read, and once all are won the challenges go round again" {
+  saved = `{"won":["coup","favorite","blow","mood","ghost","heir","exile"]}`
+  earlier = open_page()
+  earlier.store(:local, "progress", saved)
+  earlier.close()
+
+  tab = open_page()
+  tab.click("Challenges")
+  expect tab.count(css(".picker [aria-label$=', won']")) == 7
+  expect task(tab) == "Depose C in 4 notes or fewer."
+
+  tab.click("The Exile, won")
+  wait(4s)
+  play(tab, "w:4 u:4 f:4 j:4 w:4 u:4 f:4 j:4")
+  wait(3s)
+  tab.click("Next")
+  expect task(tab) == "Depose C in 4 notes or fewer." and tab.stored(:local, "progress") == saved
 }
