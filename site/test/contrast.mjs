@@ -3,6 +3,7 @@
 import assert from "node:assert/strict"
 import { after, test } from "node:test"
 import { contrast } from "./studio/picture.mjs"
+import { boxesOf, resize, setTheme, takePicture } from "./studio/screen.mjs"
 import { openStudio } from "./studio/studio.mjs"
 
 const studio = await openStudio(process.env.SITE)
@@ -15,10 +16,9 @@ const afterTheOpening = (theme, steps) =>
   studio.visit(async page => {
     // Rendering the sound would only slow the waits.
     await page.run(() => delete window.AudioContext)
-    await page.resize(1280, 800)
-    await page.setTheme(theme)
-    await page.play("a:2 d g d a:4")
-    await page.wait(3)
+    await resize(page, 1280, 800)
+    await setTheme(page, theme)
+    await page.playTheOpening()
     await steps(page)
   })
 
@@ -28,19 +28,19 @@ async function pictureWithout(page, selector) {
     document.adoptedStyleSheets[0].replaceSync(`${selector} { visibility: hidden }`)
   }, selector)
 
-  const picture = await page.picture()
+  const picture = await takePicture(page)
   await page.run(() => void (document.adoptedStyleSheets = []))
   return picture
 }
 
 // For each match, how many pixels plainly change when it's hidden, or when its `part` is.
 async function ink(page, selector, part = "") {
-  const [shown, hidden] = [await page.picture(), await pictureWithout(page, selector + part)]
-  return (await page.boxes(selector)).map(box => shown.changes(hidden, box))
+  const [shown, hidden] = [await takePicture(page), await pictureWithout(page, selector + part)]
+  return (await boxesOf(page, selector)).map(box => shown.changes(hidden, box))
 }
 
 async function assertSolid(page, selector, count) {
-  const [boxes, pixels] = [await page.boxes(selector), await ink(page, selector)]
+  const [boxes, pixels] = [await boxesOf(page, selector), await ink(page, selector)]
   assert.equal(boxes.length, count)
   boxes.forEach((box, at) => assert.ok(pixels[at] >= area(box) / 2, `${selector} ${at} has ${pixels[at]}`))
 }
@@ -52,7 +52,7 @@ async function assertCrowned(page, selector, count) {
 
 // The middle of a number's disc holds nothing but the digit and what's behind it.
 async function assertNumbersCanBeRead(page) {
-  const [picture, discs] = [await page.picture(), await page.boxes(".step")]
+  const [picture, discs] = [await takePicture(page), await boxesOf(page, ".step")]
   assert.equal(discs.length, 10)
   for (const { left, top, right, bottom } of discs) {
     const pixels = picture.within({ left: left + 5, top: top + 5, right: right - 5, bottom: bottom - 5 })
@@ -62,7 +62,7 @@ async function assertNumbersCanBeRead(page) {
 
 // The keys of which a tenth has plainly changed. A white one is judged below the black ones.
 async function litKeys(page, allUp) {
-  const [picture, keys, names] = [await page.picture(), await page.boxes(".key"), await page.texts(".key b")]
+  const [picture, keys, names] = [await takePicture(page), await boxesOf(page, ".key"), await page.texts(".key b")]
   return names.filter((name, at) => {
     const face = { ...keys[at], top: name.length === 1 ? keys[1].bottom : keys[at].top }
     return picture.changes(allUp, face) > picture.within(face).length / 10
@@ -72,9 +72,9 @@ async function litKeys(page, allUp) {
 for (const theme of themes) {
   test(`in a ${theme} theme, the keys show their color, their crown, their number and being held`, () =>
     afterTheOpening(theme, async page => {
-      const allUp = await page.picture()
+      const allUp = await takePicture(page)
       const faces = async selector =>
-        (await page.boxes(selector)).map(key => allUp.at(key.left + key.width * 0.45, key.top + 10))
+        (await boxesOf(page, selector)).map(key => allUp.at(key.left + key.width * 0.45, key.top + 10))
       const [blacks, whites] = [await faces(".key.black"), await faces(".key:not(.black)")]
       assert.ok(Math.max(...blacks) < 0.05 && Math.min(...whites) > 0.8, `${blacks} and ${whites}`)
 
@@ -99,7 +99,7 @@ for (const theme of themes) {
       await page.keyUp("h")
       await page.wait(3)
       assert.equal(await page.headline(), "A minor rules")
-      const allUp = await page.picture()
+      const allUp = await takePicture(page)
       await page.click("Hear the scale")
       await page.wait(0.2)
       for (const name of "ABCDEFGA") {
@@ -110,13 +110,13 @@ for (const theme of themes) {
 
   test(`in a ${theme} theme, Lead and Held fill up, and the line marks who ruled`, () =>
     afterTheOpening(theme, async page => {
-      const empty = await page.picture()
+      const empty = await takePicture(page)
       await page.play("h:6")
       await page.wait(0.5)
-      const filling = await page.picture()
+      const filling = await takePicture(page)
       const shares = await page.run(() => [...document.querySelectorAll("progress")].map(bar => bar.position))
       assert.ok(shares[0] === 1 && 0.3 < shares[1] && shares[1] < 0.9, `${shares}`)
-      for (const [at, bar] of (await page.boxes("progress")).entries()) {
+      for (const [at, bar] of (await boxesOf(page, "progress")).entries()) {
         const isFilled = across => {
           const point = [bar.left + bar.width * across, bar.top + bar.height / 2]
           return contrast(empty.at(...point), filling.at(...point)) >= 3
@@ -126,10 +126,10 @@ for (const theme of themes) {
       }
 
       await page.wait(3)
-      const now = await page.picture()
+      const now = await takePicture(page)
       await page.run(() => document.querySelector(".own button").click())
-      const past = await page.picture()
-      const marked = (await page.boxes(".own .ruler")).map(ruler => past.changes(now, ruler) > area(ruler) / 2)
+      const past = await takePicture(page)
+      const marked = (await boxesOf(page, ".own .ruler")).map(ruler => past.changes(now, ruler) > area(ruler) / 2)
       assert.deepEqual(marked, [true, false])
     }))
 }
@@ -159,8 +159,8 @@ function findParts() {
 }
 
 async function plainParts(page, theme) {
-  await page.setTheme(theme)
-  const shown = await page.picture()
+  await setTheme(page, theme)
+  const shown = await takePicture(page)
   const without = {
     shape: await pictureWithout(page, ".page :empty"),
     crown: await pictureWithout(page, "::before"),
@@ -205,7 +205,7 @@ for (const [scene, steps] of Object.entries(scenes)) {
   test(`all that's plain in the usual colors is plain in forced ones, while ${scene}`, () =>
     afterTheOpening("usual", async page => {
       // The whole page fits in this.
-      await page.resize(1280, 1400)
+      await resize(page, 1280, 1400)
       await steps(page)
       await page.wait(0.1)
       const usual = await plainParts(page, "usual")

@@ -3,17 +3,15 @@
 // Forward, and always lose the focus as they're hidden, but a real one does neither.
 import assert from "node:assert/strict"
 import { after, test } from "node:test"
+import { goBack, goElsewhere, goForward, hide, show } from "./studio/navigation.mjs"
+import { mouse, touch } from "./studio/pointers.mjs"
+import { countOscillators } from "./studio/recording.mjs"
 import { openStudio } from "./studio/studio.mjs"
 
 const studio = await openStudio(process.env.SITE)
 after(() => studio.close())
 
 const whiteKeys = ["C4", "D4", "E4", "F4", "G4", "A4", "B4", "C5", "D5", "E5"]
-
-async function playTheOpening(page) {
-  await page.play("a:2 d g d a:4")
-  await page.wait(3)
-}
 
 async function assertNothingMoreWasPlayed(page) {
   assert.deepEqual(await page.texts(".key.down b"), [])
@@ -23,17 +21,17 @@ async function assertNothingMoreWasPlayed(page) {
   assert.deepEqual(await page.texts(".hear-scale:enabled"), ["Hear the scale"])
 
   // The drone has two for each of its four reeds.
-  assert.equal(await page.oscillators(), 8)
+  assert.equal(await countOscillators(page), 8)
 }
 
 test("a key that's held while going Back is up after Forward, and strikes at the next press", () =>
   studio.visit(async page => {
-    await playTheOpening(page)
+    await page.playTheOpening()
     await page.keyDown("h")
     await page.wait(0.1)
-    await page.back()
+    await goBack(page)
     await page.keyUp("h")
-    await page.forward()
+    await goForward(page)
     await page.wait(10)
     await assertNothingMoreWasPlayed(page)
 
@@ -43,14 +41,14 @@ test("a key that's held while going Back is up after Forward, and strikes at the
 
 test("a mouse that's held while going Back plays nothing by hovering after Forward", () =>
   studio.visit(async page => {
-    await playTheOpening(page)
-    await page.mouse("mousePressed", "A4")
+    await page.playTheOpening()
+    await mouse(page, "mousePressed", "A4")
     await page.wait(0.1)
-    await page.back()
-    await page.mouse("mouseReleased", "A4")
-    await page.forward()
+    await goBack(page)
+    await mouse(page, "mouseReleased", "A4")
+    await goForward(page)
     await page.wait(10)
-    for (const key of whiteKeys) await page.mouse("mouseMoved", key)
+    for (const key of whiteKeys) await mouse(page, "mouseMoved", key)
     await assertNothingMoreWasPlayed(page)
   }))
 
@@ -58,26 +56,26 @@ const tellWindow = (page, name) => page.run(name => void dispatchEvent(new Event
 
 // Each is a way out and a way back. In the last three, one event is all that the page is told.
 const ways = {
-  "going Back": [page => page.back(), page => page.forward()],
-  "going to another address": [page => page.goElsewhere(), page => page.back()],
+  "going Back": [goBack, goForward],
+  "going to another address": [goElsewhere, goBack],
   "losing the focus": [page => tellWindow(page, "blur"), page => tellWindow(page, "focus")],
-  "being hidden": [page => page.setHidden(true), page => page.setHidden(false)],
+  "being hidden": [hide, show],
   "being put away": [page => tellWindow(page, "pagehide"), page => tellWindow(page, "pageshow")],
 }
 
 // A letter, the mouse and a finger each hold a key of their own.
 async function holdAChord(page) {
   await page.keyDown("h")
-  await page.mouse("mousePressed", "F4")
-  await page.touch("touchStart", "D5")
+  await mouse(page, "mousePressed", "F4")
+  await touch(page, "touchStart", "D5")
   await page.wait(0.1)
   assert.deepEqual(await page.texts(".key.down b"), ["F", "A", "D"])
 }
 
 async function letGo(page) {
   await page.keyUp("h")
-  await page.mouse("mouseReleased", "F4")
-  await page.touch("touchEnd")
+  await mouse(page, "mouseReleased", "F4")
+  await touch(page, "touchEnd")
 }
 
 // What's shown straight after an interruption, later on, and at the next press.
@@ -91,7 +89,7 @@ const goingOn = (activity, interrupt) =>
     const seen = []
     const look = async () => seen.push(await page.texts(".key.down, .room, .race, .recent, .activities"))
     await look()
-    for (const key of whiteKeys) await page.mouse("mouseMoved", key)
+    for (const key of whiteKeys) await mouse(page, "mouseMoved", key)
     await page.wait(5)
     await look()
     await page.keyDown("h")

@@ -2,6 +2,8 @@
 // Listens to the built page. The tests in src/ only see what's asked of the synthesizer.
 import assert from "node:assert/strict"
 import { after, test } from "node:test"
+import { hide, show } from "./studio/navigation.mjs"
+import { countOscillators, record } from "./studio/recording.mjs"
 import { openStudio } from "./studio/studio.mjs"
 
 const studio = await openStudio(process.env.SITE)
@@ -14,6 +16,13 @@ const silent = 0.0001
 const keys = [..."awsedftgyhujkolp;"]
 const range = (low, high) => Array.from({ length: high - low + 1 }, (_, step) => low + step)
 const peak = clip => clip.samples.reduce((most, sample) => Math.max(most, Math.abs(sample)), 0)
+
+const setVolume = (page, percent) =>
+  page.run(percent => {
+    const slider = document.querySelector("[aria-label=Volume]")
+    slider.value = percent
+    slider.dispatchEvent(new Event("input", { bubbles: true }))
+  }, percent)
 
 // The amplitude of one pitch in a clip, through a Hann window.
 function strength({ samples, sampleRate }, pitch) {
@@ -44,18 +53,18 @@ function assertSilent(clip) {
 }
 
 test("each key sounds its own pitch, until it's let go", async () => {
-  const { notes, afterward } = await studio.record(async page => {
+  const { notes, afterward } = await record(studio, async (page, listen) => {
     await page.click("Drone")
     const notes = []
     for (const key of keys) {
       await page.keyDown(key)
-      notes.push(await page.listen(0.4))
+      notes.push(await listen(0.4))
       await page.keyUp(key)
     }
 
     await page.wait(8)
-    assert.equal(await page.oscillators(), 0)
-    return { notes, afterward: await page.listen(0.5) }
+    assert.equal(await countOscillators(page), 0)
+    return { notes, afterward: await listen(0.5) }
   })
 
   assert.deepEqual(notes.map(note => loudestPitch(note, range(47, 89))), range(60, 76))
@@ -65,12 +74,12 @@ test("each key sounds its own pitch, until it's let go", async () => {
 
 test("a key that's let go fades within half a second", async () => {
   const lateStrength = async isHeld => {
-    const clip = await studio.record(async page => {
+    const clip = await record(studio, async (page, listen) => {
       await page.keyDown("h")
       await page.wait(0.5)
       if (!isHeld) await page.keyUp("h")
       await page.wait(0.5)
-      return page.listen(0.2)
+      return listen(0.2)
     })
 
     return strength(clip, 69)
@@ -89,7 +98,7 @@ test("the drone is the ruler's chord, and nothing is left of the last ruler's", 
     { tune: "a:4 d g:2 f g a:6", headline: "C major rules", chord: [48, 55, 60, 64] },
   ]
 
-  const drones = await studio.record(async page => {
+  const drones = await record(studio, async (page, listen) => {
     const drones = []
     for (const { tune, headline, chord } of reigns) {
       await page.play(tune)
@@ -97,8 +106,8 @@ test("the drone is the ruler's chord, and nothing is left of the last ruler's", 
       assert.equal(await page.headline(), headline)
 
       // Each reed has two. One that had only been turned down would still cost the processor.
-      assert.equal(await page.oscillators(), 2 * chord.length)
-      drones.push(await page.listen(1))
+      assert.equal(await countOscillators(page), 2 * chord.length)
+      drones.push(await listen(1))
     }
 
     return drones
@@ -108,13 +117,13 @@ test("the drone is the ruler's chord, and nothing is left of the last ruler's", 
 })
 
 test("a coronation rings the new ruler's note", async () => {
-  const { before, bell } = await studio.record(async page => {
+  const { before, bell } = await record(studio, async (page, listen) => {
     await page.click("Drone")
     await page.play("s")
     await page.wait(0.9)
-    const before = await page.listen(0.3)
+    const before = await listen(0.3)
     await page.wait(0.1)
-    return { before, bell: await page.listen(0.3) }
+    return { before, bell: await listen(0.3) }
   })
 
   assert.equal(loudestPitch(bell, range(47, 89)), 74)
@@ -122,19 +131,21 @@ test("a coronation rings the new ruler's note", async () => {
 })
 
 test("the scale sounds over the drone, and only the drone is left when it ends or is stopped", async () => {
-  const { notes, drones } = await studio.record(async page => {
-    await page.play("a:2 d g d a:4")
-    await page.wait(6)
+  const { notes, drones } = await record(studio, async (page, listen) => {
+    await page.playTheOpening()
+
+    // The bell has to die away.
+    await page.wait(3)
     await page.click("Hear the scale")
     const notes = []
-    for (let note = 0; note < 8; note++) notes.push(await page.listen(0.4))
+    for (let note = 0; note < 8; note++) notes.push(await listen(0.4))
 
     const drones = []
     for (const stop of [async () => {}, () => page.click("Hear the scale"), () => page.play("d")]) {
       await stop()
       await page.wait(5)
-      assert.equal(await page.oscillators(), 8)
-      drones.push(await page.listen(1))
+      assert.equal(await countOscillators(page), 8)
+      drones.push(await listen(1))
 
       // The button has the focus, as after a real click. A key disables it, and must still come up.
       await page.run(() => document.querySelector(".hear-scale").focus())
@@ -151,23 +162,23 @@ test("the scale sounds over the drone, and only the drone is left when it ends o
 })
 
 test("the switch, the slider, a hidden tab and starting over each silence the drone", async () => {
-  const { on, off } = await studio.record(async page => {
+  const { on, off } = await record(studio, async (page, listen) => {
     const on = []
     const off = []
     await page.play("g")
     await page.wait(7)
     for (const [silence, restore] of [
       [() => page.click("Drone"), () => page.click("Drone")],
-      [() => page.setVolume(0), () => page.setVolume(80)],
-      [() => page.setHidden(true), () => page.setHidden(false)],
+      [() => setVolume(page, 0), () => setVolume(page, 80)],
+      [() => hide(page), () => show(page)],
       [() => page.click("Start over"), () => page.play("g")],
     ]) {
       await silence()
       await page.wait(4)
-      off.push(await page.listen(0.5))
+      off.push(await listen(0.5))
       await restore()
       await page.wait(4)
-      on.push(await page.listen(1))
+      on.push(await listen(1))
     }
 
     return { on, off }
@@ -179,10 +190,10 @@ test("the switch, the slider, a hidden tab and starting over each silence the dr
 
 test("a volume that's set before the first note counts", async () => {
   const strike = percent =>
-    studio.record(async page => {
-      await page.setVolume(percent)
+    record(studio, async (page, listen) => {
+      await setVolume(page, percent)
       await page.keyDown("h")
-      return page.listen(0.25)
+      return listen(0.25)
     })
 
   const ratio = strength(await strike(60), 69) / strength(await strike(30), 69)
@@ -190,12 +201,12 @@ test("a volume that's set before the first note counts", async () => {
 })
 
 test("every key at once, over the drone and at full volume, doesn't clip", async () => {
-  const crash = await studio.record(async page => {
-    await page.setVolume(100)
+  const crash = await record(studio, async (page, listen) => {
+    await setVolume(page, 100)
     await page.play("a d g a")
     await page.wait(3)
     for (const key of keys) await page.keyDown(key)
-    return page.listen(2)
+    return listen(2)
   })
 
   assert.ok(0.3 < peak(crash) && peak(crash) < 1, `it peaks at ${peak(crash)}`)
