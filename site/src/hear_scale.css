@@ -6,7 +6,7 @@
 .hear-scale:enabled :global(svg) { color: var(--gold); }
 
 /* A past moment appears at once. */
-.hear-scale.held { transition: none; }
+.hear-scale.still { transition: none; }
 
 /* Where the headline needs the whole width, it goes below that, in front of a window. */
 @container room (max-width: 44rem) {

@@ -5,7 +5,7 @@ import ./session
 pub view HearScale() {
   <button
     class="small hear-scale"
-    class.held={session.is_held}
+    class.still={session.is_standing_still}
     aria-pressed={session.is_reciting}
     disabled={not session.can_recite}
     on.click={session.toggle_recital()}

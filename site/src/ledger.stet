@@ -20,8 +20,8 @@ task recount {
 }
 
 // A past moment stands still, so there's nothing to wait for.
-task count_held_moment {
-  run while session.is_held
+task count_still_moment {
+  run while session.is_standing_still
   restart on session.court
 
   @counted = session.court

@@ -38,7 +38,7 @@ li:not(:last-child) > div::after { content: "›"; color: var(--faint); }
   clip-path: var(--crown);
 }
 
-.echoed .ruler { color: var(--tint, var(--faint)); }
+.replayed .ruler { color: var(--tint, var(--faint)); }
 
 .earlier { display: flex; flex-wrap: wrap; gap: 0.25rem; }
 .earlier button { flex: auto; font-weight: 400; }

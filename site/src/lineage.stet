@@ -3,13 +3,13 @@ import page
 import ./court { Reign }
 import ./notes
 import ./reasons { Coronation }
-import ./session { Echo }
+import ./session { Replay }
 import ./wording
 
 // The slider's place is kept here, since its view goes while a challenge is showing.
 var semitones = 3
 
-live echo: Echo? = if session.scene is :echo(echo) { echo } else { none }
+live replay: Replay? = if session.scene is :replay(replay) { replay } else { none }
 
 // The position of the one that ruled at the moment that's being looked back at.
 live marked: Int? = if session.is_looking_back and session.court.ruler() is not none {
@@ -19,7 +19,7 @@ live marked: Int? = if session.is_looking_back and session.court.ruler() is not 
 }
 
 live coronation: Coronation? = match session.scene {
-  :past(past) if session.is_held => reasons.of(past)
+  :past(past) if session.is_standing_still => reasons.of(past)
   else => none
 }
 
@@ -76,8 +76,8 @@ pub view Lineage() {
                 <Ruler reign={reign}/>
               </button>
             </div>
-            if @echo is some(replay) {
-              <div class="echoed">
+            if @replay is some(replay) {
+              <div class="replayed">
                 if replay.hearing.court.reigns.get(position) is some(moved) {
                   <Ruler reign={moved}/>
                 } else {
@@ -91,7 +91,7 @@ pub view Lineage() {
     </div>
   }
   if @coronation is some(shown) { <Why shown={shown}/> }
-  <Replay/>
+  <ReplayControls/>
 }
 
 view SetAside() {
@@ -139,19 +139,19 @@ view Why(shown: Coronation) {
   </div>
 }
 
-view Replay() {
+view ReplayControls() {
   <div class="replay">
     <input type="range" aria-label="Transpose" min="-12" max="12" value={edit @semitones}/>
     <button
       class="small"
       disabled={session.own_court.notes_played == 0}
-      on.click={session.replay(@semitones)}
+      on.click={session.start_replay(@semitones)}
     >
       "Replay {wording.shift(@semitones)}"
     </button>
   </div>
   <p class="hint outcome">
-    if @echo is some(replay) {
+    if @replay is some(replay) {
       "{outcome(replay)} "
       <button class="link" on.click={session.play_freely()}>"Back to my key"</button>
     } else {
@@ -160,7 +160,7 @@ view Replay() {
   </p>
 }
 
-fn outcome(replay: Echo) -> Text {
+fn outcome(replay: Replay) -> Text {
   shift = wording.shift(replay.semitones)
   if session.is_playing_back { return "Replaying {shift}…" }
 

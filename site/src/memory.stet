@@ -27,7 +27,7 @@ pub type Share = Int where 0 <= it <= 100
 pub data Heard {
   pitch: Pitch,
   ticks: Length = 0,
-  is_held: Bool = true,
+  is_key_down: Bool = true,
   opens_phrase: Bool = false,
   closes_phrase: Bool = false,
 }
@@ -41,11 +41,11 @@ pub fn Heard.weight(self, age: Int) -> Int {
 }
 
 fn Heard.lengthened(self) -> Heard {
-  Heard { ..self, ticks: if @is_held { min(@ticks + 1, longest_ticks) } else { @ticks } }
+  Heard { ..self, ticks: if @is_key_down { min(@ticks + 1, longest_ticks) } else { @ticks } }
 }
 
 fn Heard.released(self, pitch: Pitch) -> Heard {
-  Heard { ..self, is_held: @is_held and @pitch != pitch }
+  Heard { ..self, is_key_down: @is_key_down and @pitch != pitch }
 }
 
 // The newest note comes first, so a note's position is its age. The keys that are down have a list

@@ -77,7 +77,7 @@ pub fn recent(tab: BrowserTab) -> List<Text> { tab.texts(css(".recent b")) }
 
 pub fn rulers(tab: BrowserTab) -> List<Text> { tab.texts(css(".own b")) }
 
-pub fn replayed_rulers(tab: BrowserTab) -> List<Text> { tab.texts(css(".echoed b")) }
+pub fn replayed_rulers(tab: BrowserTab) -> List<Text> { tab.texts(css(".replayed b")) }
 
 // Each ruler, and then the note and lead at which it was crowned.
 pub fn line_of_rulers(tab: BrowserTab) -> List<Text> { tab.texts(css(".own b, .own small")) }

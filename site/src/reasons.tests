@@ -50,7 +50,7 @@ test "a ruler can be chosen by keyboard, even during a replay in another key" {
   tab.press_in(css(".own button"), each("enter", "space"))
   wait(3s)
   expect headline(tab) == "C major rules" and why(tab).starts_with("Why C beat F")
-  expect keys_down(tab).is_empty() and tab.count(css(".echoed")) == 0
+  expect keys_down(tab).is_empty() and tab.count(css(".replayed")) == 0
 }
 
 test "a coronation that ends the performance has its list, by the slider too" {

@@ -19,13 +19,13 @@ const bell_c = 72
 pub type Finger = typing(code: Text) | pointer(id: Int) | button
 
 // The player's own performance, played again in another key and judged from the start.
-pub data Echo { semitones: Int, hearing: Hearing }
+pub data Replay { semitones: Int, hearing: Hearing }
 
 // In a demonstration the page plays the answer too, so a win doesn't count.
 pub data Trial { puzzle: Puzzle, attempt: Attempt, is_demonstration: Bool = false }
 
 // `past` has a copy of the player's own performance, up to the moment that's being looked back at.
-pub type Scene = free | past(Hearing) | echo(Echo) | trial(Trial)
+pub type Scene = free | past(Hearing) | replay(Replay) | trial(Trial)
 
 // The player's own performances are kept while another scene is showing.
 var own = Takes()
@@ -40,7 +40,7 @@ pub live aside: List<Text> = @own.aside.map(kept => wording.performance_name(kep
 pub live court: Court = match @scene {
   :free => @own_court
   :past(past) => past.court
-  :echo(echo) => echo.hearing.court
+  :replay(replay) => replay.hearing.court
   :trial(trial) => trial.attempt.court()
 }
 
@@ -56,8 +56,8 @@ live victory: Challenge? = match @scene {
 
 pub live is_looking_back = @scene is :past(_)
 
-// While a past moment is held, time stands still and no key sounds.
-pub live is_held = @is_looking_back and not @is_playing_back
+// A past moment stands still unless it's being listened to. No time passes, and no key sounds.
+pub live is_standing_still = @is_looking_back and not @is_playing_back
 pub live is_listening = @is_looking_back and @is_playing_back
 
 // The moment on show, as a count of events, unless it's the end of the performance.
@@ -68,7 +68,7 @@ live earlier_moment: Int? = match @scene {
 
 pub live can_go_on = @earlier_moment is not none
 
-pub live sounding: List<Pitch> = if @is_held { [] } else { @court.memory.keys_down }
+pub live sounding: List<Pitch> = if @is_standing_still { [] } else { @court.memory.keys_down }
 
 // The fingers that are down, and their keys. One that has slid off the keyboard has none.
 var fingers = Map<Finger, Pitch?>()
@@ -123,7 +123,7 @@ fn happen(event: Event, is_by_player: Bool = false) {
   match edit @scene {
     :free => @own.hear(event, is_by_player)
     :past(past) => past.hear(event)
-    :echo(echo) => echo.hearing.hear(event)
+    :replay(replay) => replay.hearing.hear(event)
     :trial(trial) => trial.attempt.hear(event)
   }
 
@@ -157,7 +157,7 @@ fn give_way() {
   change_recital(none)
   match @scene {
     :free => if @is_playing_back { stop_playback() }
-    :past(_) | :echo(_) => play_freely()
+    :past(_) | :replay(_) => play_freely()
     :trial(trial) => if @is_playing_back or trial.is_demonstration { try_again(copy trial.puzzle) }
   }
 }
@@ -221,13 +221,13 @@ pub fn play_on_from_here() {
   @own.cut(moment)
 }
 
-pub fn replay(semitones: Int) {
+pub fn start_replay(semitones: Int) {
   play_freely()
 
   // A challenger or a mode that's waiting is seen through first, so that the two end alike.
   @own.settle()
 
-  @scene = :echo(Echo { semitones, hearing: Hearing() })
+  @scene = :replay(Replay { semitones, hearing: Hearing() })
   start_playback(performance.transposed(@own.current.hearing.events, semitones))
 }
 
@@ -270,7 +270,7 @@ fn play_due_events() {
 
 fn tick() {
   // Listening may reach the end partway through a frame.
-  if @is_held { return }
+  if @is_standing_still { return }
   _ = @script.pop()
   happen(:tick)
   play_due_events()
@@ -311,7 +311,9 @@ fn keep_pace(on_tick: fn()) {
 
 // The clock stops once the court has settled, since ticks would change nothing.
 task keep_time {
-  run while @is_tab_visible and not @is_held and (@is_playing_back or not @court.is_settled())
+  run while @is_tab_visible
+    and not @is_standing_still
+    and (@is_playing_back or not @court.is_settled())
 
   await keep_pace(() => tick())
 }

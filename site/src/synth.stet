@@ -146,7 +146,7 @@ fn change_volume(percent: Int) {
 fn build_rig() -> Rig {
   context = AudioContext()
   input = GainNode(context, gain: loudness(@volume))
-  hall = ConvolverNode(context, buffer: echoes(context))
+  hall = ConvolverNode(context, buffer: reverberation(context))
   hall_level = GainNode(context, gain: 0.35)
   compressor = DynamicsCompressorNode(context, threshold: -12.0, knee: 8.0, ratio: 14.0)
   input.connect(compressor)
@@ -158,7 +158,7 @@ fn build_rig() -> Rig {
 }
 
 // Two seconds of fading noise sound much like a stone hall's answer to a clap.
-fn echoes(context: AudioContext) -> AudioBuffer {
+fn reverberation(context: AudioContext) -> AudioBuffer {
   length = (context.sample_rate * 2.0).to_int_clamped(1, 400_000)
   buffer = context.create_buffer(2, length, context.sample_rate)
   var noise = random.new(1)

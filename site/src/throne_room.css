@@ -33,9 +33,9 @@ svg { display: block; width: 100%; height: auto; max-height: max(15rem, 100dvh -
 }
 
 /* A past moment appears at once, and stands still. */
-.held :global(*) { transition: none !important; }
-.held :is(.throne, .waiting) { animation-play-state: paused; }
-.held .fanfare { visibility: hidden; }
+.still :global(*) { transition: none !important; }
+.still :is(.throne, .waiting) { animation-play-state: paused; }
+.still .fanfare { visibility: hidden; }
 
 @keyframes wobble {
   from { transform: rotate(-1.3deg); }

@@ -12,7 +12,7 @@ pub view ThroneRoom() {
     viewBox="0 0 {width} {tableau.height}"
     role="img"
     aria-label={wording.describe(@scene)}
-    class.held={session.is_held}
+    class.still={session.is_standing_still}
     class.contested={session.court.throne.bid is not none}
   >
     <Hall/>

@@ -85,7 +85,7 @@ test("a key that's let go fades within half a second", async () => {
     return strength(clip, 69)
   }
 
-  // The hall still echoes it.
+  // The hall still reverberates with it.
   const ratio = (await lateStrength(false)) / (await lateStrength(true))
   assert.ok(ratio < 0.3, `it still has ${ratio} of a held key's amplitude`)
 })
