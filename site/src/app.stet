@@ -1,6 +1,6 @@
 import widgets/tabs
 import ./accompaniment { SoundControls }
-import ./challenges { Puzzle }
+import ./challenges { ChallengeInKey }
 import ./free_play { Tunes }
 import ./hear_scale { HearScale }
 import ./keyboard { Keyboard }
@@ -15,7 +15,7 @@ import ./session
 import ./speaker { Speaker }
 import ./synth { Synth }
 import ./throne_room { ThroneRoom }
-import ./trials { Trials }
+import ./challenge_panel { ChallengePanel }
 import ./wording
 
 with Speaker = Synth {}
@@ -39,7 +39,7 @@ view Page() {
           </div>
           <RecentNotes/>
           <Keyboard/>
-          if session.scene is not :trial(_) { <LookBack/> }
+          if session.scene is not :challenge(_) { <LookBack/> }
         </div>
         <Ledger/>
       </div>
@@ -71,13 +71,17 @@ table Activity | label: Str {
 }
 
 view Activities() {
-  live current = if session.scene is :trial(_) { Activity.challenges } else { Activity.free_play }
+  live current = if session.scene is :challenge(_) {
+    Activity.challenges
+  } else {
+    Activity.free_play
+  }
 
   fn choose(activity: Activity) {
     if activity == @current { return }
     match activity {
       :free_play => session.play_freely()
-      :challenges => session.begin(Puzzle { challenge: progress.first_unwon() })
+      :challenges => session.begin(ChallengeInKey { challenge: progress.first_unwon() })
     }
   }
 
@@ -92,8 +96,8 @@ view Activities() {
       view label(activity) { {activity.label} }
     </tabs.Tabs>
     <tabs.Panel id="activities">
-      if session.scene is :trial(trial) {
-        <Trials trial={trial}/>
+      if session.scene is :challenge(shown) {
+        <ChallengePanel shown={shown}/>
       } else {
         <Tunes/>
         <Lineage/>

@@ -17,10 +17,10 @@ pub table Challenge | title: Str         | allowed: Size | solution: Str {
 // It has only C, E and G, which leaves the other nine notes unplayed.
 const opening = "C4:2 E4 G4 E4 C4:4 |"
 
-// A challenge in a particular key.
-pub data Puzzle { challenge: Challenge, semitones: Int = 0 }
+// One of the seven, moved up from C by so many semitones. Each try at it is an Attempt.
+pub data ChallengeInKey { challenge: Challenge, semitones: Int = 0 }
 
-pub fn Puzzle.goal(self) -> Goal {
+pub fn ChallengeInKey.goal(self) -> Goal {
   match @challenge {
     :coup | :blow => :depose(moved(0, @semitones))
     :favorite => :crown(moved(7, @semitones))
@@ -31,21 +31,21 @@ pub fn Puzzle.goal(self) -> Goal {
   }
 }
 
-pub fn Puzzle.opening(self) -> List<Event> {
+pub fn ChallengeInKey.opening(self) -> List<Event> {
   performance.transposed(notation.perform(opening), @semitones)
 }
 
-pub fn Puzzle.solution(self) -> List<Event> {
+pub fn ChallengeInKey.solution(self) -> List<Event> {
   performance.transposed(notation.perform(@challenge.solution), @semitones)
 }
 
 // An attempt that's about to hear the opening.
-pub fn Puzzle.attempt(self) -> Attempt {
+pub fn ChallengeInKey.attempt(self) -> Attempt {
   Attempt(@goal(), @challenge.allowed, @opening().count(event => event is :press(_)))
 }
 
 // An attempt that has heard it.
-pub fn Puzzle.after_opening(self) -> Attempt {
+pub fn ChallengeInKey.after_opening(self) -> Attempt {
   var attempt = @attempt()
   for event in @opening() { attempt.hear(event) }
 
@@ -53,11 +53,11 @@ pub fn Puzzle.after_opening(self) -> Attempt {
 }
 
 // The same challenge a fifth higher or a fourth lower, which comes to every key in turn.
-pub fn Puzzle.in_next_key(self) -> Puzzle {
-  Puzzle { ..self, semitones: if @semitones < 0 { @semitones + 7 } else { @semitones - 5 } }
+pub fn ChallengeInKey.in_next_key(self) -> ChallengeInKey {
+  ChallengeInKey { ..self, semitones: if @semitones < 0 { @semitones + 7 } else { @semitones - 5 } }
 }
 
-pub fn Puzzle.task(self) -> Text {
+pub fn ChallengeInKey.task(self) -> Text {
   budget = if @challenge.allowed == 1 {
     "with one note"
   } else {
@@ -73,9 +73,9 @@ pub fn Puzzle.task(self) -> Text {
   }
 }
 
-fn Puzzle.named(self, note_in_c: notes.Note) -> Str { name(moved(note_in_c, @semitones)) }
+fn ChallengeInKey.named(self, note_in_c: notes.Note) -> Str { name(moved(note_in_c, @semitones)) }
 
-pub fn Puzzle.hint(self) -> Text {
+pub fn ChallengeInKey.hint(self) -> Text {
   match @challenge {
     :coup => "Pick a pretender. Start on it, end on it, and hold it."
     :favorite => "{@named(7)} supports {@named(0)} too well. Find the one note of its scale that {@named(0)} doesn't have."

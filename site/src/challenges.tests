@@ -1,29 +1,29 @@
 import ./attempt { Verdict }
 import ./notes { Note }
 
-fn verdict_on(puzzle: Puzzle, events: [Event]) -> Verdict {
-  var attempt = puzzle.after_opening()
+fn verdict_on(in_key: ChallengeInKey, events: [Event]) -> Verdict {
+  var attempt = in_key.after_opening()
   for event in events { attempt.hear(event) }
 
   attempt.verdict
 }
 
 fn verdict(challenge: Challenge, score: Str) -> Verdict {
-  verdict_on(Puzzle { challenge }, notation.perform(score))
+  verdict_on(ChallengeInKey { challenge }, notation.perform(score))
 }
 
 test "every challenge can be won in every key" {
   for challenge in Challenge.all {
-    var puzzle = Puzzle { challenge }, rulers = Set<Int>()
+    var in_key = ChallengeInKey { challenge }, rulers = Set<Int>()
     for _ in 0..12 {
-      start = puzzle.after_opening()
+      start = in_key.after_opening()
       expect start.verdict == :open and start.used() == 0 and start.court().is_settled()
       _ = rulers.add(start.court().ruler() else panic("the opening crowns a note"))
-      expect verdict_on(puzzle, puzzle.solution() + List.filled(90, Event.tick)) == :won
-      puzzle = puzzle.in_next_key()
+      expect verdict_on(in_key, in_key.solution() + List.filled(90, Event.tick)) == :won
+      in_key = in_key.in_next_key()
     }
 
-    expect rulers.size == 12 and puzzle.semitones == 0
+    expect rulers.size == 12 and in_key.semitones == 0
   }
 }
 
@@ -40,10 +40,10 @@ test "the verdict waits for a challenger that's on its way" {
 
 test "the verdict waits for a mode that's on its way, and it wins only once it's named" {
   // Dorian becomes the best as the phrase ends, 30 ticks after the last note.
-  puzzle = Puzzle { challenge: :mood }
+  in_key = ChallengeInKey { challenge: :mood }
   events = notation.perform("D4:6 F4:2 A4:2 D4:6 B♭4 B4")
-  expect verdict_on(puzzle, events + List.filled(49, Event.tick)) == :open
-  expect verdict_on(puzzle, events + List.filled(50, Event.tick)) == :won
+  expect verdict_on(in_key, events + List.filled(49, Event.tick)) == :open
+  expect verdict_on(in_key, events + List.filled(50, Event.tick)) == :won
 }
 
 test "one note too many loses, unless the challenge was already won" {
@@ -67,9 +67,9 @@ test "Dorian isn't won with a major third in place of its own" {
 }
 
 test "the words follow the key" {
-  expect Puzzle { challenge: :heir, semitones: -5 }.task()
+  expect ChallengeInKey { challenge: :heir, semitones: -5 }.task()
     == "Crown E without playing it, in 6 notes or fewer."
-  expect Puzzle { challenge: :blow, semitones: 2 }.task() == "Depose D with one note."
+  expect ChallengeInKey { challenge: :blow, semitones: 2 }.task() == "Depose D with one note."
 }
 
 table Degree   | words: Str     | semitones: Int {
@@ -80,9 +80,9 @@ table Degree   | words: Str     | semitones: Int {
 }
 
 // The notes that a player would strike, going by the hint's words alone.
-fn notes_in_the_hint(puzzle: Puzzle) -> List<Note> {
-  :crown_unplayed(heir) = puzzle.goal() else panic("the challenge has an heir")
-  hint = puzzle.hint()
+fn notes_in_the_hint(in_key: ChallengeInKey) -> List<Note> {
+  :crown_unplayed(heir) = in_key.goal() else panic("the challenge has an heir")
+  hint = in_key.hint()
   named = Degree.all.sorted_by(degree => hint.cut_text(degree.words).0.size)
   expect named.all(degree => hint.contains(degree.words))
   once = named.map(degree => notes.moved(heir, degree.semitones))
@@ -94,14 +94,14 @@ fn even_notes(melody: [Note], beats: Int) -> List<Event> {
 }
 
 test "in every key, The Exile's hint wins as it's written, and is just what's demonstrated" {
-  puzzle = Puzzle { challenge: :exile, semitones: each(-5..=6) }
-  melody = notes_in_the_hint(puzzle)
+  in_key = ChallengeInKey { challenge: :exile, semitones: each(-5..=6) }
+  melody = notes_in_the_hint(in_key)
   for beats in 3..=5 {
-    expect verdict_on(puzzle, even_notes(melody, beats) + List.filled(120, Event.tick)) == :won
+    expect verdict_on(in_key, even_notes(melody, beats) + List.filled(120, Event.tick)) == :won
   }
 
-  expect puzzle.hint().contains("about a second each")
-  expect puzzle.solution().map(in_the_middle_octave) == even_notes(melody, 4)
+  expect in_key.hint().contains("about a second each")
+  expect in_key.solution().map(in_the_middle_octave) == even_notes(melody, 4)
 }
 
 fn in_the_middle_octave(event: Event) -> Event {

@@ -1,6 +1,6 @@
 // What's being played now, and the clock that drives the court.
 import ./attempt { Attempt }
-import ./challenges { Challenge, Puzzle }
+import ./challenges { Challenge, ChallengeInKey }
 import ./court { Court }
 import ./hearing { Hearing }
 import ./notes { Pitch }
@@ -21,11 +21,12 @@ pub type Finger = typing(code: Text) | pointer(id: Int) | button
 // The player's own performance, played again in another key and judged from the start.
 pub data Replay { semitones: Int, hearing: Hearing }
 
-// In a demonstration the page plays the answer too, so a win doesn't count.
-pub data Trial { puzzle: Puzzle, attempt: Attempt, is_demonstration: Bool = false }
+// The challenge on show, and the attempt that's being made at it. In a demonstration the page plays
+// the answer too, so a win doesn't count.
+pub data ChallengeScene { in_key: ChallengeInKey, attempt: Attempt, is_demonstration: Bool = false }
 
 // `past` has a copy of the player's own performance, up to the moment that's being looked back at.
-pub type Scene = free | past(Hearing) | replay(Replay) | trial(Trial)
+pub type Scene = free | past(Hearing) | replay(Replay) | challenge(ChallengeScene)
 
 // The player's own performances are kept while another scene is showing.
 var own = Takes()
@@ -41,7 +42,7 @@ pub live court: Court = match @scene {
   :free => @own_court
   :past(past) => past.court
   :replay(replay) => replay.hearing.court
-  :trial(trial) => trial.attempt.court()
+  :challenge(shown) => shown.attempt.court()
 }
 
 // The scale that's numbered on the keys.
@@ -49,8 +50,8 @@ pub live ruling_scale: Scale? = scale.of(@court)
 
 // The challenge on show, if the player has won it.
 live victory: Challenge? = match @scene {
-  :trial(trial) if trial.attempt.verdict == :won and not trial.is_demonstration =>
-    trial.puzzle.challenge
+  :challenge(shown) if shown.attempt.verdict == :won and not shown.is_demonstration =>
+    shown.in_key.challenge
   else => none
 }
 
@@ -124,7 +125,7 @@ fn happen(event: Event, is_by_player: Bool = false) {
     :free => @own.hear(event, is_by_player)
     :past(past) => past.hear(event)
     :replay(replay) => replay.hearing.hear(event)
-    :trial(trial) => trial.attempt.hear(event)
+    :challenge(shown) => shown.attempt.hear(event)
   }
 
   if @recital is some(playing) and @ruling_scale != playing.scale { change_recital(none) }
@@ -158,7 +159,9 @@ fn give_way() {
   match @scene {
     :free => if @is_playing_back { stop_playback() }
     :past(_) | :replay(_) => play_freely()
-    :trial(trial) => if @is_playing_back or trial.is_demonstration { try_again(copy trial.puzzle) }
+    :challenge(shown) => if @is_playing_back or shown.is_demonstration {
+      try_again(copy shown.in_key)
+    }
   }
 }
 
@@ -237,22 +240,23 @@ pub fn play_tune(tune: Tune) {
   start_playback(tune.events())
 }
 
-pub fn begin(puzzle: Puzzle) {
+pub fn begin(in_key: ChallengeInKey) {
   stop_playback()
-  @scene = :trial(Trial { puzzle, attempt: puzzle.attempt() })
-  start_playback(puzzle.opening())
+  @scene = :challenge(ChallengeScene { in_key, attempt: in_key.attempt() })
+  start_playback(in_key.opening())
 }
 
 // Nobody needs to hear the opening twice.
-pub fn try_again(puzzle: Puzzle) {
+pub fn try_again(in_key: ChallengeInKey) {
   stop_playback()
-  @scene = :trial(Trial { puzzle, attempt: puzzle.after_opening() })
+  @scene = :challenge(ChallengeScene { in_key, attempt: in_key.after_opening() })
 }
 
-pub fn demonstrate(puzzle: Puzzle) {
+pub fn demonstrate(in_key: ChallengeInKey) {
   stop_playback()
-  @scene = :trial(Trial { puzzle, attempt: puzzle.after_opening(), is_demonstration: true })
-  start_playback(puzzle.solution())
+  @scene =
+    :challenge(ChallengeScene { in_key, attempt: in_key.after_opening(), is_demonstration: true })
+  start_playback(in_key.solution())
 }
 
 fn start_playback(events: [Event]) {

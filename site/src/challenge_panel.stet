@@ -1,35 +1,35 @@
 // The panel for the challenges.
 import icons { Icon }
 import ./attempt { Attempt }
-import ./challenges { Challenge, Puzzle }
+import ./challenges { Challenge, ChallengeInKey }
 import ./notes
 import ./progress
-import ./session { Trial }
+import ./session { ChallengeScene }
 
-pub view Trials(trial: Trial) {
-  live puzzle = trial.puzzle
+pub view ChallengePanel(shown: ChallengeScene) {
+  live in_key = shown.in_key
 
-  <Picker current={@puzzle.challenge}/>
-  <h3>{@puzzle.challenge.title}</h3>
-  <p class="task">{@puzzle.task()}</p>
-  <Allowance attempt={trial.attempt}/>
-  <p role="status" class="verdict is-{trial.attempt.verdict.name}">{announcement(trial)}</p>
+  <Picker current={@in_key.challenge}/>
+  <h3>{@in_key.challenge.title}</h3>
+  <p class="task">{@in_key.task()}</p>
+  <Allowance attempt={shown.attempt}/>
+  <p role="status" class="verdict is-{shown.attempt.verdict.name}">{announcement(shown)}</p>
   <div class="actions">
-    <button class="small" on.click={session.try_again(@puzzle)}>"Try again"</button>
-    <button class="small ghost" on.click={session.demonstrate(@puzzle)}>"Show me"</button>
-    <button class="small ghost" on.click={session.begin(@puzzle.in_next_key())}>
+    <button class="small" on.click={session.try_again(@in_key)}>"Try again"</button>
+    <button class="small ghost" on.click={session.demonstrate(@in_key)}>"Show me"</button>
+    <button class="small ghost" on.click={session.begin(@in_key.in_next_key())}>
       "Another key"
     </button>
-    if trial.attempt.verdict == :won and not trial.is_demonstration {
+    if shown.attempt.verdict == :won and not shown.is_demonstration {
       <button
         class="small primary"
-        on.click={session.begin(Puzzle { challenge: following(@puzzle.challenge) })}
+        on.click={session.begin(ChallengeInKey { challenge: following(@in_key.challenge) })}
       >
         "Next"
       </button>
     }
   </div>
-  <Hint key={@puzzle.challenge.name} text={@puzzle.hint()}/>
+  <Hint key={@in_key.challenge.name} text={@in_key.hint()}/>
 }
 
 fn following(challenge: Challenge) -> Challenge {
@@ -44,7 +44,7 @@ view Picker(current: Challenge) {
         class="plain tile"
         aria-pressed={challenge == current}
         aria-label="{challenge.title}{if is_won { ", won" } else { "" }}"
-        on.click={session.begin(Puzzle { challenge })}
+        on.click={session.begin(ChallengeInKey { challenge })}
       >
         if is_won { <Icon name={icons.crown}/> } else { "{Int(challenge) + 1}" }
       </button>
@@ -74,16 +74,16 @@ view Hint(text: Str) {
   </details>
 }
 
-fn announcement(trial: Trial) -> Text {
-  attempt = trial.attempt
+fn announcement(shown: ChallengeScene) -> Text {
+  attempt = shown.attempt
   left = attempt.allowed - attempt.used()
   match attempt.verdict {
-    :won if trial.is_demonstration => "That's one way. Now find yours."
+    :won if shown.is_demonstration => "That's one way. Now find yours."
     :won => "You won, with {attempt.used().with_noun("note", "notes")}!"
     :fell_short => "Not this time. The court has heard all your notes."
     :too_many_notes => "That was one note too many."
     :played_the_heir => "You played the very note that had to stay silent."
-    :open if trial.is_demonstration => "Watch the keys…"
+    :open if shown.is_demonstration => "Watch the keys…"
     :open if session.is_playing_back => "Listen to the opening…"
     :open if left == 0 => "No notes are left. Let go, and wait for the court."
     :open => "Your turn, with {left.with_noun("note", "notes")} left. Long notes weigh more."
