@@ -8,7 +8,7 @@ var is_drone_on = true
 var volume = 80
 
 live pitches: List<Pitch> = match session.court.ruler() {
-  some(ruler) if @is_drone_on => speaker.drone_pitches(ruler, session.court.mode())
+  some(ruler) if @is_drone_on => speaker.drone_pitches(ruler, session.court.named_mode())
   else => []
 }
 

@@ -55,7 +55,7 @@ view Page() {
 view Proclamation() {
   <hgroup class="proclamation" aria-live="polite">
     if session.court.ruler() is some(ruler) {
-      mode = session.court.mode()
+      mode = session.court.named_mode()
       <h2>"{wording.title(ruler, mode)} rules"</h2>
       <p>{wording.character(session.court.cases[ruler], mode)}</p>
     } else {

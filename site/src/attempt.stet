@@ -61,7 +61,7 @@ pub fn Attempt.hear(edit self, event: Event) {
     @court().ruler() is some(ruler) and match @goal {
       :depose(note) => ruler != note
       :crown(note) => ruler == note
-      :crown_in_mode(note, mode) => ruler == note and @court().mode() == mode
+      :crown_in_mode(note, mode) => ruler == note and @court().named_mode() == mode
       :crown_unplayed(note) => ruler == note and not @played.has(note)
       :crown_any_unplayed => not @played.has(ruler)
     }
@@ -88,7 +88,7 @@ fn Goal.is_met(self, court: Court, played: [Note]) -> Bool {
   match self {
     :depose(note) => ruler != note
     :crown(note) | :crown_unplayed(note) => ruler == note
-    :crown_in_mode(note, mode) => ruler == note and court.mode() == mode
+    :crown_in_mode(note, mode) => ruler == note and court.named_mode() == mode
     :crown_any_unplayed => not played.has(ruler)
   }
 }

@@ -57,14 +57,15 @@ pub fn Court.new() -> Court {
 
 pub fn Court.ruler(self) -> Note? { @throne.ruler }
 
-// The mode that's named for the ruler. Its points come from its best mode, which may be another.
-pub fn Court.mode(self) -> Mode? { @naming.mode }
+// The mode in the headline, which the drone, the scale and the challenges also go by. The ruler's
+// points come from its best mode, which may be another.
+pub fn Court.named_mode(self) -> Mode? { @naming.mode }
 
 pub fn Court.points(self) -> List<Points> { @cases.map(case => case.points) }
 
 // What each percent of the voter's share counts for, in the candidate's best mode.
 pub fn Court.vote(self, candidate: Note, voter: Note) -> Int {
-  @cases[candidate].mode.vote(notes.interval(candidate, voter))
+  @cases[candidate].best_mode.vote(notes.interval(candidate, voter))
 }
 
 // The points that the voter gives to the candidate.
@@ -85,7 +86,7 @@ pub proof fn votes_add_up(court: Court, candidate: Note, given: [Int]) {
 
   // A case is summed from its own note up, and not from C.
   spec case = court.cases[candidate]
-  spec steps = range_list(0, 12).map(step => case.shares[step] * case.mode.vote(step))
+  spec steps = range_list(0, 12).map(step => case.shares[step] * case.best_mode.vote(step))
   prove given == steps[12 - candidate..] + steps[..12 - candidate]
 
   // So they're the same two runs of votes, in the other order.
@@ -106,9 +107,9 @@ pub fn Court.after(self, event: Event) -> Court {
   // The line of rulers gains an entry at each coronation, and changes at no other time.
   claim if result.ruler() != @ruler() and result.ruler() is some(heir) {
     lead = result.points()[heir] - result.points()[opponent(result.points(), @ruler(), heir)]
-    mode = result.cases[heir].heard_mode()
+    mode = result.cases[heir].best_mode_if_heard()
     result.reigns == @reigns + [Reign { note: heir, mode, lead, notes_played: result.notes_played }]
-      and result.mode() == mode
+      and result.named_mode() == mode
   } else {
     result.reigns == @reigns
   }
@@ -122,14 +123,14 @@ pub fn Court.after(self, event: Event) -> Court {
 
   naming = match throne.ruler {
     some(ruler) if @ruler() == ruler => @naming.after(cases[ruler], event is :tick)
-    some(heir) => Naming(cases[heir].heard_mode())
+    some(heir) => Naming(cases[heir].best_mode_if_heard())
     none => Naming(none)
   }
 
   var reigns = copy @reigns
   if throne.ruler != @ruler() and throne.ruler is some(note) {
     lead = points[note] - points[opponent(points, @ruler(), note)]
-    reigns.push(Reign { note, mode: cases[note].heard_mode(), lead, notes_played })
+    reigns.push(Reign { note, mode: cases[note].best_mode_if_heard(), lead, notes_played })
   }
 
   Court { memory, cases, throne, naming, reigns, notes_played }

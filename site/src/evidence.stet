@@ -12,11 +12,11 @@ pub type Points = Int where -7200 <= it <= 10_800
 // alone, so no note can be favored for its name.
 pub type Case {
   pub readonly shares: List<Share>,
-  pub readonly mode: Mode,
+  pub readonly best_mode: Mode,
   pub readonly points: Points,
 }
-  claim @shares.size == 12 and @points == total_vote(@mode, @shares)
-  claim is_eligible(@mode, @shares)
+  claim @shares.size == 12 and @points == total_vote(@best_mode, @shares)
+  claim is_eligible(@best_mode, @shares)
   claim every other: Mode {
     if is_eligible(other, @shares) { total_vote(other, @shares) <= @points }
   }
@@ -61,18 +61,19 @@ pub fn Case.new(shares: [Share]) -> Case {
     }
   }
 
-  Case { shares, mode, points }
+  Case { shares, best_mode: mode, points }
 }
 
-// Until a third has been heard, it would only be a guess to call the music major or minor.
-pub fn Case.heard_mode(self) -> Mode? {
+// The best mode, as the table of votes gives it. Until a third has been heard there's none, since
+// it would only be a guess to call the music major or minor.
+pub fn Case.best_mode_if_heard(self) -> Mode? {
   claim (result is none) == (@shares[3] == 0 and @shares[4] == 0)
 
-  if @shares[@mode.third()] > 0 { @mode } else { none }
+  if @shares[@best_mode.third()] > 0 { @best_mode } else { none }
 }
 
 // The points that come from the note at this interval above the candidate.
-pub fn Case.points_from(self, step: Interval) -> Int { @shares[step] * @mode.vote(step) }
+pub fn Case.points_from(self, step: Interval) -> Int { @shares[step] * @best_mode.vote(step) }
 
 pub fn seen_from(home: Note, shares: [Share]) -> List<Share> {
   require shares.size == 12

@@ -27,10 +27,10 @@ task count_still_moment {
   @counted = session.court
 }
 
-// The votes are those of the best mode, so that's the one to name, whatever the headline says.
+// The votes are those of the best mode, so that's the one to give, whatever the headline says.
 fn heading(now: Court, candidate: Note) -> Text {
   case = now.cases[candidate]
-  "{wording.title(candidate, case.heard_mode())}: {wording.number(case.points)}"
+  "{wording.title(candidate, case.best_mode_if_heard())}: {wording.number(case.points)}"
 }
 
 pub view Ledger() {

@@ -23,7 +23,7 @@ test "the votes for the ruler and its nearest rival add up to their points" {
   ]
 }
 
-test "the table names the mode whose votes it shows, while the headline still has another" {
+test "the table gives the mode whose votes it shows, while the headline still has another" {
   set_time_limit(120s)
   tab = open_page()
   play(tab, "{opening} | a:2 e")

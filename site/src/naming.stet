@@ -16,7 +16,11 @@ pub fn Naming.new(mode: Mode?) -> Naming { Naming { mode, bid: none } }
 // Whether the named mode has its third, and the best mode is either named or waiting to be.
 pub spec fn Naming.follows(self, case: Case) -> Bool {
   (if @mode is some(named) { case.shares[named.third()] > 0 } else { @bid is none })
-    and if @bid is some(bid) { case.heard_mode() == bid.mode } else { case.heard_mode() == @mode }
+    and if @bid is some(bid) {
+      case.best_mode_if_heard() == bid.mode
+    } else {
+      case.best_mode_if_heard() == @mode
+    }
 }
 
 // The naming once the same ruler's case has become `case`. Only a tick adds to a mode's time, but
@@ -25,13 +29,13 @@ pub fn Naming.after(self, case: Case, is_tick: Bool) -> Naming {
   claim result.follows(case)
 
   has_its_third = @mode is some(named) and case.shares[named.third()] > 0
-  if not has_its_third or @mode == case.mode { return Naming(case.heard_mode()) }
+  if not has_its_third or @mode == case.best_mode { return Naming(case.best_mode_if_heard()) }
 
   ticks = match @bid {
-    some(bid) if bid.mode == case.mode => if is_tick { bid.ticks + 1 } else { bid.ticks }
+    some(bid) if bid.mode == case.best_mode => if is_tick { bid.ticks + 1 } else { bid.ticks }
     else => 0
   }
 
-  if ticks == hold_ticks { return Naming(case.mode) }
-  Naming { mode: @mode, bid: Bid { mode: case.mode, ticks } }
+  if ticks == hold_ticks { return Naming(case.best_mode) }
+  Naming { mode: @mode, bid: Bid { mode: case.best_mode, ticks } }
 }

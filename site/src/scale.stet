@@ -12,9 +12,9 @@ pub data Scale { ruler: Note, mode: Mode? }
 // It goes by the named mode, as the headline and the drone do.
 pub fn of(court: Court) -> Scale? {
   claim result?.ruler == court.ruler()
-  claim if result is some(scale) { scale.mode == court.mode() }
+  claim if result is some(scale) { scale.mode == court.named_mode() }
 
-  Scale { ruler: try court.ruler(), mode: court.mode() }
+  Scale { ruler: try court.ruler(), mode: court.named_mode() }
 }
 
 // The semitones above the ruler, from step 1 to step 7.

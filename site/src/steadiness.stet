@@ -10,12 +10,12 @@ spec fn must_wait(courts: [Court], at: Int) -> Bool {
   0 < at < courts.size
     and courts[at].ruler() is some(ruler)
     and courts[at - 1].ruler() == ruler
-    and courts[at - 1].mode() is some(named)
+    and courts[at - 1].named_mode() is some(named)
     and courts[at].memory.shares()[moved(ruler, named.third())] >= 1
 }
 
 spec fn is_best(court: Court, mode: Mode) -> Bool {
-  court.ruler() is some(ruler) and court.cases[ruler].mode == mode
+  court.ruler() is some(ruler) and court.cases[ruler].best_mode == mode
 }
 
 // For how long `mode` has been this ruler's best, with no event at which it wasn't.
@@ -32,12 +32,12 @@ pub proof fn modes_earn_their_name(events: [Event], courts: [Court], at: Int, ru
   require is_history(events, courts) and 0 < at <= events.size and courts[at].ruler() == ruler
 
   spec case = courts[at].cases[ruler]
-  claim if must_wait(courts, at) and ms_as_best(events, courts, at, case.mode) < 500 {
-    courts[at].mode() == courts[at - 1].mode()
+  claim if must_wait(courts, at) and ms_as_best(events, courts, at, case.best_mode) < 500 {
+    courts[at].named_mode() == courts[at - 1].named_mode()
   } else if case.shares[3] == 0 and case.shares[4] == 0 {
-    courts[at].mode() is none
+    courts[at].named_mode() is none
   } else {
-    courts[at].mode() == case.mode
+    courts[at].named_mode() == case.best_mode
   }
 
   wait_keeps_time(events, courts, at - 1)
@@ -48,12 +48,12 @@ pub proof fn modes_earn_their_name(events: [Event], courts: [Court], at: Int, ru
 // second, unless its ruler or its third goes first.
 pub proof fn modes_last(events: [Event], courts: [Court], named_at: Int, at: Int) {
   require is_history(events, courts) and 0 < named_at <= at <= events.size
-  require courts[named_at].mode() != courts[named_at - 1].mode()
+  require courts[named_at].named_mode() != courts[named_at - 1].named_mode()
   require every later in named_at + 1..=at { must_wait(courts, later) }
 
   spec elapsed = events[named_at..at].count(event => event is :tick)
   claim if elapsed * tick_ms < 500 {
-    courts[at].mode() == courts[named_at].mode()
+    courts[at].named_mode() == courts[named_at].named_mode()
       and (courts[at].naming.bid?.ticks else 0) <= elapsed
   }
 
@@ -76,7 +76,7 @@ proof fn wait_keeps_time(events: [Event], courts: [Court], at: Int) {
 proof fn third_stays_in_the_case(events: [Event], courts: [Court], at: Int) {
   require is_history(events, courts) and must_wait(courts, at)
   claim courts[at].ruler() is some(ruler)
-    and courts[at - 1].mode() is some(named)
+    and courts[at - 1].named_mode() is some(named)
     and courts[at].cases[ruler].shares[named.third()] > 0
     and courts[at].naming
       == courts[at - 1].naming.after(courts[at].cases[ruler], events[at - 1] is :tick)

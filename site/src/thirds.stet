@@ -10,35 +10,38 @@ spec fn is_among(recent: [Heard], note: Note) -> Bool {
   any heard in recent { note_of(heard.pitch) == note }
 }
 
-// A candidate's mode is named only if its own third is one of the recent notes.
-pub proof fn named_third_was_played(court: Court, candidate: Note) {
-  claim if court.cases[candidate].heard_mode() is some(mode) {
+// The table of votes gives a candidate's mode only if its own third is one of the recent notes.
+pub proof fn table_has_no_unplayed_third(court: Court, candidate: Note) {
+  claim if court.cases[candidate].best_mode_if_heard() is some(mode) {
     is_among(court.memory.recent, moved(candidate, mode.third()))
   }
 
-  spec third = moved(candidate, court.cases[candidate].mode.third())
+  spec third = moved(candidate, court.cases[candidate].best_mode.third())
   only_played_notes_weigh(court.memory.recent, court.memory.recent.size, third)
 }
 
 // That goes for the ruler's named mode too, and it has one whenever either third has a share.
-pub proof fn rulers_third_was_played(court: Court, ruler: Note) {
+pub proof fn named_mode_has_its_third(court: Court, ruler: Note) {
   require court.ruler() == ruler
 
   spec shares = court.memory.shares()
-  claim (court.mode() is none) == (shares[moved(ruler, 3)] == 0 and shares[moved(ruler, 4)] == 0)
-  claim if court.mode() is some(mode) { is_among(court.memory.recent, moved(ruler, mode.third())) }
+  claim (court.named_mode() is none)
+    == (shares[moved(ruler, 3)] == 0 and shares[moved(ruler, 4)] == 0)
+  claim if court.named_mode() is some(mode) {
+    is_among(court.memory.recent, moved(ruler, mode.third()))
+  }
 
-  if court.mode() is some(mode) {
+  if court.named_mode() is some(mode) {
     spec third = moved(ruler, mode.third())
     only_played_notes_weigh(court.memory.recent, court.memory.recent.size, third)
   }
 }
 
 // The table of votes is given a candidate's best mode once its third has a percent of the weight.
-pub proof fn mode_is_named(court: Court, candidate: Note) {
+pub proof fn table_gives_the_best_mode(court: Court, candidate: Note) {
   spec case = court.cases[candidate]
-  claim if court.memory.shares()[moved(candidate, case.mode.third())] > 0 {
-    case.heard_mode() == case.mode
+  claim if court.memory.shares()[moved(candidate, case.best_mode.third())] > 0 {
+    case.best_mode_if_heard() == case.best_mode
   }
 }
 
@@ -50,19 +53,19 @@ pub proof fn lone_third_is_trusted(court: Court, candidate: Note, third: Interva
   spec shares = court.memory.shares()
   claim if shares[moved(candidate, third)] > 0 and shares[moved(candidate, 7 - third)] == 0 {
     court.points_from(candidate, moved(candidate, third)) > 0
-      and court.cases[candidate].heard_mode()?.third() == third
+      and court.cases[candidate].best_mode_if_heard()?.third() == third
   }
 }
 
 // The drone has the ruler and its fifth, and nothing else that isn't one of the recent notes.
 pub proof fn drone_follows_the_player(court: Court, ruler: Note) {
   require court.ruler() == ruler
-  claim every pitch in drone_pitches(ruler, court.mode()) {
+  claim every pitch in drone_pitches(ruler, court.named_mode()) {
     note = note_of(pitch)
     note == ruler or note == moved(ruler, 7) or is_among(court.memory.recent, note)
   }
 
-  rulers_third_was_played(court, ruler)
+  named_mode_has_its_third(court, ruler)
 }
 
 // A key is numbered 3, and so heard in the scale, only if its note is one of the recent notes.
@@ -70,7 +73,7 @@ pub proof fn scale_has_no_unplayed_third(court: Court, shown: scale.Scale, pitch
   require scale.of(court) == shown
   claim if shown.step(pitch) == 3 { is_among(court.memory.recent, note_of(pitch)) }
 
-  rulers_third_was_played(court, shown.ruler)
+  named_mode_has_its_third(court, shown.ruler)
 }
 
 proof fn only_played_notes_weigh(recent: [Heard], count: Int, note: Note) {

@@ -47,7 +47,7 @@ pub proof fn rulers_move_with_the_music(
   require is_history(events, courts) and is_history(other_events, other_courts)
   require is_transposition(events, other_events, semitones) and 0 <= at <= events.size
   claim is_moved_note(courts[at].ruler(), other_courts[at].ruler(), semitones)
-  claim other_courts[at].mode() == courts[at].mode()
+  claim other_courts[at].named_mode() == courts[at].named_mode()
   claim is_moved_court(courts[at], other_courts[at], semitones)
 
   if at > 0 {

@@ -14,8 +14,8 @@ expect rulers(:scarborough) == ["D"]
 test "Scarborough Fair turns Dorian at its raised sixth" {
   events = Tune.scarborough.events()
   sixth = events.find(:release(71)) else panic("the tune has a B")
-  expect court.judge(events[..sixth - 20]).cases[2].heard_mode() == :minor
-  expect court.judge(events[..sixth]).cases[2].heard_mode() == :dorian
-  expect court.judge(events[..sixth]).mode() == :minor
-  expect court.judge(events[..sixth + 20]).mode() == :dorian
+  expect court.judge(events[..sixth - 20]).cases[2].best_mode_if_heard() == :minor
+  expect court.judge(events[..sixth]).cases[2].best_mode_if_heard() == :dorian
+  expect court.judge(events[..sixth]).named_mode() == :minor
+  expect court.judge(events[..sixth + 20]).named_mode() == :dorian
 }

@@ -14,7 +14,7 @@ pub fn title(note: Note, mode: Mode?) -> Text {
 
 // Such as "13 notes, G major", for the performance that this court has heard.
 pub fn performance_name(court: Court) -> Text {
-  ruler = court.ruler().map(note => title(note, court.mode())) else "no ruler"
+  ruler = court.ruler().map(note => title(note, court.named_mode())) else "no ruler"
   "{court.notes_played.with_noun("note", "notes")}, {ruler}"
 }
 
