@@ -121,16 +121,16 @@ pub fn Court.after(self, event: Event) -> Court {
   notes_played =
     @notes_played.checked_add(if event is :press(_) { 1 } else { 0 }) else count_is_full()
 
-  naming = match throne.ruler {
-    some(ruler) if @ruler() == ruler => @naming.after(cases[ruler], event is :tick)
-    some(heir) => Naming(cases[heir].best_mode_if_heard())
-    none => Naming(none)
-  }
-
   var reigns = copy @reigns
-  if throne.ruler != @ruler() and throne.ruler is some(note) {
-    lead = points[note] - points[opponent(points, @ruler(), note)]
-    reigns.push(Reign { note, mode: cases[note].best_mode_if_heard(), lead, notes_played })
+  naming = match throne.ruler {
+    none => Naming(none)
+    some(ruler) if @ruler() == ruler => @naming.after(cases[ruler], event is :tick)
+    some(heir) => {
+      mode = cases[heir].best_mode_if_heard()
+      lead = points[heir] - points[opponent(points, @ruler(), heir)]
+      reigns.push(Reign { note: heir, mode, lead, notes_played })
+      Naming(mode)
+    }
   }
 
   Court { memory, cases, throne, naming, reigns, notes_played }
