@@ -54,6 +54,27 @@ pub fn Hearing.hear(edit self, event: Event) {
   @events.push(event)
 }
 
+// A hearing has two courts, from before its last event and after it, and a milestone is only one.
+// So the earliest that can be rebuilt from it is an event later, with the milestone as `before`.
+fn Hearing.just_after_milestone(self, milestone: Int) -> Hearing {
+  require 0 <= milestone < @milestones.size
+  claim never panics
+  claim terminates
+  claim result.events == @events[..milestone * milestone_gap + 1]
+  claim result.before == @milestones[milestone]
+
+  (before, at) = (@milestones[milestone], milestone * milestone_gap)
+  proof hindsight.notes_are_counted(@events[..at], before)
+  next = before.after(@events[at])
+  proof court.judgment_goes_on(@events[..at], before, @events[at])
+  Hearing {
+    events: @events[..at + 1],
+    court: next,
+    before,
+    milestones: @milestones[..milestone + 1],
+  }
+}
+
 // The hearing as it was after its first `count` events.
 pub fn Hearing.until(self, count: Int) -> Hearing {
   require 0 < count <= @events.size
@@ -61,19 +82,8 @@ pub fn Hearing.until(self, count: Int) -> Hearing {
   claim terminates
   claim result.events == @events[..count]
 
-  milestone = (count - 1) / milestone_gap
-  (before, start) = (@milestones[milestone], milestone * milestone_gap)
-  proof hindsight.notes_are_counted(@events[..start], before)
-  next = before.after(@events[start])
-  proof court.judgment_goes_on(@events[..start], before, @events[start])
-  var past = Hearing {
-    events: @events[..start + 1],
-    court: next,
-    before,
-    milestones: @milestones[..milestone + 1],
-  }
-
-  for at in start + 1..count {
+  var past = @just_after_milestone((count - 1) / milestone_gap)
+  for at in past.events.size..count {
     invariant past.events == @events[..at]
 
     past.hear(@events[at])
@@ -118,14 +128,10 @@ pub fn Hearing.until_coronation(self, position: Int) -> Hearing {
   claim result.before.reigns == @court.reigns[..position]
   claim result.court.reigns == @court.reigns[..position + 1]
 
+  // The coronation comes somewhere after the last milestone that doesn't have this ruler yet.
   milestone = @milestones.find_last_where(court => court.reigns.size <= position)
     else panic("the first milestone has no ruler")
-  var past = @until(milestone * milestone_gap + 1)
-  proof hindsight.judgment_is_unique(
-    @events[..milestone * milestone_gap],
-    @milestones[milestone],
-    past.before,
-  )
+  var past = @just_after_milestone(milestone)
   while past.court.reigns.size <= position {
     invariant 0 < past.events.size <= @events.size and past.events == @events[..past.events.size]
     invariant past.before.reigns.size <= position
