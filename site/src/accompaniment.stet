@@ -18,13 +18,18 @@ task follow_ruler {
   Speaker.drone(@pitches)
 }
 
+// This is only for the tests' sake, and is too short to hear. A page that's reloaded or closed is
+// hidden first. By then a test's stand-in for the speaker has been disconnected, and calling it
+// would panic and fail the test. With this delay, the page has gone before it makes the call.
+// `setHidden` in test/studio/in_page.js waits for it, so change the two together.
+const muting_delay = 10ms
+
 // A hidden tab's clock stops, so a tune would hang on one note. Nobody wants to hunt for the tab
 // that's humming.
 task follow_volume {
   restart on @volume, session.is_tab_visible
 
-  // A page that's closing is hidden too, after a test's speaker has gone. It never gets past this.
-  if not session.is_tab_visible { await sleep(10ms) }
+  if not session.is_tab_visible { await sleep(muting_delay) }
   Speaker.set_volume(if session.is_tab_visible { @volume } else { 0 })
 }
 

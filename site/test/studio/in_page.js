@@ -90,7 +90,8 @@
     // Waits until the browser has really drawn the page.
     painted: () => new Promise(resolve => realFrame(() => setTimeout(resolve))),
 
-    // The page's own timer, which it sets as it's hidden, runs before this longer one.
+    // The page mutes itself 10 ms after it's hidden, by `muting_delay` in src/accompaniment.stet. That's
+    // real time, which `wait` doesn't move, so this lets the page set its timer and then outwaits it.
     async setHidden(hidden) {
       isHidden = hidden
       document.dispatchEvent(new Event("visibilitychange", { bubbles: true }))
