@@ -4,6 +4,7 @@ import ./attempt { Attempt }
 import ./challenges { Challenge, ChallengeInKey }
 import ./notes
 import ./progress
+import ./script
 import ./session { ChallengeScene }
 
 pub view ChallengePanel(shown: ChallengeScene) {
@@ -84,7 +85,7 @@ fn announcement(shown: ChallengeScene) -> Text {
     :too_many_notes => "That was one note too many."
     :played_the_heir => "You played the very note that had to stay silent."
     :open if shown.is_demonstration => "Watch the keys…"
-    :open if session.is_playing_back => "Listen to the opening…"
+    :open if script.is_playing => "Listen to the opening…"
     :open if left == 0 => "No notes are left. Let go, and wait for the court."
     :open => "Your turn, with {left.with_noun("note", "notes")} left. Long notes weigh more."
   }

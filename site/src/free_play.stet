@@ -1,5 +1,6 @@
 // The panel for playing freely.
 import icons { Icon }
+import ./script
 import ./session
 import ./tunes { Tune }
 
@@ -7,7 +8,7 @@ pub view Tunes() {
   <h3>"Play anything you like, or listen to a tune"</h3>
   <div class="tunes">
     for tune in Tune.all {
-      is_playing = session.tune == tune
+      is_playing = script.tune == tune
       <button
         class="plain tile"
         aria-pressed={is_playing}

@@ -3,6 +3,7 @@ import page
 import ./court { Reign }
 import ./notes
 import ./reasons { Coronation }
+import ./script
 import ./session { Replay }
 import ./wording
 
@@ -162,7 +163,7 @@ view ReplayControls() {
 
 fn outcome(replay: Replay) -> Text {
   shift = wording.shift(replay.semitones)
-  if session.is_playing_back { return "Replaying {shift}…" }
+  if script.is_playing { return "Replaying {shift}…" }
 
   reigns = session.own_court.reigns
   expected = reigns.map(reign => notes.moved(reign.note, replay.semitones))

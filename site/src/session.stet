@@ -7,6 +7,7 @@ import ./notes { Pitch }
 import ./performance { Event }
 import ./progress
 import ./scale { Recital, Scale }
+import ./script
 import ./speaker { Speaker }
 import ./takes { Takes }
 import ./tunes { Tune }
@@ -58,8 +59,8 @@ live victory: Challenge? = match @scene {
 pub live is_looking_back = @scene is :past(_)
 
 // A past moment stands still unless it's being listened to. No time passes, and no key sounds.
-pub live is_standing_still = @is_looking_back and not @is_playing_back
-pub live is_listening = @is_looking_back and @is_playing_back
+pub live is_standing_still = @is_looking_back and not script.is_playing
+pub live is_listening = @is_looking_back and script.is_playing
 
 // The moment on show, as a count of events, unless it's the end of the performance.
 live earlier_moment: Int? = match @scene {
@@ -74,19 +75,12 @@ pub live sounding: List<Pitch> = if @is_standing_still { [] } else { @court.memo
 // The fingers that are down, and their keys. One that has slid off the keyboard has none.
 var fingers = Map<Finger, Pitch?>()
 
-// What the page has yet to play by itself. The next event comes last.
-var script: List<Event> = []
-var chosen_tune: Tune? = none
-
-pub live is_playing_back = not @script.is_empty()
-pub live tune: Tune? = if @is_playing_back and @scene is :free { @chosen_tune } else { none }
-
 // The scale is kept apart from the script, since no court may hear it.
 var recital: Recital? = none
 
 pub live recited_pitch: Pitch? = @recital?.pitch()
 pub live is_reciting = @recital is not none
-pub live can_recite = @ruling_scale is not none and @sounding.is_empty() and not @is_playing_back
+pub live can_recite = @ruling_scale is not none and @sounding.is_empty() and not script.is_playing
 
 // The scale that's playing is the one on the keys, and no key or script plays along with it.
 tested claim if @recital is some(playing) { @ruling_scale == playing.scale and @can_recite }
@@ -157,9 +151,9 @@ pub fn slide(finger: Finger, to: Pitch?) {
 fn give_way() {
   change_recital(none)
   match @scene {
-    :free => if @is_playing_back { stop_playback() }
+    :free => if script.is_playing { stop_playback() }
     :past(_) | :replay(_) => play_freely()
-    :challenge(shown) => if @is_playing_back or shown.is_demonstration {
+    :challenge(shown) => if script.is_playing or shown.is_demonstration {
       try_again(copy shown.in_key)
     }
   }
@@ -181,7 +175,7 @@ pub fn stop_playback() {
     if @is_looking_back { Speaker.release(pitch) } else { happen(:release(pitch)) }
   }
 
-  @script = []
+  script.clear()
   @fingers = Map()
 }
 
@@ -236,8 +230,7 @@ pub fn start_replay(semitones: Int) {
 
 pub fn play_tune(tune: Tune) {
   start_over()
-  @chosen_tune = tune
-  start_playback(tune.events())
+  start_playback(tune.events(), tune: tune)
 }
 
 pub fn begin(in_key: ChallengeInKey) {
@@ -259,24 +252,22 @@ pub fn demonstrate(in_key: ChallengeInKey) {
   start_playback(in_key.solution())
 }
 
-fn start_playback(events: [Event]) {
-  @script = events.reversed()
+fn start_playback(events: [Event], tune: Tune? = none) {
+  script.load(events, tune)
   play_due_events()
 }
 
 // Plays the script as far as its next tick.
 fn play_due_events() {
-  while @script.last() is some(event) and event is not :tick {
-    _ = @script.pop()
-    happen(event)
-  }
+  while script.take_next_if_due() is some(event) { happen(event) }
 }
 
 fn tick() {
   // Listening may reach the end partway through a frame.
   if @is_standing_still { return }
-  _ = @script.pop()
-  happen(:tick)
+
+  // A script has its own ticks, and has been played as far as the next of them.
+  happen(script.take_next() else :tick)
   play_due_events()
 }
 
@@ -317,7 +308,7 @@ fn keep_pace(on_tick: fn()) {
 task keep_time {
   run while @is_tab_visible
     and not @is_standing_still
-    and (@is_playing_back or not @court.is_settled())
+    and (script.is_playing or not @court.is_settled())
 
   await keep_pace(() => tick())
 }
