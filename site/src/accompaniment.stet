@@ -3,12 +3,13 @@ import icons { Icon }
 import ./notes { Pitch }
 import ./session
 import ./speaker { Speaker }
+import ./stage
 
 var is_drone_on = true
 var volume = 80
 
-live pitches: List<Pitch> = match session.court.ruler() {
-  some(ruler) if @is_drone_on => speaker.drone_pitches(ruler, session.court.named_mode())
+live pitches: List<Pitch> = match stage.court.ruler() {
+  some(ruler) if @is_drone_on => speaker.drone_pitches(ruler, stage.court.named_mode())
   else => []
 }
 

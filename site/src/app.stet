@@ -1,5 +1,6 @@
 import widgets/tabs
 import ./accompaniment { SoundControls }
+import ./challenge_panel { ChallengePanel }
 import ./challenges { ChallengeInKey }
 import ./free_play { Tunes }
 import ./hear_scale { HearScale }
@@ -13,9 +14,9 @@ import ./race { Race }
 import ./recent_notes { RecentNotes }
 import ./session
 import ./speaker { Speaker }
+import ./stage
 import ./synth { Synth }
 import ./throne_room { ThroneRoom }
-import ./challenge_panel { ChallengePanel }
 import ./wording
 
 with Speaker = Synth {}
@@ -39,7 +40,7 @@ view Page() {
           </div>
           <RecentNotes/>
           <Keyboard/>
-          if session.scene is not :challenge(_) { <LookBack/> }
+          if stage.scene is not :challenge(_) { <LookBack/> }
         </div>
         <Ledger/>
       </div>
@@ -54,10 +55,10 @@ view Page() {
 
 view Proclamation() {
   <hgroup class="proclamation" aria-live="polite">
-    if session.court.ruler() is some(ruler) {
-      mode = session.court.named_mode()
+    if stage.court.ruler() is some(ruler) {
+      mode = stage.court.named_mode()
       <h2>"{wording.title(ruler, mode)} rules"</h2>
-      <p>{wording.character(session.court.cases[ruler], mode)}</p>
+      <p>{wording.character(stage.court.cases[ruler], mode)}</p>
     } else {
       <h2>"The throne is empty"</h2>
       <p>"Play anything, and see which note feels like home"</p>
@@ -71,11 +72,7 @@ table Activity | label: Str {
 }
 
 view Activities() {
-  live current = if session.scene is :challenge(_) {
-    Activity.challenges
-  } else {
-    Activity.free_play
-  }
+  live current = if stage.scene is :challenge(_) { Activity.challenges } else { Activity.free_play }
 
   fn choose(activity: Activity) {
     if activity == @current { return }
@@ -96,7 +93,7 @@ view Activities() {
       view label(activity) { {activity.label} }
     </tabs.Tabs>
     <tabs.Panel id="activities">
-      if session.scene is :challenge(shown) {
+      if stage.scene is :challenge(shown) {
         <ChallengePanel shown={shown}/>
       } else {
         <Tunes/>

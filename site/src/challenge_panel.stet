@@ -5,7 +5,8 @@ import ./challenges { Challenge, ChallengeInKey }
 import ./notes
 import ./progress
 import ./script
-import ./session { ChallengeScene }
+import ./session
+import ./stage { ChallengeScene }
 
 pub view ChallengePanel(shown: ChallengeScene) {
   live in_key = shown.in_key
@@ -21,7 +22,7 @@ pub view ChallengePanel(shown: ChallengeScene) {
     <button class="small ghost" on.click={session.begin(@in_key.in_next_key())}>
       "Another key"
     </button>
-    if shown.attempt.verdict == :won and not shown.is_demonstration {
+    if shown.is_won_by_player() {
       <button
         class="small primary"
         on.click={session.begin(ChallengeInKey { challenge: following(@in_key.challenge) })}

@@ -1,7 +1,7 @@
 // One of the twelve notes, drawn as a note with a face.
 import ./modes
 import ./notes
-import ./session
+import ./stage
 import ./tableau { Figure }
 import ./wording
 
@@ -9,7 +9,7 @@ import ./wording
 const drawn_radius = 24.0
 
 pub view Courtier(figure: Figure, beam: F64) {
-  live is_singing = session.court.memory.keys_down.any(pitch => notes.note_of(pitch) == figure.note)
+  live is_singing = stage.court.memory.keys_down.any(pitch => notes.note_of(pitch) == figure.note)
 
   <g
     class="courtier note-{figure.note} is-{figure.part.name}"
@@ -50,7 +50,7 @@ view Stem(figure: Figure, beam: F64) {
 }
 
 view Face(figure: Figure, is_singing: Bool) {
-  live is_worried = figure.part == :ruler and session.court.throne.bid is not none
+  live is_worried = figure.part == :ruler and stage.court.throne.bid is not none
 
   <g class="face">
     if figure.part == :sleeper and not is_singing {
@@ -71,7 +71,7 @@ view Face(figure: Figure, is_singing: Bool) {
 }
 
 view Caption(figure: Figure) {
-  ruler = session.court.ruler() else return
+  ruler = stage.court.ruler() else return
 
   if figure.part is :supporter | :dissenter {
     <text class="points" y={figure.radius + 23.0}>{wording.signed(figure.points)}</text>

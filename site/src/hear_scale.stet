@@ -1,11 +1,12 @@
 // The button that plays the ruler's scale.
 import icons { Icon }
 import ./session
+import ./stage
 
 pub view HearScale() {
   <button
     class="small hear-scale"
-    class.still={session.is_standing_still}
+    class.still={stage.is_standing_still}
     aria-pressed={session.is_reciting}
     disabled={not session.can_recite}
     on.click={session.toggle_recital()}

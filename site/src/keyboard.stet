@@ -2,10 +2,11 @@
 import ./keys { Key }
 import ./notes { Pitch }
 import ./session
+import ./stage
 
 live lit: List<Pitch> = match session.recited_pitch {
   some(pitch) => [keys.nearest(pitch)]
-  none => session.sounding.map(keys.nearest)
+  none => stage.sounding.map(keys.nearest)
 }
 
 pub fn key_down(event: KeyEvent) {
@@ -53,13 +54,13 @@ pub view Keyboard() {
 
 view PianoKey(piano_key: Key) {
   live note = notes.note_of(piano_key.pitch)
-  live step = session.ruling_scale?.step(piano_key.pitch)
+  live step = stage.ruling_scale?.step(piano_key.pitch)
 
   <button
     class="key plain note-{@note}"
     class.black={piano_key.is_black}
     class.down={@lit.has(piano_key.pitch)}
-    class.home={session.court.ruler() == @note}
+    class.home={stage.court.ruler() == @note}
     style.left="{piano_key.left}%"
     style.width="{piano_key.width}%"
     style.height="{if piano_key.is_black { keys.black_height } else { 100.0 }}%"

@@ -3,7 +3,7 @@ import extra/data_table
 import ./court { Court }
 import ./modes
 import ./notes { Note }
-import ./session
+import ./stage
 import ./tally
 import ./wording
 
@@ -11,20 +11,20 @@ import ./wording
 var counted = Court()
 
 task recount {
-  run while @counted != session.court
+  run while @counted != stage.court
 
   loop {
     await sleep(400ms)
-    @counted = session.court
+    @counted = stage.court
   }
 }
 
 // A past moment stands still, so there's nothing to wait for.
 task count_still_moment {
-  run while session.is_standing_still
-  restart on session.court
+  run while stage.is_standing_still
+  restart on stage.court
 
-  @counted = session.court
+  @counted = stage.court
 }
 
 // The votes are those of the best mode, so that's the one to give, whatever the headline says.

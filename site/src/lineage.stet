@@ -2,25 +2,27 @@
 import page
 import ./court { Reign }
 import ./notes
+import ./own
 import ./reasons { Coronation }
 import ./script
-import ./session { Replay }
+import ./session
+import ./stage { Replay }
 import ./wording
 
 // The slider's place is kept here, since its view goes while a challenge is showing.
 var semitones = 3
 
-live replay: Replay? = if session.scene is :replay(replay) { replay } else { none }
+live replay: Replay? = if stage.scene is :replay(replay) { replay } else { none }
 
 // The position of the one that ruled at the moment that's being looked back at.
-live marked: Int? = if session.is_looking_back and session.court.ruler() is not none {
-  session.court.reigns.size - 1
+live marked: Int? = if stage.is_looking_back and stage.court.ruler() is not none {
+  stage.court.reigns.size - 1
 } else {
   none
 }
 
-live coronation: Coronation? = match session.scene {
-  :past(past) if session.is_standing_still => reasons.of(past)
+live coronation: Coronation? = match stage.scene {
+  :past(past) if stage.is_standing_still => reasons.of(past)
   else => none
 }
 
@@ -30,8 +32,8 @@ const short_line = 6
 // A longer line scrolls to the marked ruler, and back to the newest at the return to now. Only the
 // line may move, and not the page, since a finger may be on the slider.
 task follow_mark {
-  run while session.own_court.reigns.size > short_line
-  restart on @marked, session.is_looking_back
+  run while own.court.reigns.size > short_line
+  restart on @marked, stage.is_looking_back
 
   await next_draw()
   (some(frame), some(line)) = (page.rect("#line"), page.rect("#line ol")) else return
@@ -41,7 +43,7 @@ task follow_mark {
   // The line is scrolled from its end, and a moment with no ruler is before its start.
   from_end = match mark {
     some(box) => line.y + line.height - box.y - (frame.height + box.height) / 2.0
-    none => if session.is_looking_back { line.height } else { 0.0 }
+    none => if stage.is_looking_back { line.height } else { 0.0 }
   }
 
   Window.scroll("line", 0, (-from_end).to_int() else panic("a distance is a number"))
@@ -54,7 +56,7 @@ fn explain(position: Int) {
 }
 
 pub view Lineage() {
-  live reigns = session.own_court.reigns
+  live reigns = own.court.reigns
 
   <header>
     <h3>"The line of rulers"</h3>
@@ -64,7 +66,7 @@ pub view Lineage() {
   if @reigns.is_empty() {
     <p class="hint">"Nobody has been crowned yet."</p>
   } else {
-    <div id="line" class="line" class.past={session.is_looking_back}>
+    <div id="line" class="line" class.past={stage.is_looking_back}>
       <ol aria-label="Rulers">
         for position, reign in @reigns key position {
           <li>
@@ -96,15 +98,13 @@ pub view Lineage() {
 }
 
 view SetAside() {
-  if not session.aside.is_empty() {
+  if not own.aside.is_empty() {
     <button class="small" on.click={session.bring_back(0)}>"Bring back my performance"</button>
   }
-  if session.aside.size > 1 {
+  if own.aside.size > 1 {
     <div class="earlier" role="group" aria-label="Bring back an earlier performance">
-      for position in 1..session.aside.size {
-        <button class="small" on.click={session.bring_back(position)}>
-          {session.aside[position]}
-        </button>
+      for position in 1..own.aside.size {
+        <button class="small" on.click={session.bring_back(position)}>{own.aside[position]}</button>
       }
     </div>
   }
@@ -145,7 +145,7 @@ view ReplayControls() {
     <input type="range" aria-label="Transpose" min="-12" max="12" value={edit @semitones}/>
     <button
       class="small"
-      disabled={session.own_court.notes_played == 0}
+      disabled={own.court.notes_played == 0}
       on.click={session.start_replay(@semitones)}
     >
       "Replay {wording.shift(@semitones)}"
@@ -165,7 +165,7 @@ fn outcome(replay: Replay) -> Text {
   shift = wording.shift(replay.semitones)
   if script.is_playing { return "Replaying {shift}…" }
 
-  reigns = session.own_court.reigns
+  reigns = own.court.reigns
   expected = reigns.map(reign => notes.moved(reign.note, replay.semitones))
   if replay.hearing.court.reigns.map(reign => reign.note) != expected {
     return "The rulers differ."

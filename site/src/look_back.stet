@@ -1,14 +1,18 @@
 // The controls for going back over the performance.
 import icons { Icon }
+import ./own
+import ./script
 import ./session
+import ./stage
 
-live last_note = session.own_court.notes_played
-live note = if session.is_looking_back { session.court.notes_played } else { @last_note }
+live last_note = own.court.notes_played
+live note = if stage.is_looking_back { stage.court.notes_played } else { @last_note }
 live place = "note {@note} of {@last_note}"
+live is_at_the_end = stage.earlier_moment is none
 
 // This stands beside the headline.
 pub view LookingBack() {
-  if session.is_looking_back {
+  if stage.is_looking_back {
     <p class="looking-back">"Looking back: " <span>{@place}</span></p>
   }
 }
@@ -50,17 +54,17 @@ view Steps() {
 
 view Actions() {
   <div class="actions">
-    if session.is_looking_back {
+    if stage.is_looking_back {
       <button
         class="small listen"
-        disabled={not session.can_go_on}
+        disabled={@is_at_the_end}
         on.click={
-          if session.is_listening { session.stop_playback() } else { session.listen_from_here() }
+          if script.is_playing { session.stop_playback() } else { session.listen_from_here() }
         }
       >
-        if session.is_listening { "Pause" } else { "Listen from here" }
+        if script.is_playing { "Pause" } else { "Listen from here" }
       </button>
-      <button class="small" disabled={not session.can_go_on} on.click={session.play_on_from_here()}>
+      <button class="small" disabled={@is_at_the_end} on.click={session.play_on_from_here()}>
         "Play on from here"
       </button>
       <button class="small primary" on.click={session.play_freely()}>"Back to now"</button>

@@ -2,6 +2,7 @@
 import json { Json }
 import storage
 import ./challenges { Challenge }
+import ./stage
 
 // These are names, so that a challenge can be retired without making the rest unreadable.
 data Progress { won: List<Text> = [] }
@@ -12,7 +13,14 @@ live saved = storage.slot("progress", Progress {})
 pub live won: List<Challenge> =
   Challenge.all.filter(challenge => @saved.value.won.has(challenge.name))
 
-pub fn record_win(challenge: Challenge) {
+live just_won: Challenge? = match stage.scene {
+  :challenge(shown) if shown.is_won_by_player() => shown.in_key.challenge
+  else => none
+}
+
+task save_win {
+  run while @just_won is some(challenge)
+
   name: Text = challenge.name
   @saved.change(it => if not it.won.has(name) { it.won.push(copy name) })
 }

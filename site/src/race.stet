@@ -1,7 +1,7 @@
 // Every note's points, and the two things that a challenger needs.
 import ./contest { Contest }
 import ./notes { Note }
-import ./session
+import ./stage
 import ./throne { hold_ticks, margin }
 import ./wording
 
@@ -11,7 +11,7 @@ const full_scale = 950.0
 fn percent_of_scale(points: Int) -> F64 { F64(max(points, 0)) * 100.0 / full_scale }
 
 pub view Race() {
-  live standing = contest.of(session.court)
+  live standing = contest.of(stage.court)
 
   <section class="panel race" aria-labelledby="race-title">
     <h2 id="race-title">"The race for the throne"</h2>
@@ -20,7 +20,7 @@ pub view Race() {
         for note in 0..12 { <Bar note={note}/> }
       </ol>
       if @standing is some(now) {
-        goal = session.court.cases[now.opponent].points + margin
+        goal = stage.court.cases[now.opponent].points + margin
         <div class="track">
           <p class="goal" style.bottom="{percent_of_scale(goal)}%">
             <span>"{goal} to challenge"</span>
@@ -38,12 +38,12 @@ pub view Race() {
 }
 
 view Bar(note: Note) {
-  live points = session.court.cases[note].points
+  live points = stage.court.cases[note].points
 
   <li
     class="note-{note}"
-    class.ruler={session.court.ruler() == note}
-    class.challenger={session.court.throne.bid?.note == note}
+    class.ruler={stage.court.ruler() == note}
+    class.challenger={stage.court.throne.bid?.note == note}
   >
     <div class="column"><div class="bar" style.height="{percent_of_scale(@points)}%"></div></div>
     <b>{notes.name(note)}</b>

@@ -1,10 +1,10 @@
 // The notes that the court remembers, each as wide as it was long and as tall as it now weighs.
 import ./memory { Heard }
 import ./notes
-import ./session
+import ./stage
 
 pub view RecentNotes() {
-  live recent = session.court.memory.recent
+  live recent = stage.court.memory.recent
   live weights = List.filled_by(@recent.size, age => @recent[age].weight(age))
   live heaviest = @weights.max() else 1
 
@@ -13,7 +13,7 @@ pub view RecentNotes() {
       <p>"Your notes appear here. Long ones weigh more, and so do a phrase's first and last."</p>
     } else {
       <ol aria-label="Oldest first">
-        for age in reverse 0..@recent.size key session.court.notes_played - age {
+        for age in reverse 0..@recent.size key stage.court.notes_played - age {
           <Witness heard={@recent[age]} height={@weights[age] * 100 / @heaviest}/>
         }
       </ol>

@@ -1,76 +1,20 @@
 // What's being played now, and the clock that drives the court.
-import ./attempt { Attempt }
-import ./challenges { Challenge, ChallengeInKey }
-import ./court { Court }
+import ./challenges { ChallengeInKey }
 import ./hearing { Hearing }
 import ./notes { Pitch }
+import ./own
 import ./performance { Event }
-import ./progress
-import ./scale { Recital, Scale }
+import ./scale { Recital }
 import ./script
 import ./speaker { Speaker }
-import ./takes { Takes }
+import ./stage { ChallengeScene, Replay }
 import ./tunes { Tune }
-import ./wording
 
 // A coronation rings the new ruler's note, in the octave that starts here.
 const bell_c = 72
 
 // Whatever is holding a key down. Several may hold the same one.
 pub type Finger = typing(code: Text) | pointer(id: Int) | button
-
-// The player's own performance, played again in another key and judged from the start.
-pub data Replay { semitones: Int, hearing: Hearing }
-
-// The challenge on show, and the attempt that's being made at it. In a demonstration the page plays
-// the answer too, so a win doesn't count.
-pub data ChallengeScene { in_key: ChallengeInKey, attempt: Attempt, is_demonstration: Bool = false }
-
-// `past` has a copy of the player's own performance, up to the moment that's being looked back at.
-pub type Scene = free | past(Hearing) | replay(Replay) | challenge(ChallengeScene)
-
-// The player's own performances are kept while another scene is showing.
-var own = Takes()
-pub var scene = Scene.free
-
-pub live own_court: Court = @own.current.hearing.court
-
-// The names of those that are set aside, newest first.
-pub live aside: List<Text> = @own.aside.map(kept => wording.performance_name(kept.hearing.court))
-
-// The court that's on show.
-pub live court: Court = match @scene {
-  :free => @own_court
-  :past(past) => past.court
-  :replay(replay) => replay.hearing.court
-  :challenge(shown) => shown.attempt.court()
-}
-
-// The scale that's numbered on the keys.
-pub live ruling_scale: Scale? = scale.of(@court)
-
-// The challenge on show, if the player has won it.
-live victory: Challenge? = match @scene {
-  :challenge(shown) if shown.attempt.verdict == :won and not shown.is_demonstration =>
-    shown.in_key.challenge
-  else => none
-}
-
-pub live is_looking_back = @scene is :past(_)
-
-// A past moment stands still unless it's being listened to. No time passes, and no key sounds.
-pub live is_standing_still = @is_looking_back and not script.is_playing
-pub live is_listening = @is_looking_back and script.is_playing
-
-// The moment on show, as a count of events, unless it's the end of the performance.
-live earlier_moment: Int? = match @scene {
-  :past(past) if past.events.size < @own.current.hearing.events.size => past.events.size
-  else => none
-}
-
-pub live can_go_on = @earlier_moment is not none
-
-pub live sounding: List<Pitch> = if @is_standing_still { [] } else { @court.memory.keys_down }
 
 // The fingers that are down, and their keys. One that has slid off the keyboard has none.
 var fingers = Map<Finger, Pitch?>()
@@ -80,10 +24,12 @@ var recital: Recital? = none
 
 pub live recited_pitch: Pitch? = @recital?.pitch()
 pub live is_reciting = @recital is not none
-pub live can_recite = @ruling_scale is not none and @sounding.is_empty() and not script.is_playing
+
+pub live can_recite =
+  stage.ruling_scale is not none and stage.sounding.is_empty() and not script.is_playing
 
 // The scale that's playing is the one on the keys, and no key or script plays along with it.
-tested claim if @recital is some(playing) { @ruling_scale == playing.scale and @can_recite }
+tested claim if @recital is some(playing) { stage.ruling_scale == playing.scale and @can_recite }
 
 // Every change to the recital comes through here, so that no note of it is left sounding.
 fn change_recital(next: Recital?) {
@@ -102,7 +48,7 @@ pub fn toggle_recital() {
   if @is_reciting {
     change_recital(none)
   } else if @can_recite {
-    change_recital(@ruling_scale.map(shown => Recital(shown)))
+    change_recital(stage.ruling_scale.map(shown => Recital(shown)))
   }
 }
 
@@ -113,18 +59,12 @@ fn happen(event: Event, is_by_player: Bool = false) {
     :tick => {}
   }
 
-  last_ruler = @court.ruler()
-  had_won = @victory is not none
-  match edit @scene {
-    :free => @own.hear(event, is_by_player)
-    :past(past) => past.hear(event)
-    :replay(replay) => replay.hearing.hear(event)
-    :challenge(shown) => shown.attempt.hear(event)
+  last_ruler = stage.court.ruler()
+  stage.hear(event, is_by_player)
+  if @recital is some(playing) and stage.ruling_scale != playing.scale { change_recital(none) }
+  if stage.court.ruler() != last_ruler and stage.court.ruler() is some(ruler) {
+    Speaker.ring(bell_c + ruler)
   }
-
-  if @recital is some(playing) and @ruling_scale != playing.scale { change_recital(none) }
-  if @court.ruler() != last_ruler and @court.ruler() is some(ruler) { Speaker.ring(bell_c + ruler) }
-  if not had_won and @victory is some(challenge) { progress.record_win(challenge) }
 }
 
 // A finger that was on another key lets go of that first.
@@ -133,7 +73,7 @@ pub fn put_down(finger: Finger, pitch: Pitch) {
   give_way()
   lift(finger)
   @fingers[finger] = pitch
-  if not @sounding.has(pitch) { happen(:press(pitch), is_by_player: true) }
+  if not stage.sounding.has(pitch) { happen(:press(pitch), is_by_player: true) }
 }
 
 // A finger that has been lifted, even by an interruption, plays nothing until it's put down again.
@@ -150,7 +90,7 @@ pub fn slide(finger: Finger, to: Pitch?) {
 // The page stops playing as soon as the player starts, and no half-played opening is left behind.
 fn give_way() {
   change_recital(none)
-  match @scene {
+  match stage.scene {
     :free => if script.is_playing { stop_playback() }
     :past(_) | :replay(_) => play_freely()
     :challenge(shown) => if script.is_playing or shown.is_demonstration {
@@ -171,8 +111,8 @@ pub fn lift_all() {
 // A past moment has to stay as it was, so its keys only fall silent.
 pub fn stop_playback() {
   change_recital(none)
-  for pitch in copy @sounding {
-    if @is_looking_back { Speaker.release(pitch) } else { happen(:release(pitch)) }
+  for pitch in copy stage.sounding {
+    if stage.is_looking_back { Speaker.release(pitch) } else { happen(:release(pitch)) }
   }
 
   script.clear()
@@ -181,51 +121,51 @@ pub fn stop_playback() {
 
 pub fn play_freely() {
   stop_playback()
-  @scene = :free
+  stage.show(:free)
 }
 
 pub fn start_over() {
   play_freely()
-  @own.start_over()
+  own.start_over()
 }
 
 pub fn bring_back(position: Int) {
   play_freely()
-  @own.bring_back(position)
+  own.bring_back(position)
 }
 
 pub fn look_at_note(note: Int) {
   stop_playback()
-  @scene = :past(@own.current.hearing.until_note(note))
+  stage.show(:past(own.takes.current.hearing.until_note(note)))
 }
 
 pub fn look_at_coronation(position: Int) {
   stop_playback()
-  @scene = :past(@own.current.hearing.until_coronation(position))
+  stage.show(:past(own.takes.current.hearing.until_coronation(position)))
 }
 
 pub fn listen_from_here() {
-  moment = @earlier_moment else return
+  moment = stage.earlier_moment else return
   stop_playback()
-  for pitch in @court.memory.keys_down { Speaker.press(pitch) }
+  for pitch in stage.court.memory.keys_down { Speaker.press(pitch) }
 
-  start_playback(@own.current.hearing.events[moment..])
+  start_playback(own.takes.current.hearing.events[moment..])
 }
 
 pub fn play_on_from_here() {
-  moment = @earlier_moment else return
+  moment = stage.earlier_moment else return
   play_freely()
-  @own.cut(moment)
+  own.cut(moment)
 }
 
 pub fn start_replay(semitones: Int) {
   play_freely()
 
   // A challenger or a mode that's waiting is seen through first, so that the two end alike.
-  @own.settle()
+  own.settle()
 
-  @scene = :replay(Replay { semitones, hearing: Hearing() })
-  start_playback(performance.transposed(@own.current.hearing.events, semitones))
+  stage.show(:replay(Replay { semitones, hearing: Hearing() }))
+  start_playback(performance.transposed(own.takes.current.hearing.events, semitones))
 }
 
 pub fn play_tune(tune: Tune) {
@@ -235,20 +175,24 @@ pub fn play_tune(tune: Tune) {
 
 pub fn begin(in_key: ChallengeInKey) {
   stop_playback()
-  @scene = :challenge(ChallengeScene { in_key, attempt: in_key.attempt() })
+  stage.show(:challenge(ChallengeScene { in_key, attempt: in_key.attempt() }))
   start_playback(in_key.opening())
 }
 
 // Nobody needs to hear the opening twice.
 pub fn try_again(in_key: ChallengeInKey) {
   stop_playback()
-  @scene = :challenge(ChallengeScene { in_key, attempt: in_key.after_opening() })
+  stage.show(:challenge(ChallengeScene { in_key, attempt: in_key.after_opening() }))
 }
 
 pub fn demonstrate(in_key: ChallengeInKey) {
   stop_playback()
-  @scene =
-    :challenge(ChallengeScene { in_key, attempt: in_key.after_opening(), is_demonstration: true })
+  stage.show(:challenge(ChallengeScene {
+    in_key,
+    attempt: in_key.after_opening(),
+    is_demonstration: true,
+  }))
+
   start_playback(in_key.solution())
 }
 
@@ -264,7 +208,7 @@ fn play_due_events() {
 
 fn tick() {
   // Listening may reach the end partway through a frame.
-  if @is_standing_still { return }
+  if stage.is_standing_still { return }
 
   // A script has its own ticks, and has been played as far as the next of them.
   happen(script.take_next() else :tick)
@@ -307,8 +251,8 @@ fn keep_pace(on_tick: fn()) {
 // The clock stops once the court has settled, since ticks would change nothing.
 task keep_time {
   run while @is_tab_visible
-    and not @is_standing_still
-    and (script.is_playing or not @court.is_settled())
+    and not stage.is_standing_still
+    and (script.is_playing or not stage.court.is_settled())
 
   await keep_pace(() => tick())
 }

@@ -1,24 +1,24 @@
 // The picture of the court.
 import ./courtier { Courtier }
 import ./notes { Note }
-import ./session
+import ./stage
 import ./tableau { Tableau, balcony, beam_thickness, beam_width, floor, middle, width }
 import ./wording
 
 pub view ThroneRoom() {
-  live scene = Tableau(session.court)
+  live scene = Tableau(stage.court)
 
   <svg
     viewBox="0 0 {width} {tableau.height}"
     role="img"
     aria-label={wording.describe(@scene)}
-    class.still={session.is_standing_still}
-    class.contested={session.court.throne.bid is not none}
+    class.still={stage.is_standing_still}
+    class.contested={stage.court.throne.bid is not none}
   >
     <Hall/>
-    if session.court.ruler() is some(ruler) { <Fanfare key={ruler} ruler={ruler}/> }
+    if stage.court.ruler() is some(ruler) { <Fanfare key={ruler} ruler={ruler}/> }
     <g class="dais" style.transform="translate({middle}px, {@scene.beam}px)">
-      <Throne is_empty={session.court.ruler() is none}/>
+      <Throne is_empty={stage.court.ruler() is none}/>
       <rect class="beam" x={-beam_width / 2.0} width={beam_width} height={beam_thickness} rx="3"/>
     </g>
     for figure in @scene.figures { <Courtier figure={figure} beam={@scene.beam}/> }
@@ -35,8 +35,8 @@ view Hall() {
   <ellipse cx={middle} cy="205" rx="300" ry="205" fill="url(#glow)"/>
   for x in [106, 774] {
     <g
-      class="window note-{session.court.ruler() else 0}"
-      class.lit={session.court.ruler() is not none}
+      class="window note-{stage.court.ruler() else 0}"
+      class.lit={stage.court.ruler() is not none}
       transform="translate({x} 20)"
     >
       <path d="M-38 118V50Q-38 14 0 0Q38 14 38 50V118Z"/>
