@@ -76,7 +76,7 @@ These are proved of every performance:
 - **Rule 7's list.** There's one exactly at a coronation. It compares the new ruler with the fallen one, or the first with its rival in the table of votes. Each figure is that note's points for the one minus its points for the other, only zeros are left out, the order is as described, and the figures add up to the lead in the line (`reasons.stet`). This takes the library's sort on trust.
 - **Rule 9's cut.** What's left is the events up to the moment, and then a release for each key that was down, so its court is that of a performance that was played so. The uncut one is set aside by the usual rule, and the cut one counts as yours only if your first note is still in it (`takes.stet`).
 - **Rule 10's notes.** The scale is that of the ruler and its named mode. Its notes go up from the ruler's lowest key to the octave above, for 0.4 seconds each. Each has a number, and no numbered note is passed over. No numbered key votes against the ruler in its named mode, and a key is 3 only if its note is one of the recent notes (`scale.stet`, `thirds.stet`). The table of the six modes' steps is only tested, and so is that the page plays the scale that's on show and lights its keys.
-- **Rule 11's button.** Clicking "Hear the scale", and sounding or silencing one of its notes, give the court no event, which the compiler checks (`session.stet`). That doesn't cover the clock that takes the scale from note to note. So it's only tested that the whole scale is silence to the court.
+- **Rule 11's button.** Clicking "Hear the scale", and sounding or silencing one of its notes, give the court no event, which the compiler checks (`recital.stet`). That doesn't cover the clock that takes the scale from note to note. So it's only tested that the whole scale is silence to the court.
 - **Phrases.** The newest note is marked last exactly when no key has been down for 0.75 seconds, however long ago a held key was struck. A note is marked first exactly when it begins the performance or follows such a silence (`phrasing.stet`).
 - **Challenges.** One is won only with the right note on the throne, in the right mode if it asks for one, and within the notes allowed. If that note had to be unplayed, it wasn't struck in the opening or the attempt (`attempt.stet`).
 
@@ -109,7 +109,7 @@ It's all in `site/src`, apart from the tests of the built page in `site/test`.
 | The judgment | `notes`, `modes`, `performance`, `memory`, `evidence`, `throne`, `naming`, `court`, `hearing` |
 | Its proofs | `succession`, `transposition`, `phrasing`, `thirds`, `steadiness`, `hindsight` |
 | Things to play | `notation`, `tunes`, `scale`, `challenges`, `attempt` |
-| State | `session`, `stage`, `own`, `script`, `takes`, `progress` |
+| State | `session`, `stage`, `own`, `script`, `performer`, `recital`, `clocks`, `visibility`, `takes`, `progress` |
 | Sound | `speaker`, `synth`, `accompaniment` |
 | What to show | `keys`, `tableau`, `contest`, `tally`, `reasons`, `wording` |
 | Views | `app`, `keyboard`, `throne_room`, `courtier`, `recent_notes`, `race`, `ledger`, `free_play`, `lineage`, `look_back`, `hear_scale`, `challenge_panel`, `primer` |

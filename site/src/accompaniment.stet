@@ -1,9 +1,9 @@
 // The drone, which follows whoever is on the throne, and the controls for the sound.
 import icons { Icon }
 import ./notes { Pitch }
-import ./session
 import ./speaker { Speaker }
 import ./stage
+import ./visibility
 
 var is_drone_on = true
 var volume = 80
@@ -28,10 +28,10 @@ const muting_delay = 10ms
 // A hidden tab's clock stops, so a tune would hang on one note. Nobody wants to hunt for the tab
 // that's humming.
 task follow_volume {
-  restart on @volume, session.is_tab_visible
+  restart on @volume, visibility.is_tab_visible
 
-  if not session.is_tab_visible { await sleep(muting_delay) }
-  Speaker.set_volume(if session.is_tab_visible { @volume } else { 0 })
+  if not visibility.is_tab_visible { await sleep(muting_delay) }
+  Speaker.set_volume(if visibility.is_tab_visible { @volume } else { 0 })
 }
 
 pub view SoundControls() {

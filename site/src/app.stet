@@ -2,6 +2,7 @@ import widgets/tabs
 import ./accompaniment { SoundControls }
 import ./challenge_panel { ChallengePanel }
 import ./challenges { ChallengeInKey }
+import ./clocks  // Nothing calls it, but its tasks start with the page.
 import ./free_play { Tunes }
 import ./hear_scale { HearScale }
 import ./keyboard { Keyboard }

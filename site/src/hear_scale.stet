@@ -1,17 +1,17 @@
 // The button that plays the ruler's scale.
 import icons { Icon }
-import ./session
+import ./recital
 import ./stage
 
 pub view HearScale() {
   <button
     class="small hear-scale"
     class.still={stage.is_standing_still}
-    aria-pressed={session.is_reciting}
-    disabled={not session.can_recite}
-    on.click={session.toggle_recital()}
+    aria-pressed={recital.is_playing}
+    disabled={not recital.can_play}
+    on.click={recital.toggle()}
   >
-    <Icon name={if session.is_reciting { icons.square } else { icons.play }}/>
+    <Icon name={if recital.is_playing { icons.square } else { icons.play }}/>
     "Hear the scale"
   </button>
 }

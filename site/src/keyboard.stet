@@ -1,10 +1,11 @@
 // The keyboard, played with a mouse, with fingers or from the computer's keys.
 import ./keys { Key }
 import ./notes { Pitch }
+import ./recital
 import ./session
 import ./stage
 
-live lit: List<Pitch> = match session.recited_pitch {
+live lit: List<Pitch> = match recital.pitch {
   some(pitch) => [keys.nearest(pitch)]
   none => stage.sounding.map(keys.nearest)
 }
