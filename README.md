@@ -109,7 +109,7 @@ It's all in `site/src`, apart from the tests of the built page in `site/test`.
 | The judgment | `notes`, `modes`, `performance`, `memory`, `evidence`, `throne`, `naming`, `court`, `hearing` |
 | Its proofs | `succession`, `transposition`, `phrasing`, `thirds`, `steadiness`, `hindsight` |
 | Things to play | `notation`, `tunes`, `scale`, `challenges`, `attempt` |
-| State | `session`, `stage`, `own`, `script`, `performer`, `recital`, `clocks`, `visibility`, `takes`, `progress` |
+| State | `session`, `stage`, `own`, `script`, `fingers`, `performer`, `recital`, `clocks`, `visibility`, `takes`, `progress` |
 | Sound | `speaker`, `synth`, `accompaniment` |
 | What to show | `keys`, `tableau`, `contest`, `tally`, `reasons`, `wording` |
 | Views | `app`, `keyboard`, `throne_room`, `courtier`, `recent_notes`, `race`, `ledger`, `free_play`, `lineage`, `look_back`, `hear_scale`, `challenge_panel`, `primer` |

@@ -79,7 +79,7 @@ view Activities() {
     if activity == @current { return }
     match activity {
       :free_play => session.play_freely()
-      :challenges => session.begin(ChallengeInKey { challenge: progress.first_unwon() })
+      :challenges => session.start_challenge(ChallengeInKey { challenge: progress.first_unwon() })
     }
   }
 

@@ -17,15 +17,19 @@ pub view ChallengePanel(shown: ChallengeScene) {
   <Allowance attempt={shown.attempt}/>
   <p role="status" class="verdict is-{shown.attempt.verdict.name}">{announcement(shown)}</p>
   <div class="actions">
-    <button class="small" on.click={session.try_again(@in_key)}>"Try again"</button>
-    <button class="small ghost" on.click={session.demonstrate(@in_key)}>"Show me"</button>
-    <button class="small ghost" on.click={session.begin(@in_key.in_next_key())}>
+    <button class="small" on.click={session.start_challenge(@in_key, :retry)}>"Try again"</button>
+    <button class="small ghost" on.click={session.start_challenge(@in_key, :demonstration)}>
+      "Show me"
+    </button>
+    <button class="small ghost" on.click={session.start_challenge(@in_key.in_next_key())}>
       "Another key"
     </button>
     if shown.is_won_by_player() {
       <button
         class="small primary"
-        on.click={session.begin(ChallengeInKey { challenge: following(@in_key.challenge) })}
+        on.click={session.start_challenge(ChallengeInKey {
+          challenge: following(@in_key.challenge),
+        })}
       >
         "Next"
       </button>
@@ -46,7 +50,7 @@ view Picker(current: Challenge) {
         class="plain tile"
         aria-pressed={challenge == current}
         aria-label="{challenge.title}{if is_won { ", won" } else { "" }}"
-        on.click={session.begin(ChallengeInKey { challenge })}
+        on.click={session.start_challenge(ChallengeInKey { challenge })}
       >
         if is_won { <Icon name={icons.crown}/> } else { "{Int(challenge) + 1}" }
       </button>

@@ -1,4 +1,5 @@
 // The keyboard, played with a mouse, with fingers or from the computer's keys.
+import ./fingers { Finger }
 import ./keys { Key }
 import ./notes { Pitch }
 import ./recital
@@ -10,25 +11,37 @@ live lit: List<Pitch> = match recital.pitch {
   none => stage.sounding.map(keys.nearest)
 }
 
+fn put_down(finger: Finger, pitch: Pitch) {
+  if fingers.is_on(finger, pitch) { return }
+  session.give_way_to_player()
+  fingers.put_down(finger, pitch)
+}
+
+// A finger that has been lifted, even by an interruption, plays nothing until it's put down again.
+fn slide(finger: Finger, to: Pitch?) {
+  if not fingers.is_down(finger) { return }
+  if to is some(pitch) { put_down(finger, pitch) } else { fingers.slide_off(finger) }
+}
+
 pub fn key_down(event: KeyEvent) {
   // A Mac doesn't report keys that are let go while Command is down.
-  if event.meta { session.lift_all() }
+  if event.meta { fingers.lift_all() }
   if event.ctrl or event.alt or event.meta or event.in_text_field { return }
   pitch = keys.with_code(event.code) else return
   event.prevent_default()
-  if not event.repeat { session.put_down(:typing(event.code), pitch) }
+  if not event.repeat { put_down(:typing(event.code), pitch) }
 }
 
-pub fn key_up(event: KeyEvent) { session.lift(:typing(event.code)) }
+pub fn key_up(event: KeyEvent) { fingers.lift(:typing(event.code)) }
 
 // Enter or a screen reader's click has no length of its own, so it plays a note of a middling one.
 action strike(pitch: Pitch) {
   restart if running
 
-  session.lift(:button)
-  session.put_down(:button, pitch)
+  fingers.lift(:button)
+  put_down(:button, pitch)
   await sleep(500ms)
-  session.lift(:button)
+  fingers.lift(:button)
 }
 
 fn key_under(event: PointerEvent) -> Pitch? {
@@ -42,11 +55,11 @@ pub view Keyboard() {
     aria-label="Keyboard"
     on.pointerdown={
       if event.button != 0 { return }
-      if key_under(event) is some(pitch) { session.put_down(:pointer(event.id), pitch) }
+      if key_under(event) is some(pitch) { put_down(:pointer(event.id), pitch) }
     }
-    on.pointermove={session.slide(:pointer(event.id), key_under(event))}
-    on.pointerup={session.lift(:pointer(event.id))}
-    on.pointercancel={session.lift(:pointer(event.id))}
+    on.pointermove={slide(:pointer(event.id), key_under(event))}
+    on.pointerup={fingers.lift(:pointer(event.id))}
+    on.pointercancel={fingers.lift(:pointer(event.id))}
     on.contextmenu={event.prevent_default()}
   >
     for key in keys.all { <PianoKey piano_key={key}/> }

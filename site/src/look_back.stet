@@ -59,7 +59,7 @@ view Actions() {
         class="small listen"
         disabled={@is_at_the_end}
         on.click={
-          if script.is_playing { session.stop_playback() } else { session.listen_from_here() }
+          if script.is_playing { session.stop_everything() } else { session.listen_from_here() }
         }
       >
         if script.is_playing { "Pause" } else { "Listen from here" }
