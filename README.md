@@ -112,6 +112,6 @@ It's all in `site/src`, apart from the tests of the built page in `site/test`.
 | State | `session`, `stage`, `own`, `script`, `fingers`, `performer`, `recital`, `clocks`, `visibility`, `takes`, `progress` |
 | Sound | `speaker`, `synth`, `accompaniment` |
 | What to show | `keys`, `tableau`, `contest`, `tally`, `reasons`, `wording` |
-| Views | `app`, `keyboard`, `throne_room`, `courtier`, `recent_notes`, `race`, `ledger`, `free_play`, `lineage`, `look_back`, `hear_scale`, `challenge_panel`, `primer` |
+| Views | `app`, `keyboard`, `throne_room`, `courtier`, `recent_notes`, `race`, `ledger`, `free_play`, `tune_picker`, `set_aside`, `lineage`, `coronation_list`, `replay_controls`, `look_back`, `hear_scale`, `challenge_panel`, `primer` |
 
 It uses Stet's look, tabs, icons and data table. It leaves out `widgets/shortcuts`, which runs a command at a press, because a piano also needs to hear each key come up. It leaves out `widgets/tooltips`, since a past ruler's facts are written on it, and `widgets/list_keys`, since each is a plain button that Tab reaches. It leaves out `widgets/menus` for the performances that are set aside, since they're offered in plain sight, and an open menu would take the piano's letters to search with. It leaves out `widgets/range_slider`, which has two thumbs, and `extra/undo`, which would keep a whole copy for every step, where looking back needs any moment of half an hour. It leaves out `sound`, which makes samples one by one, because the browser's oscillators are enough.

@@ -3,11 +3,10 @@ import ./accompaniment { SoundControls }
 import ./challenge_panel { ChallengePanel }
 import ./challenges { ChallengeInKey }
 import ./clocks  // Nothing calls it, but its tasks start with the page.
-import ./free_play { Tunes }
+import ./free_play { FreePlay }
 import ./hear_scale { HearScale }
 import ./keyboard { Keyboard }
 import ./ledger { Ledger }
-import ./lineage { Lineage }
 import ./look_back { LookBack, LookingBack }
 import ./primer { Primer }
 import ./progress
@@ -97,8 +96,7 @@ view Activities() {
       if stage.scene is :challenge(shown) {
         <ChallengePanel shown={shown}/>
       } else {
-        <Tunes/>
-        <Lineage/>
+        <FreePlay/>
       }
     </tabs.Panel>
   </section>

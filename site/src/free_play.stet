@@ -1,23 +1,19 @@
 // The panel for playing freely.
-import icons { Icon }
-import ./script
+import ./coronation_list { CoronationList }
+import ./lineage { Lineage }
+import ./replay_controls { ReplayControls }
 import ./session
-import ./tunes { Tune }
+import ./set_aside { SetAside }
+import ./tune_picker { TunePicker }
 
-pub view Tunes() {
-  <h3>"Play anything you like, or listen to a tune"</h3>
-  <div class="tunes">
-    for tune in Tune.all {
-      is_playing = script.tune == tune
-      <button
-        class="plain tile"
-        aria-pressed={is_playing}
-        aria-label={tune.title}
-        on.click={if is_playing { session.play_freely() } else { session.play_tune(tune) }}
-      >
-        <Icon name={if is_playing { icons.square } else { icons.play }}/>
-        <span>{tune.title}<small>{tune.remark}</small></span>
-      </button>
-    }
-  </div>
+pub view FreePlay() {
+  <TunePicker/>
+  <header>
+    <h3>"The line of rulers"</h3>
+    <button class="ghost small" on.click={session.start_over()}>"Start over"</button>
+  </header>
+  <SetAside/>
+  <Lineage/>
+  <CoronationList/>
+  <ReplayControls/>
 }

@@ -40,19 +40,6 @@ li:not(:last-child) > div::after { content: "›"; color: var(--faint); }
 
 .replayed .ruler { color: var(--tint, var(--faint)); }
 
-.earlier { display: flex; flex-wrap: wrap; gap: 0.25rem; }
-.earlier button { flex: auto; font-weight: 400; }
-
-.why { display: grid; gap: 0.25rem; }
-.why h4 { margin: 0; color: var(--gold); font: 700 0.95rem var(--font-heading); }
-.why ol { gap: 0.25rem; }
-.why li { display: block; padding: 0.05rem 0.35rem; border-radius: 6px; background: var(--muted); font-size: 0.82rem; white-space: nowrap; }
-.why b { color: var(--tint); font-family: var(--font-heading); }
-.why .against { color: var(--alarm); }
-
-.replay { display: grid; grid-template-columns: minmax(0, 1fr) 13rem; gap: 0.75rem; align-items: center; }
-.replay input { width: 100%; min-width: 0; }
-
 @media (forced-colors: active) {
   .own [aria-current="true"] .ruler { border-color: CanvasText; background: Highlight; color: HighlightText; }
   .own [aria-current="true"] .ruler::before { background: CanvasText; }

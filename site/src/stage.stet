@@ -35,6 +35,7 @@ pub live court: Court = match @scene {
 // The scale that's numbered on the keys.
 pub live ruling_scale: Scale? = scale.of(@court)
 
+pub live replay: Replay? = if @scene is :replay(replay) { replay } else { none }
 pub live is_looking_back = @scene is :past(_)
 
 // A past moment stands still unless it's being listened to. No time passes, and no key sounds.
